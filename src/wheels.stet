@@ -24,10 +24,23 @@ spec fn is_decimal(wheels: u64) -> Bool {
   (wheels >> 3) & ((wheels >> 2) | (wheels >> 1)) & ones == 0
 }
 
+// The digit on one wheel.
+spec fn digit(wheels: u64, place: Int) -> Int {
+  if 0 <= place < wheel_count { Int((wheels >> (4 * place)) & 15) } else { 0 }
+}
+
+// The number that's spelled by the wheels from this place up.
+spec fn spelled_from(wheels: u64, place: Int) -> Int {
+  if place >= wheel_count { 0 } else { digit(wheels, place) + 10 * spelled_from(wheels, place + 1) }
+}
+
 pub fn Column.zero() -> Column { Column { wheels: 0 } }
 
 // Sets the wheels to the number's last sixteen digits, or to their complement if it's negative.
 pub fn Column.of(number: Int) -> Column {
+  claim if Value.of(number) is some(exact) { result.value() == exact }
+  claim result.digits() == number.floor_mod(modulus)
+
   var wheels = u64(0), rest = number.floor_mod(modulus)
   for place in 0..wheel_count {
     wheels |= u64(rest % 10) << (4 * place)
@@ -39,6 +52,9 @@ pub fn Column.of(number: Int) -> Column {
 
 // The number that the wheels spell, taking no notice of signs.
 pub fn Column.digits(self) -> Int {
+  claim 0 <= result < modulus
+  claim result == spelled_from(@wheels, 0) by { unfold spelled_from(@wheels, 0) 17 }
+
   // Neighboring groups of 1, 2, 4 and 8 wheels are joined in turn.
   pairs = (@wheels & 0x0F0F_0F0F_0F0F_0F0F) + ((@wheels >> 4) & 0x0F0F_0F0F_0F0F_0F0F) * 10
   fours = (pairs & 0x00FF_00FF_00FF_00FF) + ((pairs >> 8) & 0x00FF_00FF_00FF_00FF) * 100
@@ -54,12 +70,41 @@ pub fn Column.value(self) -> Value {
 
 // Adds in three motions, each of which moves all the wheels at once. No carry waits for another.
 pub fn Column.plus(self, other: Column) -> Column {
+  claim if Value.of(@value() + other.value()) is some(exact) { result.value() == exact }
+  claim result.digits() == (@digits() + other.digits()) % modulus
+
   (turned, warned) = turn_without_carrying(@wheels, other.wheels)
   nines = turned & (turned >> 3) & ones
   carried = anticipate_carries(warned, nines)
 
   // A nine that's carried into comes round to zero.
-  Column { wheels: turned + carried - (carried & nines) * 10 }
+  sum = turned + carried - (carried & nines) * 10
+
+  spec passed_on = warned | (carried & nines)
+  prove carried == passed_on <<% 4 by bits
+  prove every place in 0..16 { adds_at(place, @wheels, other.wheels, sum, passed_on) } by bits
+  proof places_add_up(@wheels, other.wheels, sum, passed_on)
+  prove is_decimal(sum) by bits
+  prove Column { wheels: sum }.digits() + modulus * digit(passed_on, 15)
+    == @digits() + other.digits()
+  prove digit(passed_on, 15) <= 1 by bits
+  Column { wheels: sum }
+}
+
+// The school rule for one place, where `passed_on` is the set of wheels that carry to the next.
+spec fn adds_at(place: Int, a: u64, b: u64, sum: u64, passed_on: u64) -> Bool {
+  digit(a, place) + digit(b, place) + digit(passed_on, place - 1)
+    == digit(sum, place) + 10 * digit(passed_on, place)
+}
+
+proof fn places_add_up(a: u64, b: u64, sum: u64, passed_on: u64) {
+  require every place in 0..16 { adds_at(place, a, b, sum, passed_on) }
+  claim spelled_from(a, 0) + spelled_from(b, 0)
+      == spelled_from(sum, 0) + modulus * digit(passed_on, 15) by {
+    unfold spelled_from(a, 0) 17
+    unfold spelled_from(b, 0) 17
+    unfold spelled_from(sum, 0) 17
+  }
 }
 
 // Turns each wheel on by the digit beside it. Returns the wheels, and the set of those that passed
