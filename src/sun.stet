@@ -1,0 +1,52 @@
+// The sunrise model, computed directly. It uses the Astronomical Almanac's low-precision formulas
+// for the sun, with the orbit of the year 2000 for all years. Times are local mean time.
+import time
+
+// Degrees north of the equator.
+pub type Latitude = F64 where -90.0 <= it <= 90.0, "has to be from -90 to 90"
+
+// Why a day has no sunrise.
+pub type Polar = midnight_sun | polar_night
+
+// A time is in seconds after midnight. Close to the midnight sun it can be slightly negative.
+pub type Sunrise = at(F64) | never_rises(Polar)
+
+const obliquity_degrees = 23.439
+
+// Refraction and the sun's own width bring its edge into view while its center is this low.
+const horizon_degrees = -0.833
+
+const seconds_per_degree = 240.0
+const day_of_epoch = 10_957  // 2000-01-01, at whose noon the formulas start.
+
+pub fn sunrise(latitude: Latitude, day: time.DayNumber) -> Sunrise {
+  // The sun's place is taken once for each day, at 06:00 in Greenwich.
+  (declination, noon_degrees) = place_of_sun(F64(day - day_of_epoch) - 0.25)
+
+  // Through the day, the sine of the sun's altitude swings by `swing` on either side of `middle`.
+  // They're compared before dividing, since the swing vanishes at the poles.
+  north = latitude.to_radians()
+  middle = north.sin() * declination.sin()
+  swing = north.cos() * declination.cos()
+  climb = sin_degrees(horizon_degrees) - middle
+  if climb >= swing { return :never_rises(:polar_night) }
+  if climb <= -swing { return :never_rises(:midnight_sun) }
+
+  hour_angle = (climb / swing).acos().to_degrees()
+  :at((noon_degrees - hour_angle) * seconds_per_degree)
+}
+
+// Returns the sun's declination in radians, and how many degrees the Earth turns from midnight
+// until the sun is highest.
+fn place_of_sun(days: F64) -> (F64, F64) {
+  anomaly = 357.528 + 0.985_600_3 * days
+  lead = 1.915 * sin_degrees(anomaly) + 0.020 * sin_degrees(2.0 * anomaly)
+  longitude = 280.460 + 0.985_647_4 * days + lead
+
+  declination = (sin_degrees(obliquity_degrees) * sin_degrees(longitude)).asin()
+  equation_of_time =
+    2.466 * sin_degrees(2.0 * longitude) - 0.053 * sin_degrees(4.0 * longitude) - lead
+  (declination, 180.0 - equation_of_time)
+}
+
+fn sin_degrees(angle: F64) -> F64 { angle.to_radians().sin() }
