@@ -1,0 +1,38 @@
+import ./samples { date, years_from_2027 }
+
+fn resets_in_ten_years(latitude: sun.Latitude, tolerance: Tolerance) -> Int {
+  plan(years_from_2027(10, latitude, tolerance)).reset_count()
+}
+
+test "resets are few" {
+  expect resets_in_ten_years(0.0, 30) <= 12
+  expect resets_in_ten_years(51.5, 1) <= 28
+  expect resets_in_ten_years(51.5, 30) <= 16
+  expect resets_in_ten_years(51.5, 600) <= 6
+  expect resets_in_ten_years(65.5, 30) <= 27
+  expect resets_in_ten_years(69.65, 30) <= 60
+}
+
+test "one setting does for ever if the tolerance is wider than the seasons" {
+  expect resets_in_ten_years(51.5, each(4 * 3600, Int.max_value())) == 1
+}
+
+test "days without a sunrise are marked, and take no setting" {
+  steps = plan(years_from_2027(1, 80.0, 600)).steps
+  marks = steps.map(step => if step.action is :mark(polar) { polar.name } else { "reset" })
+  expect marks == ["polar_night", "reset", "midnight_sun", "reset", "polar_night"]
+  expect resets_in_ten_years(90.0, 1) == 0
+}
+
+test "a single day takes a single setting" {
+  day = date("2027-06-21")
+  steps = plan(Order { latitude: 51.5, tolerance: 1, first: day, last: day }).steps
+  expect steps is [Step { days: 1, action: :reset(_) }]
+}
+
+test "a setting is trusted up to the first day that it would print wrongly" {
+  still = fit.closest([100.5]).setting(1)
+  expect trusted_days(still, [100.0, 102.0, 98.0, 102.01, 100.0], 2) == 3
+  expect trusted_days(still, [97.99], 2) == 0
+  expect trusted_days(still, [100.0, 101.0], 2) == 2
+}
