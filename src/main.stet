@@ -1,17 +1,20 @@
 // The command line. This is the only module that reaches the outside world.
 import cli
 import io
+import system
 import time
 import ./almanac { Almanac }
 import ./order { Order, Tolerance }
 import ./planner
 import ./sheet { Contents }
+import ./sheet_reader { SheetReader, Unreadable }
 import ./sun { Latitude }
 
 // Prints sunrise tables with a simulated difference engine.
 type Command =
   | table(latitudes: Latitudes, Options)  // print the reset instructions and the table
   | plan(latitudes: Latitudes, Options)   // print only the reset instructions
+  | follow(file: cli.FileOrDash?)         // follow printed instructions on a fresh engine
 
 type Latitudes = List<Latitude> where it.size > 0
 
@@ -26,6 +29,9 @@ Command is cli.Cli
 Options is cli.Cli {
   tolerance as "-t --tolerance SECONDS", first as "--from DATE", last as "--to DATE"
 }
+
+// The ways that `follow` can fail. Each holds the message for the user.
+type Refusal = bad_input(Text) | wrong_table(Text)
 
 fn print_planned(latitudes: [Latitude], options: Options, contents: Contents) {
   first = options.first
@@ -43,6 +49,30 @@ fn print_planned(latitudes: [Latitude], options: Options, contents: Contents) {
   }
 }
 
+fn print_followed(path: Path?) {
+  var reader = SheetReader()
+  io.reader_or_stdin(path).each_line(line => reader.add_line(line)) catch e {
+    fail Refusal.bad_input("{e}")
+  }
+
+  plans = reader.plans() catch e { fail Refusal.bad_input(describe(e)) }
+  for at, plan in plans {
+    book = Almanac.of(plan) catch wrong {
+      fail Refusal.wrong_table(
+        "at latitude {plan.order.latitude}, the entry for {wrong.date}"
+          + " would not be within {plan.order.tolerance} s of the model"
+      )
+    }
+
+    print_sheet(at, book, :instructions_and_table)
+  }
+}
+
+fn describe(problem: Unreadable) -> Text {
+  place = if problem.line_number is some(number) { "line {number}" } else { "at the end" }
+  "{place}: expected {problem.expected}"
+}
+
 fn print_sheet(position: Int, book: Almanac, contents: Contents) {
   if position > 0 { io.write_stdout("\n") }
   io.write_stdout(sheet.text(book, contents))
@@ -52,6 +82,7 @@ fn run() {
   match cli.read<Command>("brass") {
     :table(latitudes, options) => print_planned(latitudes, options, :instructions_and_table)
     :plan(latitudes, options) => print_planned(latitudes, options, :instructions)
+    :follow(file) => print_followed(file?.path())
   }
 }
 
@@ -59,6 +90,8 @@ fn main() -> u8 {
   run() catch failure {
     return match failure {
       cli.Error(e) => cli.report(e)
+      Refusal(:wrong_table(message)) => io.report(1, "brass: {system.unquoted_line(message)}")
+      Refusal(:bad_input(message)) => io.report(2, "brass: {system.unquoted_line(message)}")
       io.Error(e) => io.report(3, "brass: the output is incomplete: {e}")
     }
   }

@@ -1,5 +1,5 @@
 // These tests run the real main on a simulated machine.
-import server/scenarios { CommandResult, run_command }
+import server/scenarios { CommandResult, run_command, write_file }
 
 fn with_tool(scene: fn()) { scenarios.run(main, autostart: false, scene) }
 
@@ -79,5 +79,40 @@ test "a wrong command line is refused" with scenarios {
   with_tool(() => {
     CommandResult { exit_code, stdout, stderr, .. } = run_command(arguments)
     expect exit_code == 2 and stdout == "" and stderr.contains(message)
+  })
+}
+
+test "following the instructions reproduces the table, with or without its rows" with scenarios {
+  with_tool(() => {
+    wanted = "0 51.5 -66 78.2 90 -t 5 --from 2027-03-01 --to 2028-08-01"
+    printed = output_of("table {wanted}")
+    write_file("plan", output_of("plan {wanted}"))
+    expect output_of("follow plan") == printed
+    expect run_command("follow", input: printed) == CommandResult { stdout: printed }
+
+    // The rows come from the engine, and aren't copied from the input.
+    expect run_command("follow -", input: printed.replace("  06:", "  07:")).stdout == printed
+  })
+}
+
+test "a miscopied wheel is caught before its table is printed" with scenarios {
+  with_tool(() => {
+    miscopied = output_of("plan 51.5 --from 2027-01-01").replace("column 0  29", "column 0  28")
+    expect run_command("follow", input: miscopied) == CommandResult {
+      exit_code: 1,
+      stderr: "brass: at latitude 51.5, the entry for 2027-01-01 would not be within 30 s of the model\n",
+    }
+  })
+}
+
+test "instructions that can't be read are refused" with scenarios {
+  with_tool(() => {
+    heading = "expected a heading that begins \"Sunrise at latitude\"\n"
+    expect run_command("follow", input: "\nhello\n")
+      == CommandResult { exit_code: 2, stderr: "brass: line 2: {heading}" }
+    expect run_command("follow", input: "")
+      == CommandResult { exit_code: 2, stderr: "brass: at the end: {heading}" }
+    expect run_command("follow x")
+      == CommandResult { exit_code: 2, stderr: "brass: \"x\": no such file or folder\n" }
   })
 }
