@@ -74,8 +74,10 @@ fn describe(problem: Unreadable) -> Text {
 }
 
 fn print_sheet(position: Int, book: Almanac, contents: Contents) {
-  if position > 0 { io.write_stdout("\n") }
-  io.write_stdout(sheet.text(book, contents))
+  io.with_stdout(add => {
+    if position > 0 { add("\n") }
+    add(sheet.text(book, contents))
+  })
 }
 
 fn run() {

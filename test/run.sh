@@ -25,6 +25,7 @@ if [ -w /dev/full ]; then
   grep -q 'the output is incomplete' err
 fi
 
-"$PROGRAM" table 51.5 --from 2000-01-01 --to 2099-12-31 2> err | head -n 1 > first
+# This is far more than a pipe holds.
+"$PROGRAM" table 51.5 --from 2000-01-01 --to 2999-12-31 2> err | head -n 1 > first
 grep -q '^Sunrise at latitude 51.5' first
 test ! -s err
