@@ -1,0 +1,12 @@
+#!/bin/sh
+# Plans the longest table that dates allow, and has a fresh engine reproduce it.
+set -eu
+
+"$PROGRAM" table 66.6 --tolerance 1 --from 0000-01-01 --to 9999-12-31 > table
+test "$(grep -c '^[0-9]' table)" = 3652425
+grep -v '^[0-9]' table | "$PROGRAM" follow > followed
+cmp table followed
+
+# With a tolerance this wide, one setting has to survive all 3,652,425 turns of the crank.
+"$PROGRAM" plan 51.5 --tolerance 9000 --from 0000-01-01 --to 9999-12-31 > plan
+grep -q ': 1 reset$' plan
