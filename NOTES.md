@@ -1,7 +1,10 @@
 # Notes
 
 ## Open questions
-None so far.
+- The spec doesn't give the tolerance's unit. Times are printed to the second, so it's a whole number
+  of seconds, and at least 1. Should an almanac be printed to the minute, or to fractions of a second?
+- The spec doesn't say whether a fresh engine should print whatever it's set to. `follow` checks its
+  table against the model too, so a miscopied wheel can't put a wrong time in print.
 
 ## Rules that must always hold
 1. Every time that's printed is within my tolerance of the model, computed directly.
@@ -11,3 +14,19 @@ None so far.
 4. If I follow the printed instructions on a fresh engine, I get exactly the printed table.
 5. I seldom have to reset the wheels.
 6. A century at a dozen latitudes takes seconds.
+
+## Other rules
+- Dates are Gregorian, from 0000-01-01 to 9999-12-31. The model keeps the orbit of the year 2000 for
+  all of them, so it drifts from the real sky over the centuries.
+- With only `--from` or only `--to`, the other is the end or the start of that date's year. "This
+  year" goes by UTC.
+- A day without a sunrise says whether it's polar night or midnight sun. The engine rests on those
+  days, and is reset after them.
+- Close to the midnight sun, a sunrise can come just before midnight. It stays in the row of the day
+  that it begins, as in `23:58:10 the day before`.
+- The model holds the sun's place fixed for each day. So at the poles themselves polar night turns
+  straight into midnight sun, and no day has a time.
+- A day's time can differ, within the tolerance, between tables that start or end on different dates.
+- `follow` passes over blank lines, spacing and lines that begin with a digit, which are the rows.
+  Every other word has to be as it was printed. It prints nothing unless all its input can be read,
+  and it stops at the first sheet with a wrong entry, having printed those before it.
