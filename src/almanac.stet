@@ -4,13 +4,17 @@ import time
 import ./engine { Engine, Reading }
 import ./order { Order, Tolerance }
 import ./plan { Plan, Step }
+import ./sky { Sky, unpacked }
 import ./sun { Polar, Sunrise }
+
+// The model is asked for this many days at a time.
+const batch_days = 1024
 
 pub type Entry = printed(Reading) | marked(Polar)
 
 // There's an entry for each day of the plan's order.
 pub type Almanac { pub readonly plan: Plan, pub readonly entries: List<Entry> }
-  claim is_true_to_model(@entries, @plan.order)
+  tested claim is_true_to_model(@entries, @plan.order)
 
 // The first day on which a plan's table disagrees with the model.
 pub data WrongEntry { date: time.Date }
@@ -22,18 +26,24 @@ spec fn is_true_to_model(entries: [Entry], order: Order) -> Bool {
   }
 }
 
-pub fn Almanac.of(take plan: Plan) -> Almanac {
-  claim if succeeds { identical(result.plan, old plan) }
-  claim if succeeds { result.entries == cranked((old plan).steps) }
+// The sky has to cover the plan's dates.
+pub fn Almanac.of(take plan: Plan, sky: Sky) -> Almanac {
+  tested claim if succeeds { identical(result.plan, old plan) }
+  tested claim if succeeds { result.entries == cranked((old plan).steps) }
 
   entries = cranked(plan.steps)
   order = plan.order
   if entries.size != order.day_count() { panic("a plan's steps cover its order") }
 
   first = order.first.day_number()
-  for at, entry in entries {
-    if not agrees(entry, sun.sunrise(order.latitude, first + at), order.tolerance) {
-      fail WrongEntry { date: time.Date.from_day_number(first + at) }
+  var sunrises = List.filled(min(batch_days, entries.size), 0.0)
+  for start in 0..entries.size by batch_days {
+    count = min(batch_days, entries.size - start)
+    sky.find_sunrises(order.latitude, first + start, edit sunrises[..count])
+    for at in 0..count {
+      if not agrees(entries[start + at], unpacked(sunrises[at]), order.tolerance) {
+        fail WrongEntry { date: time.Date.from_day_number(first + start + at) }
+      }
     }
   }
 

@@ -1,5 +1,4 @@
-import ./planner
-import ./samples { date, years_from_2027 }
+import ./samples { checked, date, planned, years_from_2027 }
 import ./wheels { Column }
 
 test "an entry agrees up to the tolerance, and not past it" {
@@ -20,12 +19,12 @@ test "the planner's tables pass the check, anywhere and at any time" (
 ) {
   last = first.plus_days(span) else date("9999-12-31")
   order = Order { latitude: F64(hundredths) / 100.0, tolerance, first, last }
-  expect Almanac.of(planner.plan(order)).entries.size == time.days_between(first, last) + 1
+  expect checked(planned(order)).entries.size == time.days_between(first, last) + 1
 }
 
 test "they pass at one second, on the edges of the polar regions" {
   latitude = each(65.72, 65.73, 65.74, 67.39, 67.4, 89.5, 89.8, 89.95, 90.0) * each(1.0, -1.0)
-  expect Almanac.of(planner.plan(years_from_2027(4, latitude, 1))).entries.size == 1461
+  expect checked(planned(years_from_2027(4, latitude, 1))).entries.size == 1461
 }
 
 fn one_step(order: Order, action: plan.Action) -> Plan {
@@ -34,17 +33,17 @@ fn one_step(order: Order, action: plan.Action) -> Plan {
 
 test "a setting that's kept too long is refused, from the day that it goes wrong" {
   order = years_from_2027(1, 51.5, 30)
-  step = planner.plan(order).steps[0]
-  expect Almanac.of(one_step(order, step.action)) fails WrongEntry { date: wrong }
+  step = planned(order).steps[0]
+  expect checked(one_step(order, step.action)) fails WrongEntry { date: wrong }
     and time.days_between(order.first, wrong) == step.days
 }
 
 test "a mark on a day with a sunrise is refused, and so is a time in the polar night" {
-  expect Almanac.of(one_step(years_from_2027(1, 51.5, 30), :mark(:polar_night))) fails WrongEntry {
+  expect checked(one_step(years_from_2027(1, 51.5, 30), :mark(:polar_night))) fails WrongEntry {
     ..,
   }
 
-  expect Almanac.of(
+  expect checked(
     one_step(years_from_2027(1, 90.0, 100_000), :reset([Column.zero(); 8]))
   ) fails WrongEntry { .. }
 }

@@ -8,6 +8,7 @@ import ./order { Order, Tolerance }
 import ./planner
 import ./sheet { Contents }
 import ./sheet_reader { SheetReader, Unreadable }
+import ./sky { Sky }
 import ./sun { Latitude }
 
 // Prints sunrise tables with a simulated difference engine.
@@ -39,9 +40,10 @@ fn print_planned(latitudes: [Latitude], options: Options, contents: Contents) {
   last = options.last else time.Date { year: first.year, month: 12, day: 31 }
   if last.is_before(first) { fail cli.invalid("brass", "--to is before --from") }
 
+  sky = Sky.over(first, last)
   for at, latitude in latitudes {
     order = Order { latitude, tolerance: options.tolerance, first, last }
-    book = Almanac.of(planner.plan(order)) catch wrong {
+    book = Almanac.of(planner.plan(order, sky), sky) catch wrong {
       panic("the planner trusted a setting that's wrong on {wrong.date}")
     }
 
@@ -56,8 +58,13 @@ fn print_followed(path: Path?) {
   }
 
   plans = reader.plans() catch e { fail Refusal.bad_input(describe(e)) }
+  var sky = Sky.over(plans[0].order.first, plans[0].order.last)
   for at, plan in plans {
-    book = Almanac.of(plan) catch wrong {
+    if not sky.covers(plan.order.first, plan.order.last) {
+      sky = Sky.over(plan.order.first, plan.order.last)
+    }
+
+    book = Almanac.of(plan, sky) catch wrong {
       fail Refusal.wrong_table(
         "at latitude {plan.order.latitude}, the entry for {wrong.date}"
           + " would not be within {plan.order.tolerance} s of the model"

@@ -1,6 +1,6 @@
 // What the almanac maker asks for.
 import time
-import ./sun { Latitude, Sunrise }
+import ./sun { Latitude }
 
 // In seconds. The table is printed to the second, so it can't promise less than one.
 pub type Tolerance = Int where it >= 1, "has to be at least 1 second"
@@ -10,9 +10,3 @@ pub data Order { latitude: Latitude, tolerance: Tolerance, first: time.Date, las
   where first.day_number() <= last.day_number()
 
 pub fn Order.day_count(self) -> Size { @last.day_number() - @first.day_number() + 1 }
-
-// The model's answer for each day.
-pub fn Order.sunrises(self) -> List<Sunrise> {
-  first = @first.day_number()
-  List.filled_by(@day_count(), at => sun.sunrise(@latitude, first + at))
-}

@@ -2,66 +2,63 @@
 import ./engine { Engine, Setting }
 import ./fit
 import ./order { Order, Tolerance }
+import ./outlook { Outlook }
 import ./plan { Plan, Step }
-import ./sun { Sunrise }
+import ./sky { Sky }
 
 // A setting, and how many days it can be trusted for.
 data Trial { setting: Setting, days: Size }
 
-pub fn plan(order: Order) -> Plan {
-  var steps = List<Step>()
-  for season in order.sunrises().chunks_by(sunrise => polar_kind(sunrise)) {
-    if polar_kind(season[0]) is some(polar) {
-      steps.push(Step { days: season.size, action: :mark(polar) })
+// The sky has to cover the order's dates.
+pub fn plan(order: Order, sky: Sky) -> Plan {
+  var steps = List<Step>(), outlook = Outlook(order, sky)
+  while not outlook.is_finished() {
+    step = if outlook.polar() is some(polar) {
+      outlook.look_ahead(sky, 366)  // No season without a sunrise lasts for a year.
+      Step { days: outlook.season().size, action: :mark(polar) }
     } else {
-      steps.append(resets(season.filter_map(sunrise => time_of(sunrise)), order.tolerance))
+      best = longest_trial(edit outlook, sky, order.tolerance)
+      Step { days: best.days, action: :reset(best.setting) }
     }
+
+    steps.push(step)
+    outlook.advance(sky, step.days)
   }
 
   Plan { order, steps }
 }
 
-fn polar_kind(sunrise: Sunrise) -> sun.Polar? {
-  if sunrise is :never_rises(polar) { polar } else { none }
-}
-
-fn time_of(sunrise: Sunrise) -> F64? {
-  if sunrise is :at(seconds) { seconds } else { none }
-}
-
-// Covers an unbroken run of sunrises.
-fn resets(times: [F64], tolerance: Tolerance) -> List<Step> {
-  var steps = List<Step>(), done = 0
-  while done < times.size {
-    best = longest_trial(times[done..], tolerance)
-    steps.push(Step { days: best.days, action: :reset(best.setting) })
-    done += best.days
-  }
-
-  steps
-}
-
 // Doubles the stretch that's fitted until a setting fails to last through it, and then bisects.
-fn longest_trial(times: [F64], tolerance: Tolerance) -> Trial {
-  var best = trial(times, min(engine.column_count, times.size), tolerance)
+fn longest_trial(edit outlook: Outlook, sky: Sky, tolerance: Tolerance) -> Trial {
+  outlook.look_ahead(sky, engine.column_count)
+  var best = trial(edit outlook, sky, min(engine.column_count, outlook.season().size), tolerance)
   if best.days == 0 { panic("eight columns can hold any eight days") }
 
-  var too_long = times.size + 1
-  while best.days + 1 < too_long {
+  var failed_aim = Int.max_value()
+  loop {
+    // An end of the season that's further off than this makes no difference to the aim.
+    outlook.look_ahead(sky, 3 * best.days)
+    too_long = min(failed_aim, outlook.season().size + 1)
+    if best.days + 1 >= too_long { return best }
+
     aim = min(2 * best.days, (best.days + too_long) / 2)
-    tried = trial(times, aim, tolerance)
-    if tried.days < aim { too_long = aim }
+    tried = trial(edit outlook, sky, aim, tolerance)
+    if tried.days < aim { failed_aim = aim }
     if tried.days > best.days { best = tried }
   }
-
-  best
 }
 
 // Fits a setting to the first `aim` days. It may turn out to last for fewer, or for more.
-fn trial(times: [F64], aim: Size, tolerance: Tolerance) -> Trial {
+fn trial(edit outlook: Outlook, sky: Sky, aim: Size, tolerance: Tolerance) -> Trial {
   // The printer rounds down, so half a second more makes it round to the nearest.
-  setting = fit.closest(times[..aim].map(seconds => seconds + 0.5)).setting(aim)
-  Trial { setting, days: trusted_days(setting, times, tolerance) }
+  setting = fit.closest(outlook.season()[..aim].map(seconds => seconds + 0.5)).setting(aim)
+  loop {
+    days = trusted_days(setting, outlook.season(), tolerance)
+    if days < outlook.season().size { return Trial { setting, days } }
+
+    outlook.look_ahead(sky, 2 * days)
+    if days == outlook.season().size { return Trial { setting, days } }
+  }
 }
 
 // Rehearses the setting on an engine, which takes in the fit's error, the rounding of the

@@ -1,7 +1,10 @@
-import ./samples { date, years_from_2027 }
+import time
+import ./plain_planner
+import ./samples { date, planned, years_from_2027 }
+import ./sun { Latitude }
 
-fn resets_in_ten_years(latitude: sun.Latitude, tolerance: Tolerance) -> Int {
-  plan(years_from_2027(10, latitude, tolerance)).reset_count()
+fn resets_in_ten_years(latitude: Latitude, tolerance: Tolerance) -> Int {
+  planned(years_from_2027(10, latitude, tolerance)).reset_count()
 }
 
 test "resets are few" {
@@ -18,7 +21,7 @@ test "one setting does for ever if the tolerance is wider than the seasons" {
 }
 
 test "days without a sunrise are marked, and take no setting" {
-  steps = plan(years_from_2027(1, 80.0, 600)).steps
+  steps = planned(years_from_2027(1, 80.0, 600)).steps
   marks = steps.map(step => if step.action is :mark(polar) { polar.name } else { "reset" })
   expect marks == ["polar_night", "reset", "midnight_sun", "reset", "polar_night"]
   expect resets_in_ten_years(90.0, 1) == 0
@@ -26,7 +29,7 @@ test "days without a sunrise are marked, and take no setting" {
 
 test "a single day takes a single setting" {
   day = date("2027-06-21")
-  steps = plan(Order { latitude: 51.5, tolerance: 1, first: day, last: day }).steps
+  steps = planned(Order { latitude: 51.5, tolerance: 1, first: day, last: day }).steps
   expect steps is [Step { days: 1, action: :reset(_) }]
 }
 
@@ -35,4 +38,23 @@ test "a setting is trusted up to the first day that it would print wrongly" {
   expect trusted_days(still, [100.0, 102.0, 98.0, 102.01, 100.0], 2) == 3
   expect trusted_days(still, [97.99], 2) == 0
   expect trusted_days(still, [100.0, 101.0], 2) == 2
+}
+
+type Hundredths = Int where -9000 <= it <= 9000
+type Span = Int where 0 <= it <= 800
+
+test "the plans are the plain planner's, anywhere and at any time" (
+  hundredths: Hundredths,
+  tolerance: Tolerance,
+  first: time.Date,
+  span: Span,
+) {
+  last = first.plus_days(span) else date("9999-12-31")
+  order = Order { latitude: F64(hundredths) / 100.0, tolerance, first, last }
+  expect planned(order) == plain_planner.plan(order)
+}
+
+test "and over more years than are worked out at once" {
+  order = years_from_2027(13, each(0.0, 65.7, -78.2), each(1, 30, 2500, 9000))
+  expect planned(order) == plain_planner.plan(order)
 }

@@ -1,6 +1,4 @@
-import ./almanac { Almanac }
-import ./planner
-import ./samples { date }
+import ./samples { checked, date, planned }
 
 fn plans_in(text: [u8]) -> List<Plan> {
   var reader = SheetReader()
@@ -17,7 +15,7 @@ fn sample() -> Text {
     last: date("2027-05-20"),
   }
 
-  sheet.text(Almanac.of(planner.plan(order)), :instructions)
+  sheet.text(checked(planned(order)), :instructions)
 }
 
 test "any sheet reads back as its plan" (
@@ -28,8 +26,8 @@ test "any sheet reads back as its plan" (
   contents: sheet.Contents,
 ) {
   last = first.plus_days(span) else date("9999-12-31")
-  planned = planner.plan(Order { latitude, tolerance, first, last })
-  expect plans_in(sheet.text(Almanac.of(planned), contents)) == [planned]
+  whole = planned(Order { latitude, tolerance, first, last })
+  expect plans_in(sheet.text(checked(whole), contents)) == [whole]
 }
 
 test "spacing doesn't matter" {

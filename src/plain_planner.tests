@@ -1,0 +1,80 @@
+// The plain version of planner.stet, which has to make exactly the same plans.
+import ./engine { Engine, Setting }
+import ./fit
+import ./order { Order, Tolerance }
+import ./plan { Plan, Step }
+import ./sun { Sunrise }
+
+// A setting, and how many days it can be trusted for.
+data Trial { setting: Setting, days: Size }
+
+pub fn plan(order: Order) -> Plan {
+  var steps = List<Step>()
+  first = order.first.day_number()
+  sunrises = List.filled_by(order.day_count(), at => sun.sunrise(order.latitude, first + at))
+  for season in sunrises.chunks_by(sunrise => polar_kind(sunrise)) {
+    if polar_kind(season[0]) is some(polar) {
+      steps.push(Step { days: season.size, action: :mark(polar) })
+    } else {
+      steps.append(resets(season.filter_map(sunrise => time_of(sunrise)), order.tolerance))
+    }
+  }
+
+  Plan { order, steps }
+}
+
+fn polar_kind(sunrise: Sunrise) -> sun.Polar? {
+  if sunrise is :never_rises(polar) { polar } else { none }
+}
+
+fn time_of(sunrise: Sunrise) -> F64? {
+  if sunrise is :at(seconds) { seconds } else { none }
+}
+
+// Covers an unbroken run of sunrises.
+fn resets(times: [F64], tolerance: Tolerance) -> List<Step> {
+  var steps = List<Step>(), done = 0
+  while done < times.size {
+    best = longest_trial(times[done..], tolerance)
+    steps.push(Step { days: best.days, action: :reset(best.setting) })
+    done += best.days
+  }
+
+  steps
+}
+
+// Doubles the stretch that's fitted until a setting fails to last through it, and then bisects.
+fn longest_trial(times: [F64], tolerance: Tolerance) -> Trial {
+  var best = trial(times, min(engine.column_count, times.size), tolerance)
+  if best.days == 0 { panic("eight columns can hold any eight days") }
+
+  var too_long = times.size + 1
+  while best.days + 1 < too_long {
+    aim = min(2 * best.days, (best.days + too_long) / 2)
+    tried = trial(times, aim, tolerance)
+    if tried.days < aim { too_long = aim }
+    if tried.days > best.days { best = tried }
+  }
+
+  best
+}
+
+// Fits a setting to the first `aim` days. It may turn out to last for fewer, or for more.
+fn trial(times: [F64], aim: Size, tolerance: Tolerance) -> Trial {
+  // The printer rounds down, so half a second more makes it round to the nearest.
+  setting = fit.closest(times[..aim].map(seconds => seconds + 0.5)).setting(aim)
+  Trial { setting, days: trusted_days(setting, times, tolerance) }
+}
+
+// Rehearses the setting on an engine, which takes in the fit's error, the rounding of the
+// differences and the printer's rounding all at once.
+fn trusted_days(setting: Setting, times: [F64], tolerance: Tolerance) -> Size {
+  var machine = Engine()
+  machine.reset(setting)
+  for day, seconds in times {
+    if (F64(machine.reading()) - seconds).abs() > F64(tolerance) { return day }
+    machine.crank()
+  }
+
+  times.size
+}
