@@ -2,6 +2,8 @@
 //
 // Column 0 holds a time in seconds, column 1 holds its change from one day to the next, column 2
 // the change in that change, and so on. So it tabulates any polynomial up to the seventh degree.
+import arrays
+import ./division { Divisor }
 import ./wheels { Column }
 
 pub const column_count = 8
@@ -13,10 +15,19 @@ pub const units_per_second = 100_000_000_000
 // A position for every wheel, as the operator sets them by hand.
 pub type Setting = [Column; column_count]
 
+// The numbers that a setting stands for, counted in steps of the lowest wheel.
+pub type Units = [Int; column_count]
+
 // A whole number of seconds, as the five wheels before the point can show.
 pub type Reading = Int where -50_000 <= it < 50_000
 
 pub type Engine { pub readonly columns: Setting }
+
+const one_second = Divisor.of(units_per_second)
+
+pub inline fn in_seconds(units: F64) -> F64 { one_second.divide(units) }
+
+pub fn setting_of(units: Units) -> Setting { arrays.map(units, number => Column.of(number)) }
 
 pub fn Engine.new() -> Engine { Engine { columns: [Column.zero(); column_count] } }
 
@@ -41,4 +52,8 @@ pub fn Engine.crank(edit self) {
 
 // What the printer prints. It's only joined to the wheels before column 0's point, so it rounds
 // down.
-pub fn Engine.reading(self) -> Reading { @columns[0].value().floor_div(units_per_second) }
+pub fn Engine.reading(self) -> Reading { reading_of(@columns[0].value()) }
+
+pub inline fn reading_of(value: wheels.Value) -> Reading {
+  (value + wheels.modulus / 2) / units_per_second - 50_000
+}

@@ -1,7 +1,7 @@
 // The plain version of planner.stet, which has to make exactly the same plans.
 import ./engine { Engine, Setting }
-import ./fit
 import ./order { Order, Tolerance }
+import ./plain_fit
 import ./plan { Plan, Step }
 import ./sun { Sunrise }
 
@@ -62,13 +62,13 @@ fn longest_trial(times: [F64], tolerance: Tolerance) -> Trial {
 // Fits a setting to the first `aim` days. It may turn out to last for fewer, or for more.
 fn trial(times: [F64], aim: Size, tolerance: Tolerance) -> Trial {
   // The printer rounds down, so half a second more makes it round to the nearest.
-  setting = fit.closest(times[..aim].map(seconds => seconds + 0.5)).setting(aim)
+  setting = plain_fit.closest(times[..aim].map(seconds => seconds + 0.5)).setting(aim)
   Trial { setting, days: trusted_days(setting, times, tolerance) }
 }
 
 // Rehearses the setting on an engine, which takes in the fit's error, the rounding of the
 // differences and the printer's rounding all at once.
-fn trusted_days(setting: Setting, times: [F64], tolerance: Tolerance) -> Size {
+pub fn trusted_days(setting: Setting, times: [F64], tolerance: Tolerance) -> Size {
   var machine = Engine()
   machine.reset(setting)
   for day, seconds in times {

@@ -1,13 +1,14 @@
 // Decides when the wheels are reset, and to what. Each setting is kept for as long as possible.
-import ./engine { Engine, Setting }
+import ./engine { Units }
 import ./fit
 import ./order { Order, Tolerance }
 import ./outlook { Outlook }
 import ./plan { Plan, Step }
+import ./rehearsal
 import ./sky { Sky }
 
 // A setting, and how many days it can be trusted for.
-data Trial { setting: Setting, days: Size }
+data Trial { units: Units, days: Size }
 
 // The sky has to cover the order's dates.
 pub fn plan(order: Order, sky: Sky) -> Plan {
@@ -18,7 +19,7 @@ pub fn plan(order: Order, sky: Sky) -> Plan {
       Step { days: outlook.season().size, action: :mark(polar) }
     } else {
       best = longest_trial(edit outlook, sky, order.tolerance)
-      Step { days: best.days, action: :reset(best.setting) }
+      Step { days: best.days, action: :reset(engine.setting_of(best.units)) }
     }
 
     steps.push(step)
@@ -51,25 +52,12 @@ fn longest_trial(edit outlook: Outlook, sky: Sky, tolerance: Tolerance) -> Trial
 // Fits a setting to the first `aim` days. It may turn out to last for fewer, or for more.
 fn trial(edit outlook: Outlook, sky: Sky, aim: Size, tolerance: Tolerance) -> Trial {
   // The printer rounds down, so half a second more makes it round to the nearest.
-  setting = fit.closest(outlook.season()[..aim].map(seconds => seconds + 0.5)).setting(aim)
+  units = fit.closest(outlook.season()[..aim].map(seconds => seconds + 0.5)).rounded(aim)
   loop {
-    days = trusted_days(setting, outlook.season(), tolerance)
-    if days < outlook.season().size { return Trial { setting, days } }
+    days = rehearsal.trusted_days(units, outlook.season(), tolerance)
+    if days < outlook.season().size { return Trial { units, days } }
 
     outlook.look_ahead(sky, 2 * days)
-    if days == outlook.season().size { return Trial { setting, days } }
+    if days == outlook.season().size { return Trial { units, days } }
   }
-}
-
-// Rehearses the setting on an engine, which takes in the fit's error, the rounding of the
-// differences and the printer's rounding all at once.
-fn trusted_days(setting: Setting, times: [F64], tolerance: Tolerance) -> Size {
-  var machine = Engine()
-  machine.reset(setting)
-  for day, seconds in times {
-    if (F64(machine.reading()) - seconds).abs() > F64(tolerance) { return day }
-    machine.crank()
-  }
-
-  times.size
 }

@@ -33,13 +33,6 @@ test "a single day takes a single setting" {
   expect steps is [Step { days: 1, action: :reset(_) }]
 }
 
-test "a setting is trusted up to the first day that it would print wrongly" {
-  still = fit.closest([100.5]).setting(1)
-  expect trusted_days(still, [100.0, 102.0, 98.0, 102.01, 100.0], 2) == 3
-  expect trusted_days(still, [97.99], 2) == 0
-  expect trusted_days(still, [100.0, 101.0], 2) == 2
-}
-
 type Hundredths = Int where -9000 <= it <= 9000
 type Span = Int where 0 <= it <= 800
 

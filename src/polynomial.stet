@@ -1,10 +1,16 @@
 // Polynomials in the number of a day, kept the way that the engine wants them: as their value and
 // differences on day 0. Nothing here has to be exact, since the planner tries every proposal.
+import hint
 import math { pi }
-import ./engine { Setting, column_count }
-import ./wheels { Column }
+import ./engine { Units, column_count, units_per_second }
 
 pub type Polynomial { differences: [F64; column_count] }
+
+// The differences of the `flattest` polynomial of each degree.
+type Flats = [[F64; column_count]; column_count]
+
+// They're worked out in advance for stretches of up to two years.
+const flats: List<Flats> = List.filled_by(2 * 366, day_count => flats_for(day_count))
 
 fn Polynomial.constant(value: F64) -> Polynomial {
   var differences = [0.0; column_count]
@@ -63,19 +69,46 @@ fn Polynomial.times_root(self, root: F64) -> Polynomial {
 //
 // Cranking magnifies what's rounded off the seventh difference some 10^14 times in a year. So the
 // highest difference is rounded first, and those below it are moved to cancel most of the damage.
-pub fn Polynomial.setting(self, day_count: Int) -> Setting {
-  scale = F64(engine.units_per_second)
-  var setting = [Column.zero(); column_count], differences = @differences
-  for order in reverse 0..column_count {
-    units = (differences[order] * scale).round()
-    setting[order] = Column.of(units.to_int() else panic("a difference is far more than a day"))
+pub fn Polynomial.rounded(self, day_count: Size) -> Units {
+  if day_count < flats.size {
+    @rounded_by(flats[day_count])
+  } else {
+    @rounded_by(flats_for(day_count))
+  }
+}
 
-    rounding = units / scale - differences[order]
-    flat = flattest(order, day_count)
-    for below in 0..order { differences[below] += rounding * flat.differences[below] }
+fn Polynomial.rounded_by(self, flat: Flats) -> Units {
+  var units = [0; column_count], roundings = [0.0; column_count]
+  for order in reverse 0..column_count {
+    var difference = @differences[order]
+    for above in reverse order + 1..column_count {
+      difference += roundings[above] * flat[above][order]
+    }
+
+    exact = difference * F64(units_per_second)
+    nearest = if order == 0 { exact.round() } else { round_soon(exact) }
+    units[order] = nearest.to_int() else panic("a difference is far more than a day")
+    roundings[order] = engine.in_seconds(nearest) - difference
   }
 
-  setting
+  units
+}
+
+// This is `round`, but its answer comes sooner for a number that's seldom halfway.
+inline fn round_soon(number: F64) -> F64 {
+  even = number.round_half_even()
+  if (number - even).abs() == 0.5 {
+    hint.cold_path()
+    return number.round()
+  }
+
+  even
+}
+
+fn flats_for(day_count: Int) -> Flats {
+  var flat = [[0.0; column_count]; column_count]
+  for degree in 0..column_count { flat[degree] = flattest(degree, day_count).differences }
+  flat
 }
 
 // Of the polynomials of this degree whose highest difference is 1, returns the one that stays

@@ -1,3 +1,6 @@
+import ./plain_polynomial
+import ./wheels { Column }
+
 test "the differences of the cubes, from days out of order" {
   cubes = Polynomial.through([5, 0, 2, 9], [125.0, 0.0, 8.0, 729.0])
   for order, expected in [0.0, 1.0, 6.0, 6.0, 0.0, 0.0, 0.0, 0.0] {
@@ -16,12 +19,11 @@ test "it passes through its points" (numbers: [i16; 8], last: u8) {
 }
 
 test "differences that fit the wheels are set as they are" {
-  setting = Polynomial.through([0, 1, 2], [10.5, 10.25, 11.0]).setting(3)
-  expect setting.map(column => column.value())
+  expect Polynomial.through([0, 1, 2], [10.5, 10.25, 11.0]).rounded(3)
     == [1_050_000_000_000, -25_000_000_000, 100_000_000_000, 0, 0, 0, 0, 0]
 }
 
-fn worst_drift(polynomial: Polynomial, setting: Setting, day_count: Int) -> F64 {
+fn worst_drift(polynomial: Polynomial, setting: engine.Setting, day_count: Int) -> F64 {
   var machine = engine.Engine(), worst = 0.0
   machine.reset(setting)
   for day in 0..day_count {
@@ -36,7 +38,7 @@ test "a setting follows its polynomial for a year, where plain rounding drifts b
   days = [0, 20, 70, 150, 220, 290, 345, 364]
   polynomial =
     Polynomial.through(days, days.map(day => 21_600.0 + 7000.0 * (F64(day) / 58.0).cos()))
-  expect worst_drift(polynomial, polynomial.setting(365), 365) < 0.1
+  expect worst_drift(polynomial, engine.setting_of(polynomial.rounded(365)), 365) < 0.1
 
   var plain = [Column.zero(); column_count]
   for order, difference in polynomial.differences {
@@ -44,4 +46,13 @@ test "a setting follows its polynomial for a year, where plain rounding drifts b
   }
 
   expect worst_drift(polynomial, plain, 365) > 120.0
+}
+
+type Stretch = Int where 8 <= it <= 2000
+
+test "the rounding is the plain version's" (numbers: [i16; 8], day_count: Stretch) {
+  days = List.filled_by(8, at => at * (day_count - 1) / 7)
+  values = numbers.map(number => F64(number) / 3.0)
+  expect engine.setting_of(Polynomial.through(days, values).rounded(day_count))
+    == plain_polynomial.Polynomial.through(days, values).setting(day_count)
 }

@@ -1,0 +1,30 @@
+import arrays
+import ./engine { units_per_second }
+import ./plain_planner
+
+fn expect_as_on_wheels(units: Units, times: [F64], tolerance: Tolerance) {
+  expect trusted_days(units, times, tolerance)
+    == plain_planner.trusted_days(engine.setting_of(units), times, tolerance)
+}
+
+test "a setting is trusted up to the first day that it would print wrongly" {
+  still = [1005 * units_per_second / 10, 0, 0, 0, 0, 0, 0, 0]
+  expect trusted_days(still, [100.0, 102.0, 98.0, 102.01, 100.0], 2) == 3
+  expect trusted_days(still, [97.99], 2) == 0
+  expect trusted_days(still, [100.0, 101.0], 2) == 2
+}
+
+test "a column that overflows goes round, as the wheels do" {
+  climbing = [49_998 * units_per_second, units_per_second, 0, 0, 0, 0, 0, 0]
+  expect trusted_days(climbing, [49_998.0, 49_999.0, -50_000.0, -49_999.0, 0.0], 1) == 4
+  expect trusted_days(climbing, [49_998.0, 49_999.0, 50_000.0], 1) == 2
+}
+
+test "any numbers last as long as they do on the wheels" (units: Units, tolerance: Tolerance) {
+  expect_as_on_wheels(units, List.filled(40, 21_600.0), tolerance)
+}
+
+test "and so do those that drift off slowly" (numbers: [i32; 8], tolerance: u16) {
+  units = arrays.map(numbers, number => Int(number))
+  expect_as_on_wheels(units, List.filled(400, 0.5), Int(tolerance) + 1)
+}
