@@ -23,7 +23,7 @@ pub type Reading = Int where -50_000 <= it < 50_000
 
 pub type Engine { pub readonly columns: Setting }
 
-const one_second = Divisor.of(units_per_second)
+const one_second = Divisor.of_whole(F64(units_per_second))
 
 pub inline fn in_seconds(units: F64) -> F64 { one_second.divide(units) }
 

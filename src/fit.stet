@@ -2,11 +2,12 @@
 //
 // That polynomial is off by the same amount on nine days, above and below in turn, and by no more
 // on any other. So start from a guess at those days, the reference, and keep swapping the worst day
-// into it.
+// into it. Several fits go side by side, one in each lane, and a lane can start anew in any round.
+import cpu/simd512
 import ./engine { column_count }
-import ./polynomial { Polynomial, crowded, divided_differences }
-
-const reference_size = column_count + 1
+import ./polynomial { Polynomial }
+import ./reference { Lane, Polynomials, References, Row, Worst, lanes }
+import ./stretch { Stretch }
 
 // A fit that's within 1% of the best lasts all but about 0.1% as long.
 const good_enough = 1.01
@@ -15,78 +16,61 @@ const negligible = 1e-7
 // Real fits settle in a dozen rounds or so. This stops one that only chases rounding errors.
 const max_rounds = 60
 
-type Reference = [Int; reference_size]
+pub type Fits {
+  stretches: [Stretch; lanes],
+  references: References,
+  candidates: Polynomials = [[0.0; lanes]; column_count],
+  rounds: Row = [0.0; lanes],
+  busy: u8 = 0,  // A bit for each lane that has a fit under way.
+}
 
-// How far a day's value is above a polynomial.
-data Miss { day: Int, by: F64 }
+pub fn Fits.new() -> Fits {
+  Fits { stretches: [Stretch(), Stretch(), Stretch(), Stretch()], references: References() }
+}
 
-// Fits values that are for days 0, 1, 2 and so on.
-pub fn closest(values: [F64]) -> Polynomial {
-  if values.size < reference_size {
-    return Polynomial.through(List.filled_by(values.size, day => day), values)
+pub fn Fits.has_work(self) -> Bool { @busy != 0 }
+
+// Starts to fit values that are for days 0, 1, 2 and so on, with `lift` added to each.
+pub fn Fits.start(edit self, lane: Lane, values: [F64], lift: F64) {
+  require values.size >= reference.size
+
+  @stretches[lane].fill(values, lift)
+  @references.start(lane, values, lift)
+  @rounds[lane] = 0.0
+  @busy |= u8(1) << lane
+}
+
+// The lane's polynomial from the latest round.
+pub inline fn Fits.candidate(self, lane: Lane) -> Polynomial {
+  var differences = [0.0; column_count]
+  for order in 0..column_count { differences[order] = @candidates[order][lane] }
+  Polynomial { differences }
+}
+
+// Takes each fit on by one round, and returns a bit for each lane whose fit has finished in it.
+pub simd fn Fits.round(edit self) -> u8 {
+  simd512.enable()
+  levels = @references.level(edit @candidates)
+
+  // An idle lane is told that its worst day is day 0, with nothing to fit there.
+  var worst = Worst { days: [0.0; lanes], heights: [0.0; lanes], misses: [0.0; lanes] }
+  for lane in 0..lanes {
+    if (@busy >> lane) & 1 == 1 {
+      miss = @stretches[lane].worst_miss(@candidate(lane))
+      (worst.days[lane], worst.misses[lane]) = (F64(miss.day), miss.by)
+      worst.heights[lane] = @stretches[lane].value(miss.day)
+    }
   }
 
-  var reference = first_reference(values.size), rounds = 0
-  loop {
-    (candidate, level) = leveled(reference, values)
-    worst = worst_miss(candidate, values)
-    rounds += 1
-
+  var finished = @references.exchange(levels, worst)
+  for k in 0..lanes { @rounds[k] += 1.0 }
+  for k in 0..lanes {
     // No polynomial can do better than the level.
-    is_settled = worst.by.abs() <= level.abs() * good_enough + negligible
-    if is_settled or rounds == max_rounds or reference.has(worst.day) { return candidate }
-    exchange(edit reference, level, worst)
-  }
-}
-
-// Spreads distinct days over the stretch, more thickly at its ends.
-fn first_reference(day_count: Int) -> Reference {
-  spare = F64(day_count - reference_size)
-  var reference = [0; reference_size]
-  for at in 0..reference_size {
-    offset = (spare * crowded(F64(at) / F64(reference_size - 1))).round()
-    reference[at] = at + (offset.to_int() else panic("an offset is within the stretch"))
+    is_settled = worst.misses[k].abs() <= levels[k].abs() * good_enough + negligible
+    finished |= if is_settled | (@rounds[k] == F64(max_rounds)) { u8(1) << k } else { 0 }
   }
 
-  reference
-}
-
-// Returns the polynomial that misses the reference's days by `level`, `-level`, `level` and so on,
-// and that level.
-fn leveled(reference: Reference, values: [F64]) -> (Polynomial, F64) {
-  heights = reference.map(day => values[day])
-  signs = List.filled_by(reference_size, at => alternating(at))
-
-  // This level cancels the eighth difference, for which the engine has no column.
-  level = divided_differences(reference, heights)[column_count]
-    / divided_differences(reference, signs)[column_count]
-  shifted = List.filled_by(column_count, at => heights[at] - level * signs[at])
-  (Polynomial.through(reference[..column_count], shifted), level)
-}
-
-fn alternating(at: Int) -> F64 {
-  if at % 2 == 0 { 1.0 } else { -1.0 }
-}
-
-fn worst_miss(candidate: Polynomial, values: [F64]) -> Miss {
-  var worst = Miss { day: 0, by: 0.0 }
-  for day, value in values {
-    by = value - candidate.at(day)
-    if by.abs() > worst.by.abs() { worst = Miss { day, by } }
-  }
-
-  worst
-}
-
-// Swaps the worst day into the reference, so that the days stay in order and their misses still
-// alternate.
-fn exchange(edit reference: Reference, level: F64, worst: Miss) {
-  next = reference.count(day => day < worst.day)
-  is_like_next = (alternating(next) * level > 0.0) == (worst.by > 0.0)
-  replaced = if is_like_next { next } else { next - 1 }
-
-  // Beyond either end there's no day to replace, so the one at the other end goes.
-  if replaced < 0 { reference.copy_items(0, 1, reference_size - 1) }
-  if replaced == reference_size { reference.copy_items(1, 0, reference_size - 1) }
-  reference[replaced.clamp(0, reference_size - 1)] = worst.day
+  finished &= @busy
+  @busy &= ~finished
+  finished
 }

@@ -6,6 +6,7 @@ import time
 import ./almanac { Almanac }
 import ./order { Order, Tolerance }
 import ./planner
+import ./reference
 import ./sheet { Contents }
 import ./sheet_reader { SheetReader, Unreadable }
 import ./sky { Sky }
@@ -41,13 +42,17 @@ fn print_planned(latitudes: [Latitude], options: Options, contents: Contents) {
   if last.is_before(first) { fail cli.invalid("brass", "--to is before --from") }
 
   sky = Sky.over(first, last)
-  for at, latitude in latitudes {
-    order = Order { latitude, tolerance: options.tolerance, first, last }
-    book = Almanac.of(planner.plan(order, sky), sky) catch wrong {
-      panic("the planner trusted a setting that's wrong on {wrong.date}")
-    }
+  orders = latitudes.map(latitude => Order { latitude, tolerance: options.tolerance, first, last })
+  var position = 0
+  for batch in orders.chunks(reference.lanes) {
+    for plan in take planner.plans(batch, sky) {
+      book = Almanac.of(plan, sky) catch wrong {
+        panic("the planner trusted a setting that's wrong on {wrong.date}")
+      }
 
-    print_sheet(at, book, contents)
+      print_sheet(position, book, contents)
+      position += 1
+    }
   }
 }
 

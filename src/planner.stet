@@ -1,63 +1,109 @@
 // Decides when the wheels are reset, and to what. Each setting is kept for as long as possible.
-import ./engine { Units }
-import ./fit
-import ./order { Order, Tolerance }
+import ./engine { Units, column_count }
+import ./fit { Fits }
+import ./order { Order }
 import ./outlook { Outlook }
 import ./plan { Plan, Step }
+import ./polynomial { Polynomial }
+import ./reference { Lane }
 import ./rehearsal
 import ./sky { Sky }
+
+// The printer rounds down, so half a second more makes it round to the nearest.
+const half_second = 0.5
 
 // A setting, and how many days it can be trusted for.
 data Trial { units: Units, days: Size }
 
-// The sky has to cover the order's dates.
-pub fn plan(order: Order, sky: Sky) -> Plan {
-  var steps = List<Step>(), outlook = Outlook(order, sky)
-  while not outlook.is_finished() {
-    step = if outlook.polar() is some(polar) {
-      outlook.look_ahead(sky, 366)  // No season without a sunrise lasts for a year.
-      Step { days: outlook.season().size, action: :mark(polar) }
-    } else {
-      best = longest_trial(edit outlook, sky, order.tolerance)
-      Step { days: best.days, action: :reset(engine.setting_of(best.units)) }
+const no_trial = Trial { units: [0; column_count], days: 0 }
+
+// A plan in the making. For each setting, it doubles the stretch that's fitted until a setting
+// fails to last through it, and then bisects.
+type Draft {
+  order: Order,
+  outlook: Outlook,
+  steps: List<Step>,
+  best: Trial = no_trial,             // The best setting so far for the outlook's day.
+  failed_aim: Int = Int.max_value(),  // The shortest stretch that a setting hasn't lasted through.
+  aim: Size = 0,                      // The stretch that's being fitted.
+}
+
+// Plans up to one order for each of the fit's lanes. The sky has to cover their dates.
+pub fn plans(orders: [Order], sky: Sky) -> List<Plan> {
+  require orders.size <= reference.lanes
+
+  var drafts = orders.map(order => Draft { order, outlook: Outlook(order, sky), steps: [] })
+  var fits = Fits()
+  for lane in 0..drafts.size { drafts[lane].start_fit(sky, edit fits, lane) }
+  while fits.has_work() {
+    var finished = fits.round()
+    while finished != 0 {
+      lane = finished.trailing_zeros()
+      finished &= finished - 1
+      drafts[lane].rehearse(sky, fits.candidate(lane))
+      drafts[lane].start_fit(sky, edit fits, lane)
+    }
+  }
+
+  var made = List<Plan>()
+  for draft in take drafts {
+    made.push(Plan { order: draft.order, steps: take draft.steps })
+  }
+
+  made
+}
+
+// Goes on until there's a fit to wait for, or the plan is complete.
+fn Draft.start_fit(edit self, sky: Sky, edit fits: Fits, lane: Lane) {
+  while not @outlook.is_finished() {
+    if @outlook.polar() is some(polar) {
+      @outlook.look_ahead(sky, 366)  // No season without a sunrise lasts for a year.
+      @add_step(sky, Step { days: @outlook.season().size, action: :mark(polar) })
+      continue
     }
 
-    steps.push(step)
-    outlook.advance(sky, step.days)
-  }
+    @aim = @next_aim(sky) else {
+      @add_step(sky, Step { days: @best.days, action: :reset(engine.setting_of(@best.units)) })
+      continue
+    }
 
-  Plan { order, steps }
-}
+    if @aim >= reference.size {
+      return fits.start(lane, @outlook.season()[..@aim], half_second)
+    }
 
-// Doubles the stretch that's fitted until a setting fails to last through it, and then bisects.
-fn longest_trial(edit outlook: Outlook, sky: Sky, tolerance: Tolerance) -> Trial {
-  outlook.look_ahead(sky, engine.column_count)
-  var best = trial(edit outlook, sky, min(engine.column_count, outlook.season().size), tolerance)
-  if best.days == 0 { panic("eight columns can hold any eight days") }
-
-  var failed_aim = Int.max_value()
-  loop {
-    // An end of the season that's further off than this makes no difference to the aim.
-    outlook.look_ahead(sky, 3 * best.days)
-    too_long = min(failed_aim, outlook.season().size + 1)
-    if best.days + 1 >= too_long { return best }
-
-    aim = min(2 * best.days, (best.days + too_long) / 2)
-    tried = trial(edit outlook, sky, aim, tolerance)
-    if tried.days < aim { failed_aim = aim }
-    if tried.days > best.days { best = tried }
+    @rehearse(sky, Polynomial.through(@outlook.season()[..@aim], half_second))
   }
 }
 
-// Fits a setting to the first `aim` days. It may turn out to last for fewer, or for more.
-fn trial(edit outlook: Outlook, sky: Sky, aim: Size, tolerance: Tolerance) -> Trial {
-  // The printer rounds down, so half a second more makes it round to the nearest.
-  units = fit.closest(outlook.season()[..aim].map(seconds => seconds + 0.5)).rounded(aim)
-  loop {
-    days = rehearsal.trusted_days(units, outlook.season(), tolerance)
-    if days < outlook.season().size { return Trial { units, days } }
+// Returns none if no setting is left to try.
+fn Draft.next_aim(edit self, sky: Sky) -> Size? {
+  // An end of the season that's further off than this makes no difference to the aim.
+  @outlook.look_ahead(sky, max(3 * @best.days, column_count))
+  if @best.days == 0 { return min(column_count, @outlook.season().size) }
 
-    outlook.look_ahead(sky, 2 * days)
-    if days == outlook.season().size { return Trial { units, days } }
+  too_long = min(@failed_aim, @outlook.season().size + 1)
+  if @best.days + 1 >= too_long { return none }
+  min(2 * @best.days, (@best.days + too_long) / 2)
+}
+
+// Tries the polynomial that was fitted to the aim. It may last for fewer days, or for more.
+fn Draft.rehearse(edit self, sky: Sky, fitted: Polynomial) {
+  units = fitted.rounded(@aim)
+  var days = rehearsal.trusted_days(units, @outlook.season(), @order.tolerance)
+  while days == @outlook.season().size {
+    @outlook.look_ahead(sky, 2 * days)
+    if days == @outlook.season().size { break }
+    days = rehearsal.trusted_days(units, @outlook.season(), @order.tolerance)
   }
+
+  is_first = @best.days == 0
+  if is_first and days == 0 { panic("eight columns can hold any eight days") }
+  if days < @aim and not is_first { @failed_aim = @aim }
+  if days > @best.days { @best = Trial { units, days } }
+}
+
+fn Draft.add_step(edit self, sky: Sky, step: Step) {
+  @steps.push(step)
+  @outlook.advance(sky, step.days)
+  (@best, @failed_aim) = (no_trial, Int.max_value())
 }

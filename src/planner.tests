@@ -1,4 +1,5 @@
 import time
+import ./order { Tolerance }
 import ./plain_planner
 import ./samples { date, planned, years_from_2027 }
 import ./sun { Latitude }
@@ -50,4 +51,11 @@ test "the plans are the plain planner's, anywhere and at any time" (
 test "and over more years than are worked out at once" {
   order = years_from_2027(13, each(0.0, 65.7, -78.2), each(1, 30, 2500, 9000))
   expect planned(order) == plain_planner.plan(order)
+}
+
+test "latitudes that are planned together get the plans that they would alone" {
+  tolerance = each(1, 30)
+  orders = [35.0, 90.0, -66.5, 78.2].map(latitude => years_from_2027(3, latitude, tolerance))
+  sky = Sky.over(date("2020-01-01"), date("2030-12-31"))
+  expect plans(orders, sky) == orders.map(order => plain_planner.plan(order))
 }

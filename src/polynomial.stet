@@ -1,10 +1,11 @@
 // Polynomials in the number of a day, kept the way that the engine wants them: as their value and
-// differences on day 0. Nothing here has to be exact, since the planner tries every proposal.
+// differences on day 0. Nothing here has to be exact, since the planner tries every proposal. But
+// the last bit of a float can change the wheels on a sheet, so don't regroup the arithmetic.
 import hint
 import math { pi }
 import ./engine { Units, column_count, units_per_second }
 
-pub type Polynomial { differences: [F64; column_count] }
+pub data Polynomial { differences: [F64; column_count] }
 
 // The differences of the `flattest` polynomial of each degree.
 type Flats = [[F64; column_count]; column_count]
@@ -18,41 +19,43 @@ fn Polynomial.constant(value: F64) -> Polynomial {
   Polynomial { differences }
 }
 
-// Returns the polynomial of least degree that has these values on these distinct days.
-pub fn Polynomial.through(days: [Int], values: [F64]) -> Polynomial {
-  require days.size == values.size, days.size <= column_count
+// Returns the polynomial of least degree that has these values on days 0, 1, 2 and so on, with
+// `lift` added to each.
+pub fn Polynomial.through(values: [F64], lift: F64) -> Polynomial {
+  require values.size <= column_count
+
+  // These become the coefficients of Newton's form.
+  var found = [0.0; column_count]
+  for day, value in values { found[day] = value + lift }
+  for order in 1..values.size {
+    for day in reverse order..values.size {
+      found[day] = (found[day] - found[day - 1]) / F64(order)
+    }
+  }
 
   var polynomial = Polynomial.constant(0.0)
-  for at, coefficient in reverse divided_differences(days, values) {
-    polynomial = polynomial.times_root(F64(days[at]))
-    polynomial.differences[0] += coefficient
+  for day in reverse 0..values.size {
+    polynomial = polynomial.times_root(F64(day))
+    polynomial.differences[0] += found[day]
   }
 
   polynomial
 }
 
-// Returns the coefficients of Newton's form of the polynomial through the points.
-pub fn divided_differences(days: [Int], values: [F64]) -> List<F64> {
-  require days.size == values.size
+pub inline fn Polynomial.at(self, day: F64) -> F64 { @by_factors(order => factor(order, day)) }
 
-  var found = copy values
-  for order in 1..days.size {
-    for at in reverse order..days.size {
-      found[at] = (found[at] - found[at - 1]) / F64(days[at] - days[at - order])
-    }
-  }
-
-  found
-}
-
-pub fn Polynomial.at(self, day: Int) -> F64 {
-  var total = 0.0
-  for order in reverse 0..column_count {
-    total = @differences[order] + total * (F64(day - order) * (1.0 / F64(order + 1)))
+// The value on a day, from a function that gives that day's `factor` for each order.
+pub inline fn Polynomial.by_factors(self, factor_for: fn(Int) -> F64) -> F64 {
+  var total = @differences[column_count - 1]
+  for order in reverse 0..column_count - 1 {
+    total = @differences[order] + total * factor_for(order)
   }
 
   total
 }
+
+// On this day, how many times more the next difference counts than this one does.
+pub inline fn factor(order: Int, day: F64) -> F64 { (day - F64(order)) * (1.0 / F64(order + 1)) }
 
 // Multiplies by (day - root). The last column has to be free to take the higher degree.
 fn Polynomial.times_root(self, root: F64) -> Polynomial {

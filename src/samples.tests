@@ -13,7 +13,9 @@ pub fn years_from_2027(years: Int, latitude: Latitude, tolerance: Tolerance) -> 
   Order { latitude, tolerance, first: date("2027-01-01"), last: date("{2026 + years}-12-31") }
 }
 
-pub fn planned(order: Order) -> Plan { planner.plan(order, Sky.over(order.first, order.last)) }
+pub fn planned(order: Order) -> Plan {
+  planner.plans([order], Sky.over(order.first, order.last))[0]
+}
 
 pub fn checked(whole: Plan) -> Almanac {
   Almanac.of(whole, Sky.over(whole.order.first, whole.order.last))
