@@ -1,28 +1,39 @@
 // Carries out a plan on a fresh engine, and checks the table against the model. This is the only
 // way to get an Almanac, and only an Almanac's table is ever printed.
+import parallel
 import time
+import cpu/simd512
 import ./engine { Engine, Reading }
 import ./order { Order, Tolerance }
 import ./plan { Plan, Step }
-import ./sky { Sky, unpacked }
+import ./sky { Packed, Sky }
 import ./sun { Polar, Sunrise }
 
-// The model is asked for this many days at a time.
-const batch_days = 1024
+// A core checks this many days at a time.
+const batch_days = 2048
+
+// A core cranks whole steps, until it has at least this many days.
+const part_days = 16_384
 
 pub type Entry = printed(Reading) | marked(Polar)
 
+// An Entry as one number: its reading, or else one of the two numbers after the largest reading.
+pub type PackedEntry = i32
+
+const midnight_sun = 50_000
+const polar_night = 50_001
+
 // There's an entry for each day of the plan's order.
-pub type Almanac { pub readonly plan: Plan, pub readonly entries: List<Entry> }
+pub type Almanac { pub readonly plan: Plan, pub readonly entries: List<PackedEntry> }
   tested claim is_true_to_model(@entries, @plan.order)
 
 // The first day on which a plan's table disagrees with the model.
 pub data WrongEntry { date: time.Date }
 
-spec fn is_true_to_model(entries: [Entry], order: Order) -> Bool {
+spec fn is_true_to_model(entries: [PackedEntry], order: Order) -> Bool {
   first = order.first.day_number()
   entries.size == order.last.day_number() - first + 1 and every at in 0..entries.size {
-    agrees(entries[at], sun.sunrise(order.latitude, first + at), order.tolerance)
+    agrees(entry_of(entries[at]), sun.sunrise(order.latitude, first + at), order.tolerance)
   }
 }
 
@@ -35,40 +46,79 @@ pub fn Almanac.of(take plan: Plan, sky: Sky) -> Almanac {
   order = plan.order
   if entries.size != order.day_count() { panic("a plan's steps cover its order") }
 
-  first = order.first.day_number()
-  var sunrises = List.filled(min(batch_days, entries.size), 0.0)
-  for start in 0..entries.size by batch_days {
-    count = min(batch_days, entries.size - start)
-    sky.find_sunrises(order.latitude, first + start, edit sunrises[..count])
-    for at in 0..count {
-      if not agrees(entries[start + at], unpacked(sunrises[at]), order.tolerance) {
-        fail WrongEntry { date: time.Date.from_day_number(first + start + at) }
-      }
-    }
-  }
+  parallel.each_index(entries.size.ceil_div(batch_days), batch => {
+    start = batch * batch_days
+    check(entries[start..min(start + batch_days, entries.size)], start, order, sky)
+  })
 
   Almanac { plan, entries }
 }
 
-// Does what the operator does, knowing nothing of the sun.
-fn cranked(steps: [Step]) -> List<Entry> {
-  var machine = Engine(), entries = List<Entry>()
-  for step in steps {
-    match step.action {
-      :mark(polar) => entries.grow_by(step.days, :marked(polar))
-      :reset(setting) => {
-        machine.reset(setting)
-        for _ in 0..step.days {
-          entries.push(:printed(machine.reading()))
-          machine.crank()
-        }
-      }
+pub inline fn entry_of(packed: PackedEntry) -> Entry {
+  if packed == midnight_sun { return :marked(:midnight_sun) }
+  if packed == polar_night { :marked(:polar_night) } else { :printed(packed) }
+}
+
+// Does what the operator does, knowing nothing of the sun. A reset leaves nothing of the work
+// before it, so each core can take some of the steps to an engine of its own.
+fn cranked(steps: [Step]) -> List<PackedEntry> {
+  var first_steps: List<Int> = [0], first_days: List<Int> = [0], day_count = 0
+  for at, step in steps {
+    day_count += step.days
+    if day_count - first_days[first_days.size - 1] >= part_days or at == steps.size - 1 {
+      first_steps.push(at + 1)
+      first_days.push(day_count)
     }
   }
+
+  var entries = List.filled(day_count, i32(0))
+  parallel.parts(edit entries, first_days, (part, edit days) => {
+    carry_out(steps[first_steps[part]..first_steps[part + 1]], edit days)
+  })
 
   entries
 }
 
+fn carry_out(steps: [Step], edit entries: [PackedEntry]) {
+  var machine = Engine(), done = 0
+  for step in steps {
+    edit days = entries[done..done + step.days]
+    match step.action {
+      :mark(:midnight_sun) => days.fill(midnight_sun)
+      :mark(:polar_night) => days.fill(polar_night)
+      :reset(setting) => {
+        machine.reset(setting)
+        machine.print_and_crank(edit days)
+      }
+    }
+
+    done += step.days
+  }
+}
+
+// Compares entries with the model. `start` is how many of the order's days come before them.
+simd fn check(entries: [PackedEntry], start: Size, order: Order, sky: Sky) {
+  require entries.size <= batch_days
+
+  simd512.enable()
+  first = order.first.day_number() + start
+  var sunrises = [0.0; batch_days]
+  sky.find_sunrises(order.latitude, first, edit sunrises[..entries.size])
+  for at, entry in entries {
+    if not agrees_packed(entry, sunrises[at], order.tolerance) {
+      fail WrongEntry { date: time.Date.from_day_number(first + at) }
+    }
+  }
+}
+
+// This is `agrees` with no branches. No reading is within any tolerance of an infinity.
+inline fn agrees_packed(entry: PackedEntry, model: Packed, tolerance: Tolerance) -> Bool {
+  ((entry < midnight_sun) & ((F64(entry) - model).abs() <= F64(tolerance)))
+    | ((entry == midnight_sun) & (model == sky.packed(:never_rises(:midnight_sun))))
+    | ((entry == polar_night) & (model == sky.packed(:never_rises(:polar_night))))
+}
+
+// The rule that `agrees_packed` applies.
 fn agrees(entry: Entry, model: Sunrise, tolerance: Tolerance) -> Bool {
   // Nobody is sent out for a sunrise that doesn't come, or told that there's none when there is.
   claim if result { (entry is :printed(_)) == (model is :at(_)) }

@@ -47,3 +47,26 @@ test "a mark on a day with a sunrise is refused, and so is a time in the polar n
     one_step(years_from_2027(1, 90.0, 100_000), :reset([Column.zero(); 8]))
   ) fails WrongEntry { .. }
 }
+
+test "packed entries agree just as the plain ones do" (any: Reading, tolerance: Tolerance) {
+  entry = i32(each(any, 100, 49_999, -50_000, midnight_sun, polar_night))
+  model: Sunrise = each(
+    :at(130.0),
+    :at(F64(entry) - F64(tolerance)),
+    :at(F64(entry) + F64(tolerance) + 0.001),
+    :at(F64.nan()),
+    :never_rises(:midnight_sun),
+    :never_rises(:polar_night),
+  )
+
+  expect agrees_packed(entry, sky.packed(model), tolerance)
+    == agrees(entry_of(entry), model, tolerance)
+}
+
+test "of several wrong days in a long table, the first is the one that's named" {
+  var steps = planned(years_from_2027(50, 0.0, 600)).steps
+  for at in [10, steps.size - 1] { steps[at].action = :mark(:polar_night) }
+  whole = Plan { order: years_from_2027(50, 0.0, 600), steps }
+  expect checked(whole) fails WrongEntry { date: wrong }
+    and time.days_between(whole.order.first, wrong) == steps[..10].sum(step => step.days)
+}

@@ -3,10 +3,11 @@
 // Column 0 holds a time in seconds, column 1 holds its change from one day to the next, column 2
 // the change in that change, and so on. So it tabulates any polynomial up to the seventh degree.
 import arrays
+import cpu/simd512
 import ./division { Divisor }
-import ./wheels { Column }
+import ./wheels { Bank, Column }
 
-pub const column_count = 8
+pub const column_count = wheels.bank_size
 
 // Each column has this many wheels after the decimal point, which leaves five before it.
 pub const fraction_wheels = 11
@@ -21,7 +22,7 @@ pub type Units = [Int; column_count]
 // A whole number of seconds, as the five wheels before the point can show.
 pub type Reading = Int where -50_000 <= it < 50_000
 
-pub type Engine { pub readonly columns: Setting }
+pub type Engine { pub readonly bank: Bank }
 
 const one_second = Divisor.of_whole(F64(units_per_second))
 
@@ -29,31 +30,35 @@ pub inline fn in_seconds(units: F64) -> F64 { one_second.divide(units) }
 
 pub fn setting_of(units: Units) -> Setting { arrays.map(units, number => Column.of(number)) }
 
-pub fn Engine.new() -> Engine { Engine { columns: [Column.zero(); column_count] } }
+pub fn Engine.new() -> Engine { Engine { bank: Bank.of([Column.zero(); column_count]) } }
 
 pub fn Engine.reset(edit self, setting: Setting) {
   // Nothing is left over from the work before.
-  claim @columns == setting
+  tested claim every at in 0..column_count { @bank.column(at) == setting[at] }
 
-  @columns = setting
+  @bank = Bank.of(setting)
 }
 
 // Adds to each column the number that the next one held before this turn.
-pub fn Engine.crank(edit self) {
-  claim every at in 0..column_count - 1 {
-    @columns[at].digits()
-      == ((old @columns)[at].digits() + (old @columns)[at + 1].digits()) % wheels.modulus
+pub inline fn Engine.crank(edit self) {
+  tested claim every at in 0..column_count - 1 {
+    wheels.is_sum(@bank.column(at), (old @bank).column(at), (old @bank).column(at + 1))
   }
 
-  claim @columns[column_count - 1] == (old @columns)[column_count - 1]
+  tested claim @bank.column(column_count - 1) == (old @bank).column(column_count - 1)
 
-  for at in 0..column_count - 1 { @columns[at] = @columns[at].plus(@columns[at + 1]) }
+  @bank.add_neighbors()
 }
 
 // What the printer prints. It's only joined to the wheels before column 0's point, so it rounds
 // down.
-pub fn Engine.reading(self) -> Reading { reading_of(@columns[0].value()) }
+pub inline fn Engine.reading(self) -> Reading { @bank.column(0).top_five() }
 
-pub inline fn reading_of(value: wheels.Value) -> Reading {
-  (value + wheels.modulus / 2) / units_per_second - 50_000
+// For each day, prints a reading and then turns the crank.
+pub simd fn Engine.print_and_crank(edit self, edit readings: [i32]) {
+  simd512.enable()
+  for edit reading in readings {
+    reading = i32(@reading())
+    @crank()
+  }
 }

@@ -43,7 +43,14 @@ test "cranking agrees with a table of integers" (start: [wheels.Value; 8], turns
     engine.crank()
     numbers = List.filled_by(8, at => (numbers[at] + (numbers.get(at + 1) else 0)) % 10.pow(16))
     for at in 0..8 {
-      expect engine.columns[at].digits() == numbers[at].floor_mod(10.pow(16))
+      expect engine.bank.column(at).digits() == numbers[at].floor_mod(10.pow(16))
     }
   }
+}
+
+test "a run of days prints what one day at a time does" (start: [wheels.Value; 8], days: u8) {
+  differences = start.map(value => Int(value))
+  var engine = engine_set_to(differences), printed = List.filled(days, i32(0))
+  engine.print_and_crank(edit printed)
+  expect printed.map(reading => Int(reading)) == readings(differences, days)
 }

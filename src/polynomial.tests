@@ -42,7 +42,7 @@ fn worst_drift(polynomial: Polynomial, setting: engine.Setting, day_count: Int) 
   var machine = engine.Engine(), worst = 0.0
   machine.reset(setting)
   for day in 0..day_count {
-    worst = max(worst, (F64(machine.columns[0].value()) / 1e11 - polynomial.at(F64(day))).abs())
+    worst = max(worst, (F64(machine.bank.column(0).value()) / 1e11 - polynomial.at(F64(day))).abs())
     machine.crank()
   }
 

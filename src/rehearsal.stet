@@ -19,7 +19,7 @@ pub fn trusted_days(units: Units, times: [F64], tolerance: Tolerance) -> Size {
   var columns = units
   for day, seconds in times {
     value = Value.of(columns[0]) else return trusted_on_wheels(units, times, tolerance)
-    if is_wrong(engine.reading_of(value), seconds, tolerance) { return day }
+    if is_wrong(reading_of(value), seconds, tolerance) { return day }
     columns = [
       columns[0] +% columns[1],
       columns[1] +% columns[2],
@@ -33,6 +33,11 @@ pub fn trusted_days(units: Units, times: [F64], tolerance: Tolerance) -> Size {
   }
 
   times.size
+}
+
+// Rounds down, as the printer does.
+fn reading_of(value: Value) -> Reading {
+  (value + wheels.modulus / 2) / engine.units_per_second - 50_000
 }
 
 fn is_wrong(reading: Reading, seconds: F64, tolerance: Tolerance) -> Bool {

@@ -22,7 +22,7 @@ pub fn text(book: Almanac, contents: Contents) -> Text {
 
     if contents == :instructions_and_table {
       for at in done..done + step.days {
-        add_row(edit out, time.Date.from_day_number(first + at), book.entries[at])
+        add_row(edit out, time.Date.from_day_number(first + at), almanac.entry_of(book.entries[at]))
       }
     }
 

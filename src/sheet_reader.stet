@@ -71,7 +71,11 @@ fn SheetReader.read_step(edit self, date: time.Date, days_left: Int) -> Step {
     if line.says(sheet.instruction(date, marking)) { return marking }
   }
 
-  line.must_say(sheet.instruction(date, Step { days, action: :reset(engine.Engine().columns) }))
+  line.must_say(sheet.instruction(date, Step {
+    days,
+    action: :reset([Column.zero(); column_count]),
+  }))
+
   Step { days, action: :reset(@read_setting()) }
 }
 

@@ -68,24 +68,81 @@ pub fn Column.value(self) -> Value {
   if digits < modulus / 2 { digits } else { digits - modulus }
 }
 
-// Adds in three motions, each of which moves all the wheels at once. No carry waits for another.
-pub fn Column.plus(self, other: Column) -> Column {
-  claim if Value.of(@value() + other.value()) is some(exact) { result.value() == exact }
-  claim result.digits() == (@digits() + other.digits()) % modulus
+// The number that the top five wheels stand for by themselves.
+pub inline fn Column.top_five(self) -> i32 {
+  tested claim result == @value().floor_div(modulus / 100_000)
 
-  (turned, warned) = turn_without_carrying(@wheels, other.wheels)
+  top = i32(@wheels >> 44)
+  pairs = (top & 0xF_0F0F) + ((top >> 4) & 0x0F0F) * 10
+  digits = (pairs & 0xFF) + ((pairs >> 8) & 0xFF) * 100 + (pairs >> 16) * 10_000
+  if digits < 50_000 { digits } else { digits - 100_000 }
+}
+
+pub const bank_size = 8
+
+// Columns side by side, as one vector holds them.
+pub type Bank { columns: [u64; bank_size] }
+  tested claim every at in 0..bank_size { is_decimal(@columns[at]) }
+
+pub inline fn Bank.of(columns: [Column; bank_size]) -> Bank {
+  tested claim every at in 0..bank_size { result.column(at) == columns[at] }
+
+  var words = [u64(0); bank_size]
+  for at in 0..bank_size { words[at] = columns[at].wheels }
+  Bank { columns: words }
+}
+
+pub inline fn Bank.column(self, at: Int) -> Column {
+  require 0 <= at < bank_size
+
+  Column { wheels: @columns[at] }
+}
+
+// Adds to each column what the next one holds, all at once. The last has zero added.
+pub inline fn Bank.add_neighbors(edit self) {
+  tested claim every at in 0..bank_size - 1 {
+    is_sum(@column(at), (old self).column(at), (old self).column(at + 1))
+  }
+
+  tested claim @column(bank_size - 1) == (old self).column(bank_size - 1)
+
+  var addends = [u64(0); bank_size]
+  for at in 0..bank_size {
+    addends[at] = if at == bank_size - 1 { 0 } else { @columns[(at + 1) % bank_size] }
+  }
+
+  for at in 0..bank_size { @columns[at] = sum_of(@columns[at], addends[at]) }
+}
+
+// Whether it's the integers' sum, if that fits on the wheels, and in any case its last digits.
+pub spec fn is_sum(sum: Column, a: Column, b: Column) -> Bool {
+  sum.digits() == (a.digits() + b.digits()) % modulus
+    and (Value.of(a.value() + b.value()) is none or sum.value() == a.value() + b.value())
+}
+
+// Adds in three motions, each of which moves all the wheels at once. No carry waits for another.
+//
+// Vectors have no quick way to multiply or to test for overflow, so here and below the products are
+// shifts and the sums wrap. The claims show that nothing is lost but the top wheel's carry.
+inline fn sum_of(a: u64, b: u64) -> u64 {
+  proved require is_decimal(a), is_decimal(b)
+  tested claim is_decimal(result)
+  tested claim spelled_from(result, 0) == (spelled_from(a, 0) + spelled_from(b, 0)) % modulus
+
+  (turned, warned) = turn_without_carrying(a, b)
   nines = turned & (turned >> 3) & ones
   carried = anticipate_carries(warned, nines)
 
-  // A nine that's carried into comes round to zero.
-  sum = turned + carried - (carried & nines) * 10
+  // A nine that's carried into comes round to zero, by losing ten.
+  wrapped = carried & nines
+  sum = turned +% carried -% ((wrapped <<% 3) | (wrapped <<% 1))
 
-  spec passed_on = warned | (carried & nines)
+  spec passed_on = warned | wrapped
   prove carried == passed_on <<% 4 by bits
-  prove every place in 0..16 { adds_at(place, @wheels, other.wheels, sum, passed_on) } by bits
-  proof places_add_up(@wheels, other.wheels, sum, passed_on)
+  prove every place in 0..16 { adds_at(place, a, b, sum, passed_on) } by bits
+  proof places_add_up(a, b, sum, passed_on)
   prove is_decimal(sum) by bits
-  Column { wheels: sum }
+  sum
 }
 
 // The school rule for one place, where `passed_on` is the set of wheels that carry to the next.
@@ -106,19 +163,20 @@ proof fn places_add_up(a: u64, b: u64, sum: u64, passed_on: u64) {
 
 // Turns each wheel on by the digit beside it. Returns the wheels, and the set of those that passed
 // from nine to zero, which Babbage called warned.
-fn turn_without_carrying(wheels: u64, by: u64) -> (u64, u64) {
+inline fn turn_without_carrying(wheels: u64, by: u64) -> (u64, u64) {
   // With six added, a nibble overflows just when its wheel passes nine. The top bits are added
   // apart from the rest, so that the overflow doesn't reach the next nibble.
-  biased = wheels + 6 * ones
-  sums = ((biased & (7 * ones)) + (by & (7 * ones))) ^ ((biased ^ by) & (8 * ones))
+  biased = wheels +% 6 * ones
+  sums = ((biased & (7 * ones)) +% (by & (7 * ones))) ^ ((biased ^ by) & (8 * ones))
   warned = (((biased & by) | ((biased | by) & ~sums)) >> 3) & ones
-  (sums - (warned ^ ones) * 6, warned)
+  unwarned = warned ^ ones
+  (sums -% ((unwarned <<% 2) | (unwarned <<% 1)), warned)
 }
 
 // Returns the set of wheels that get a carry: each one above a warned wheel, and each one that's
 // joined to such a wheel by an unbroken run of nines.
-fn anticipate_carries(warned: u64, nines: u64) -> u64 {
+inline fn anticipate_carries(warned: u64, nines: u64) -> u64 {
   // A run of nines becomes a run of set bits, and a bit that's added at its foot flips them all.
-  runs = nines * 15
+  runs = (nines <<% 4) -% nines
   ((runs +% (warned <<% 4)) ^ runs) & ones
 }

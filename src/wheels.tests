@@ -26,6 +26,12 @@ fn ripple_sum(a: u64, b: u64) -> u64 {
   sum
 }
 
+fn Column.plus(self, other: Column) -> Column {
+  var bank = Bank.of([other, other, other, self, other, other, other, other])
+  bank.add_neighbors()
+  bank.column(3)
+}
+
 fn expect_right_sum(a: Int, b: Int) {
   sum = Column.of(a).plus(Column.of(b))
   expect sum.wheels == ripple_sum(Column.of(a).wheels, Column.of(b).wheels)
@@ -42,6 +48,11 @@ test "a negative number is held as its ten's complement" {
 }
 
 test "a column reads as it was set" (number: Value) { expect Column.of(number).value() == number }
+
+test "the top five wheels round down" (any: Value) {
+  number = each(any, 0, -1, 99_999_999_999, 100_000_000_000, modulus / 2 - 1, -modulus / 2)
+  expect Column.of(number).top_five() == number.floor_div(100_000_000_000)
+}
 
 test "a sum is the integers' sum" (a: Value, b: Value) { expect_right_sum(a, b) }
 
