@@ -6,6 +6,7 @@ import time
 import ./almanac { Almanac }
 import ./order { Order, Tolerance }
 import ./planner
+import ./printer { Printer }
 import ./reference
 import ./sheet { Contents }
 import ./sheet_reader { SheetReader, Unreadable }
@@ -43,17 +44,18 @@ fn print_planned(latitudes: [Latitude], options: Options, contents: Contents) {
 
   sky = Sky.over(first, last)
   orders = latitudes.map(latitude => Order { latitude, tolerance: options.tolerance, first, last })
-  var position = 0
+  var printer = Printer(contents)
   for batch in orders.chunks(reference.lanes) {
     for plan in take planner.plans(batch, sky) {
       book = Almanac.of(plan, sky) catch wrong {
         panic("the planner trusted a setting that's wrong on {wrong.date}")
       }
 
-      print_sheet(position, book, contents)
-      position += 1
+      printer.print(book, write)
     }
   }
+
+  printer.finish(write)
 }
 
 fn print_followed(path: Path?) {
@@ -64,20 +66,24 @@ fn print_followed(path: Path?) {
 
   plans = reader.plans() catch e { fail Refusal.bad_input(describe(e)) }
   var sky = Sky.over(plans[0].order.first, plans[0].order.last)
-  for at, plan in plans {
+  var printer = Printer(:instructions_and_table)
+  for plan in plans {
     if not sky.covers(plan.order.first, plan.order.last) {
       sky = Sky.over(plan.order.first, plan.order.last)
     }
 
     book = Almanac.of(plan, sky) catch wrong {
+      printer.finish(write)
       fail Refusal.wrong_table(
         "at latitude {plan.order.latitude}, the entry for {wrong.date}"
           + " would not be within {plan.order.tolerance} s of the model"
       )
     }
 
-    print_sheet(at, book, :instructions_and_table)
+    printer.print(book, write)
   }
+
+  printer.finish(write)
 }
 
 fn describe(problem: Unreadable) -> Text {
@@ -85,12 +91,7 @@ fn describe(problem: Unreadable) -> Text {
   "{place}: expected {problem.expected}"
 }
 
-fn print_sheet(position: Int, book: Almanac, contents: Contents) {
-  io.with_stdout(add => {
-    if position > 0 { add("\n") }
-    add(sheet.text(book, contents))
-  })
-}
+fn write(text: [u8]) { io.with_stdout(add => add(text)) }
 
 fn run() {
   match cli.read<Command>("brass") {

@@ -4,6 +4,8 @@ import ./almanac { Almanac }
 import ./order { Order, Tolerance }
 import ./plan { Plan }
 import ./planner
+import ./printer { Printer }
+import ./sheet { Contents }
 import ./sky { Sky }
 import ./sun { Latitude }
 
@@ -19,4 +21,11 @@ pub fn planned(order: Order) -> Plan {
 
 pub fn checked(whole: Plan) -> Almanac {
   Almanac.of(whole, Sky.over(whole.order.first, whole.order.last))
+}
+
+pub fn printed(books: [Almanac], contents: Contents) -> Text {
+  var printer = Printer(contents), out = List<u8>()
+  for book in books { printer.print(book, page => out.extend(page)) }
+  printer.finish(page => out.extend(page))
+  out.into_text() else panic("a sheet is text")
 }

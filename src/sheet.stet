@@ -1,74 +1,54 @@
-// The printed sheet for one latitude: a heading, and then each instruction above the rows that it
-// produces.
+// The wording of the printed sheet for one latitude: a heading, and then each instruction above the
+// rows that it produces. Nothing here adds the end of a line.
 import time
-import ./almanac { Almanac, Entry }
 import ./engine
-import ./plan { Plan, Step }
+import ./numerals
+import ./plan { Days, Plan }
 import ./sun { Polar }
 import ./wheels { Column }
 
-const seconds_per_day = 86_400
-
 pub type Contents = instructions | instructions_and_table
-
-pub fn text(book: Almanac, contents: Contents) -> Text {
-  first = book.plan.order.first.day_number()
-  var out = "{heading(book.plan)}\n", done = 0
-  for step in book.plan.steps {
-    out.add("\n{instruction(time.Date.from_day_number(first + done), step)}\n")
-    if step.action is :reset(setting) {
-      for at, column in setting { out.add("{column_line(at, column)}\n") }
-    }
-
-    if contents == :instructions_and_table {
-      for at in done..done + step.days {
-        add_row(edit out, time.Date.from_day_number(first + at), almanac.entry_of(book.entries[at]))
-      }
-    }
-
-    done += step.days
-  }
-
-  out
-}
 
 pub fn heading(whole: Plan) -> Text {
   order = whole.order
+  resets = whole.reset_count()
   "Sunrise at latitude {order.latitude} from {order.first} to {order.last}"
-    + " within {order.tolerance} s: {counted(whole.reset_count(), "reset")}"
+    + " within {order.tolerance} s: {resets} reset{if resets == 1 { "" } else { "s" }}"
 }
 
-pub fn instruction(date: time.Date, step: Step) -> Text {
-  work = match step.action {
-    :reset(_) => "set the wheels as below, then print and crank once a day"
-    :mark(polar) => "leave the engine, and write \"{mark(polar)}\""
+// `polar` is none for a reset.
+pub fn add_instruction(edit out: List<u8>, date: time.Date, days: Days, polar: Polar?) {
+  out.extend("For ")
+  out.extend_number(days, 10)
+  if days == 1 { out.extend(" day from ") } else { out.extend(" days from ") }
+  numerals.add_date(edit out, date)
+  if polar is some(kind) {
+    out.extend(": leave the engine, and write \"")
+    out.extend(mark(kind))
+    out.push('"')
+  } else {
+    out.extend(": set the wheels as below, then print and crank once a day")
   }
-
-  "For {counted(step.days, "day")} from {date}: {work}"
 }
+
+pub const column_line_size = 29
 
 // Shows each wheel as the operator has to set it, so a negative number begins with nines.
-pub fn column_line(at: Int, column: Column) -> Text {
-  whole = column.digits() / engine.units_per_second
-  fraction = column.digits() % engine.units_per_second
-  "  column {at}  {whole.zero_pad(wheels.wheel_count - engine.fraction_wheels)}"
-    + ".{fraction.zero_pad(engine.fraction_wheels)}"
+pub inline fn column_line(at: Int, column: Column) -> [u8; column_line_size] {
+  require 0 <= at < engine.column_count
+
+  (high, low) = column.numerals()
+  var line = [u8(0); column_line_size]
+  line[..12].copy_from("  column 0  ")
+  line[9] = u8('0' + at)
+  line.store_le64(12, high)
+  line[17] = '.'
+  line.store_le32(18, u32(high >> 40))
+  line.store_le64(21, low)
+  line
 }
 
-fn add_row(edit out: Text, date: time.Date, entry: Entry) {
-  match entry {
-    :marked(polar) => out.add("{date}  {mark(polar)}\n")
-    :printed(reading) => {
-      seconds = reading.floor_mod(seconds_per_day)
-      out.add("{date}  {(seconds / 3600).zero_pad(2)}:{(seconds / 60 % 60).zero_pad(2)}")
-      out.add(":{(seconds % 60).zero_pad(2)}{if reading < 0 { " the day before" } else { "" }}\n")
-    }
-  }
-}
-
-table mark(polar: Polar) -> Str {
+pub table mark(polar: Polar) -> Str {
   :midnight_sun => "no sunrise (midnight sun)"
   :polar_night  => "no sunrise (polar night)"
 }
-
-fn counted(count: Int, noun: Str) -> Text { "{count} {noun}{if count == 1 { "" } else { "s" }}" }

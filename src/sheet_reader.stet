@@ -67,20 +67,21 @@ fn SheetReader.read_step(edit self, date: time.Date, days_left: Int) -> Step {
   line = @next_line(expected)
   days = days_in(line.text, days_left) else fail line.unreadable(expected)
   for polar in Polar.all {
-    marking = Step { days, action: :mark(polar) }
-    if line.says(sheet.instruction(date, marking)) { return marking }
+    if line.says(instruction(date, days, polar)) { return Step { days, action: :mark(polar) } }
   }
 
-  line.must_say(sheet.instruction(date, Step {
-    days,
-    action: :reset([Column.zero(); column_count]),
-  }))
-
+  line.must_say(instruction(date, days, none))
   Step { days, action: :reset(@read_setting()) }
 }
 
-fn days_in(instruction: Str, days_left: Int) -> Days? {
-  ["For", digits, ..] = instruction.words().list() else return none
+fn instruction(date: time.Date, days: Days, polar: Polar?) -> Text {
+  var out = List<u8>()
+  sheet.add_instruction(edit out, date, days, polar)
+  out.utf8_lossy()
+}
+
+fn days_in(line: Str, days_left: Int) -> Days? {
+  ["For", digits, ..] = line.words().list() else return none
   days = try Days.of(try digits.to_int())
   if days <= days_left { days } else { none }
 }
@@ -91,7 +92,9 @@ fn SheetReader.read_setting(edit self) -> Setting {
     expected = "column {at} and its {wheels.wheel_count} wheels"
     line = @next_line(expected)
     setting[at] = column_in(line.text) else fail line.unreadable(expected)
-    if not line.says(sheet.column_line(at, setting[at])) { fail line.unreadable(expected) }
+    if not line.says(sheet.column_line(at, setting[at]).utf8_lossy()) {
+      fail line.unreadable(expected)
+    }
   }
 
   setting

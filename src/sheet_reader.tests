@@ -1,4 +1,4 @@
-import ./samples { checked, date, planned }
+import ./samples { checked, date, planned, printed }
 
 fn plans_in(text: [u8]) -> List<Plan> {
   var reader = SheetReader()
@@ -15,7 +15,7 @@ fn sample() -> Text {
     last: date("2027-05-20"),
   }
 
-  sheet.text(checked(planned(order)), :instructions)
+  printed([checked(planned(order))], :instructions)
 }
 
 test "any sheet reads back as its plan" (
@@ -27,7 +27,7 @@ test "any sheet reads back as its plan" (
 ) {
   last = first.plus_days(span) else date("9999-12-31")
   whole = planned(Order { latitude, tolerance, first, last })
-  expect plans_in(sheet.text(checked(whole), contents)) == [whole]
+  expect plans_in(printed([checked(whole)], contents)) == [whole]
 }
 
 test "spacing doesn't matter" {

@@ -78,6 +78,18 @@ pub inline fn Column.top_five(self) -> i32 {
   if digits < 50_000 { digits } else { digits - 100_000 }
 }
 
+// The digits on the top eight wheels and on the rest, as text. Each word's first byte is its
+// lowest.
+pub inline fn Column.numerals(self) -> (u64, u64) {
+  (numerals_of(@wheels >> 32), numerals_of(@wheels & 0xFFFF_FFFF))
+}
+
+inline fn numerals_of(eight_wheels: u64) -> u64 {
+  fours = (eight_wheels | (eight_wheels << 16)) & 0x0000_FFFF_0000_FFFF
+  pairs = (fours | (fours << 8)) & 0x00FF_00FF_00FF_00FF
+  (((pairs | (pairs << 4)) & 0x0F0F_0F0F_0F0F_0F0F) | 0x3030_3030_3030_3030).swap_bytes()
+}
+
 pub const bank_size = 8
 
 // Columns side by side, as one vector holds them.

@@ -1,0 +1,46 @@
+import ./order { Order, Tolerance }
+import ./plain_sheet
+import ./samples { checked, date, planned, printed, years_from_2027 }
+
+fn rows(readings: [PackedEntry]) -> Text {
+  var out = List<u8>()
+  add_times(edit out, date("2027-05-17"), readings)
+  out.utf8_lossy()
+}
+
+fn marked_row(polar: Polar) -> Text {
+  var out = List<u8>()
+  add_marks(edit out, date("2027-05-17"), 1, polar)
+  out.utf8_lossy()
+}
+
+test "rows" {
+  expect rows([0]) == "2027-05-17  00:00:00\n"
+  expect rows([29_172]) == "2027-05-17  08:06:12\n"
+  expect rows([-1]) == "2027-05-17  23:59:59 the day before\n"
+  expect rows([49_999, -50_000, 61])
+    == "2027-05-17  13:53:19\n2027-05-18  10:06:40 the day before\n2027-05-19  00:01:01\n"
+  expect marked_row(:midnight_sun) == "2027-05-17  no sunrise (midnight sun)\n"
+  expect marked_row(:polar_night) == "2027-05-17  no sunrise (polar night)\n"
+}
+
+type Tenths = Int where -900 <= it <= 900
+type Span = Int where 0 <= it <= 400
+
+test "a sheet is the plain version's" (
+  tenths: Tenths,
+  tolerance: Tolerance,
+  first: time.Date,
+  span: Span,
+  contents: Contents,
+) {
+  last = first.plus_days(span) else date("9999-12-31")
+  book = checked(planned(Order { latitude: F64(tenths) / 10.0, tolerance, first, last }))
+  expect printed([book], contents) == plain_sheet.text(book, contents)
+}
+
+test "and so are sheets that take several pages" {
+  books = [90.0, 69.65].map(latitude => checked(planned(years_from_2027(12, latitude, 600))))
+  expect printed(books, :instructions_and_table)
+    == books.map(book => plain_sheet.text(book, :instructions_and_table)).join("\n")
+}
