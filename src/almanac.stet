@@ -28,7 +28,7 @@ pub type Almanac { pub readonly plan: Plan, pub readonly entries: List<PackedEnt
   tested claim is_true_to_model(@entries, @plan.order)
 
 // The first day on which a plan's table disagrees with the model.
-pub data WrongEntry { date: time.Date }
+pub data WrongEntry { order: Order, date: time.Date }
 
 spec fn is_true_to_model(entries: [PackedEntry], order: Order) -> Bool {
   first = order.first.day_number()
@@ -106,7 +106,7 @@ simd fn check(entries: [PackedEntry], start: Size, order: Order, sky: Sky) {
   sky.find_sunrises(order.latitude, first, edit sunrises[..entries.size])
   for at, entry in entries {
     if not agrees_packed(entry, sunrises[at], order.tolerance) {
-      fail WrongEntry { date: time.Date.from_day_number(first + at) }
+      fail WrongEntry { order, date: time.Date.from_day_number(first + at) }
     }
   }
 }

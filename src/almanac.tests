@@ -34,7 +34,7 @@ fn one_step(order: Order, action: plan.Action) -> Plan {
 test "a setting that's kept too long is refused, from the day that it goes wrong" {
   order = years_from_2027(1, 51.5, 30)
   step = planned(order).steps[0]
-  expect checked(one_step(order, step.action)) fails WrongEntry { date: wrong }
+  expect checked(one_step(order, step.action)) fails WrongEntry { date: wrong, .. }
     and time.days_between(order.first, wrong) == step.days
 }
 
@@ -67,6 +67,6 @@ test "of several wrong days in a long table, the first is the one that's named" 
   var steps = planned(years_from_2027(50, 0.0, 600)).steps
   for at in [10, steps.size - 1] { steps[at].action = :mark(:polar_night) }
   whole = Plan { order: years_from_2027(50, 0.0, 600), steps }
-  expect checked(whole) fails WrongEntry { date: wrong }
+  expect checked(whole) fails WrongEntry { date: wrong, .. }
     and time.days_between(whole.order.first, wrong) == steps[..10].sum(step => step.days)
 }

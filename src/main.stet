@@ -1,10 +1,13 @@
 // The command line. This is the only module that reaches the outside world.
 import cli
+import cores
 import io
+import parallel
 import system
 import time
-import ./almanac { Almanac }
+import ./almanac { Almanac, WrongEntry }
 import ./order { Order, Tolerance }
+import ./plan { Plan }
 import ./planner
 import ./printer { Printer }
 import ./reference
@@ -45,13 +48,9 @@ fn print_planned(latitudes: [Latitude], options: Options, contents: Contents) {
   sky = Sky.over(first, last)
   orders = latitudes.map(latitude => Order { latitude, tolerance: options.tolerance, first, last })
   var printer = Printer(contents)
-  for batch in orders.chunks(reference.lanes) {
-    for plan in take planner.plans(batch, sky) {
-      book = Almanac.of(plan, sky) catch wrong {
-        panic("the planner trusted a setting that's wrong on {wrong.date}")
-      }
-
-      printer.print(book, write)
+  for batch in orders.chunks(cores.count() * reference.lanes) {
+    if print_checked(planner.plans(batch, sky, cores.count()), sky, edit printer) is some(wrong) {
+      panic("the planner trusted a setting that's wrong on {wrong.date}")
     }
   }
 
@@ -64,26 +63,46 @@ fn print_followed(path: Path?) {
     fail Refusal.bad_input("{e}")
   }
 
-  plans = reader.plans() catch e { fail Refusal.bad_input(describe(e)) }
-  var sky = Sky.over(plans[0].order.first, plans[0].order.last)
+  var plans = reader.plans() catch e { fail Refusal.bad_input(describe(e)) }
   var printer = Printer(:instructions_and_table)
-  for plan in plans {
-    if not sky.covers(plan.order.first, plan.order.last) {
-      sky = Sky.over(plan.order.first, plan.order.last)
-    }
-
-    book = Almanac.of(plan, sky) catch wrong {
+  while plans.size > 0 {
+    // Sheets that follow one another with the same dates share a sky.
+    (first, last) = (plans[0].order.first, plans[0].order.last)
+    alike = plans.find_where(plan => plan.order.first != first or plan.order.last != last)
+    later = plans.split_off(alike else plans.size)
+    if print_checked(replace(edit plans, later), Sky.over(first, last), edit printer)
+        is some(wrong) {
       printer.finish(write)
       fail Refusal.wrong_table(
-        "at latitude {plan.order.latitude}, the entry for {wrong.date}"
-          + " would not be within {plan.order.tolerance} s of the model"
+        "at latitude {wrong.order.latitude}, the entry for {wrong.date}"
+          + " would not be within {wrong.order.tolerance} s of the model"
       )
     }
-
-    printer.print(book, write)
   }
 
   printer.finish(write)
+}
+
+type Checked = passed(Almanac) | refused(WrongEntry)
+
+// Prints each plan's sheet while other cores crank and check the next. It stops before a sheet that
+// has a wrong entry, and returns that.
+fn print_checked(take plans: List<Plan>, sky: Sky, edit printer: Printer) -> WrongEntry? {
+  var ready: Almanac? = none
+  for plan in take plans {
+    (_, next) = parallel.both_complete(
+      () => if ready is some(book) { printer.print(book, write) },
+      () => Checked.passed(Almanac.of(plan, sky) catch wrong { return Checked.refused(wrong) }),
+    )
+
+    match take next {
+      :passed(book) => ready = book
+      :refused(wrong) => return wrong
+    }
+  }
+
+  if ready is some(book) { printer.print(book, write) }
+  none
 }
 
 fn describe(problem: Unreadable) -> Text {

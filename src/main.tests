@@ -116,3 +116,26 @@ test "instructions that can't be read are refused" with scenarios {
       == CommandResult { exit_code: 2, stderr: "brass: \"x\": no such file or folder\n" }
   })
 }
+
+test "more latitudes than the cores have lanes are printed in order" with scenarios {
+  with_tool(() => {
+    latitudes = List.filled_by(70, at => "{at * 2 - 60}")
+    dates = "--from 2027-01-01 --to 2027-01-20"
+    expect output_of("table {latitudes.join(" ")} {dates}")
+      == latitudes.map(latitude => output_of("table {latitude} {dates}")).join("\n")
+  })
+}
+
+test "sheets with their own dates are followed up to the first that's wrong" with scenarios {
+  with_tool(() => {
+    right = output_of("table 0 70 --from 2027-01-01") + "\n" + output_of("table 9 --to 1850-03-04")
+    expect run_command("follow", input: right) == CommandResult { stdout: right }
+
+    wrong = output_of("plan 5 --to 1850-03-04").replace("latitude 5", "latitude 50")
+    expect run_command("follow", input: right + wrong + right) == CommandResult {
+      exit_code: 1,
+      stdout: right,
+      stderr: "brass: at latitude 50, the entry for 1850-01-01 would not be within 30 s of the model\n",
+    }
+  })
+}

@@ -1,4 +1,5 @@
 // Decides when the wheels are reset, and to what. Each setting is kept for as long as possible.
+import parallel
 import ./engine { Units, column_count }
 import ./fit { Fits }
 import ./order { Order }
@@ -28,8 +29,22 @@ type Draft {
   aim: Size = 0,                      // The stretch that's being fitted.
 }
 
-// Plans up to one order for each of the fit's lanes. The sky has to cover their dates.
-pub fn plans(orders: [Order], sky: Sky) -> List<Plan> {
+// Plans the orders on this many cores, or more if they haven't the lanes. The sky has to cover
+// their dates.
+pub fn plans(orders: [Order], sky: Sky, core_count: Int) -> List<Plan> {
+  // Latitudes that are listed together tend to be equally hard, so they're dealt out like cards.
+  hand_count = min(orders.size, max(core_count, orders.size.ceil_div(reference.lanes)))
+  var hands = parallel.filled_by(hand_count, hand => {
+    count = (orders.size - hand).ceil_div(hand_count)
+    plans_in_lanes(List.filled_by(count, at => orders[hand + at * hand_count]), sky)
+  })
+
+  var dealt = List<Plan>()
+  for at in 0..orders.size { dealt.push(hands[at % hand_count].remove(0)) }
+  dealt
+}
+
+fn plans_in_lanes(orders: [Order], sky: Sky) -> List<Plan> {
   require orders.size <= reference.lanes
 
   var drafts = orders.map(order => Draft { order, outlook: Outlook(order, sky), steps: [] })

@@ -55,7 +55,7 @@ test "and over more years than are worked out at once" {
 
 test "latitudes that are planned together get the plans that they would alone" {
   tolerance = each(1, 30)
-  orders = [35.0, 90.0, -66.5, 78.2].map(latitude => years_from_2027(3, latitude, tolerance))
+  orders = [35.0, 90.0, -66.5, 78.2, 0.0].map(latitude => years_from_2027(3, latitude, tolerance))
   sky = Sky.over(date("2020-01-01"), date("2030-12-31"))
-  expect plans(orders, sky) == orders.map(order => plain_planner.plan(order))
+  expect plans(orders, sky, each(1, 2, 8)) == orders.map(order => plain_planner.plan(order))
 }

@@ -16,7 +16,7 @@ pub fn years_from_2027(years: Int, latitude: Latitude, tolerance: Tolerance) -> 
 }
 
 pub fn planned(order: Order) -> Plan {
-  planner.plans([order], Sky.over(order.first, order.last))[0]
+  planner.plans([order], Sky.over(order.first, order.last), 1)[0]
 }
 
 pub fn checked(whole: Plan) -> Almanac {
