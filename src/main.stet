@@ -6,6 +6,7 @@ import parallel
 import system
 import time
 import ./almanac { Almanac, WrongEntry }
+import ./excerpt { Excerpt }
 import ./order { Order, Tolerance }
 import ./plan { Plan }
 import ./planner
@@ -15,6 +16,9 @@ import ./sheet { Contents }
 import ./sheet_reader { SheetReader, Unreadable }
 import ./sky { Sky }
 import ./sun { Latitude }
+
+// A core reads this many bytes of a large file at a time.
+const part_size = 256 * 1024
 
 // Prints sunrise tables with a simulated difference engine.
 type Command =
@@ -58,11 +62,7 @@ fn print_planned(latitudes: [Latitude], options: Options, contents: Contents) {
 }
 
 fn print_followed(path: Path?) {
-  var reader = SheetReader()
-  io.reader_or_stdin(path).each_line(line => reader.add_line(line)) catch e {
-    fail Refusal.bad_input("{e}")
-  }
-
+  reader = read_sheets(path) catch e { fail Refusal.bad_input("{e}") }
   var plans = reader.plans() catch e { fail Refusal.bad_input(describe(e)) }
   var printer = Printer(:instructions_and_table)
   while plans.size > 0 {
@@ -103,6 +103,33 @@ fn print_checked(take plans: List<Plan>, sky: Sky, edit printer: Printer) -> Wro
 
   if ready is some(book) { printer.print(book, write) }
   none
+}
+
+// Reads standard input if there's no path.
+fn read_sheets(path: Path?) -> SheetReader {
+  opened = if path is some(name) { io.open(name) } else { io.open_stdin() }
+  file = take opened else return read_in_order(io.stdin())
+  stat = file.stat()
+  if stat.kind != :file or stat.size <= part_size { return read_in_order(file.into_reader()) }
+
+  cores.fold(
+    List.filled_by(stat.size.ceil_div(part_size), part => part * part_size),
+    :in_order,
+    SheetReader(),
+    start => {
+      // It can only end early if it's being changed.
+      Excerpt.of(
+        file.read_exact(start, min(part_size, stat.size - start)) else fail file.error(:busy)
+      )
+    },
+    (edit reader, take part) => reader.add(part),
+  )
+}
+
+fn read_in_order(take input: io.Reader) -> SheetReader {
+  var reader = SheetReader()
+  while input.next() is some(bytes) { reader.add(Excerpt.of(bytes)) }
+  reader
 }
 
 fn describe(problem: Unreadable) -> Text {

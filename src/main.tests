@@ -139,3 +139,15 @@ test "sheets with their own dates are followed up to the first that's wrong" wit
     }
   })
 }
+
+test "a file that several cores read is followed, and its lines are counted" with scenarios {
+  with_tool(() => {
+    printed = output_of("table 90 69.65 -t 600 --from 2027-01-01 --to 2056-12-31")
+    expect printed.size > 2 * part_size
+    write_file("sheets", printed)
+    expect output_of("follow sheets") == printed
+
+    write_file("sheets", printed + "hello")
+    expect run_command("follow sheets").stderr.contains("line {printed.lines().size + 1}: expected")
+  })
+}

@@ -31,7 +31,9 @@ pub fn add_instruction(edit out: List<u8>, date: time.Date, days: Days, polar: P
   }
 }
 
-pub const column_line_size = 29
+// The bytes in "00000.00000000042", and in a whole line that ends with it.
+pub const wheels_size = 17
+const column_line_size = 12 + wheels_size
 
 // Shows each wheel as the operator has to set it, so a negative number begins with nines.
 pub inline fn column_line(at: Int, column: Column) -> [u8; column_line_size] {
@@ -46,6 +48,14 @@ pub inline fn column_line(at: Int, column: Column) -> [u8; column_line_size] {
   line.store_le32(18, u32(high >> 40))
   line.store_le64(21, low)
   line
+}
+
+// Reads the digits of a line's wheels, taking no notice of the point between them.
+pub inline fn column_in(text: [u8]) -> Column? {
+  require text.size == wheels_size
+
+  high = (text.load_le64(0) & 0xFF_FFFF_FFFF) | (u64(text.load_le32(6)) <<% 40)
+  Column.of_numerals(high, text.load_le64(9))
 }
 
 pub table mark(polar: Polar) -> Str {

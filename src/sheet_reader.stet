@@ -1,56 +1,102 @@
 // Reads the instructions back from printed sheets. The table's rows are passed over, so that
 // nothing but the instructions decides what the engine prints.
-//
-// The values are picked out of a line, and it has to have the same words as the line that would be
-// printed for them. So the wording is only in the sheet module.
 import time
 import ./engine { Setting, column_count }
+import ./excerpt { Excerpt }
 import ./order { Order, Tolerance }
 import ./plan { Days, Plan, Step }
 import ./sheet
-import ./sun { Latitude, Polar }
+import ./sheet_line { Line }
+import ./sun { Latitude }
 import ./wheels { Column }
+
+const byte_order_mark: [u8; 3] = [0xEF, 0xBB, 0xBF]
 
 // The line's number is none if the input ended too soon.
 pub data Unreadable { line_number: Int?, expected: Text }
 
-data Line { number: Int, text: Text }
+pub type SheetReader {
+  whole: List<Plan>,
+  open: OpenSheet? = none,
+  problem: Unreadable? = none,  // The first one. Nothing after it is looked at.
+  line_feeds: Int = 0,
+  unfinished_line: List<u8>,
+}
 
-pub type SheetReader { pending: Deque<Line>, line_count: Int }
+// A sheet whose steps don't reach its last day yet.
+type OpenSheet {
+  heading: Text,
+  heading_number: Int,
+  order: Order,
+  steps: List<Step>,
+  next_day: Int,
+  days_left: Size,
+  reset_days: Days? = none,  // The days of the reset whose columns are being read.
+  setting: Setting = [Column.zero(); column_count],
+  columns_read: Size = 0,
+}
 
-pub fn SheetReader.new() -> SheetReader { SheetReader { pending: Deque(), line_count: 0 } }
+pub fn SheetReader.new() -> SheetReader { SheetReader { whole: [], unfinished_line: [] } }
 
-pub fn SheetReader.add_line(edit self, bytes: [u8]) {
-  @line_count += 1
-  first = bytes.trim().first() else return
-  if not first.is_digit() {
-    @pending.push_back(Line { number: @line_count, text: bytes.utf8_lossy() })
+// Takes the next part of the input.
+pub fn SheetReader.add(edit self, take part: Excerpt) {
+  if @problem is none {
+    @read(part) catch problem { @problem = problem }
   }
 }
 
-// Returns a plan for each sheet in the lines that were added. There has to be at least one.
-pub fn SheetReader.plans(edit self) -> List<Plan> {
-  var plans: List<Plan> = [@read_plan()]
-  while @pending.size > 0 { plans.push(@read_plan()) }
-  plans
-}
-
-fn SheetReader.read_plan(edit self) -> Plan {
-  expected = "a heading that begins \"Sunrise at latitude\""
-  heading = @next_line(expected)
-  order = order_in(heading.text) else fail heading.unreadable(expected)
-
-  var steps = List<Step>(), done = 0
-  while done < order.day_count() {
-    date = time.Date.from_day_number(order.first.day_number() + done)
-    step = @read_step(date, order.day_count() - done)
-    steps.push(step)
-    done += step.days
+// Returns a plan for each sheet in the input. There has to be at least one.
+pub fn SheetReader.plans(take self) -> List<Plan> {
+  if @problem is some(problem) { fail problem }
+  @finish_line()
+  if @open is some(open) {
+    fail Unreadable { line_number: none, expected: open.expected() }
   }
 
-  whole = Plan { order, steps }
-  heading.must_say(sheet.heading(whole))
-  whole
+  if @whole.is_empty() { fail Unreadable { line_number: none, expected: a_heading } }
+  take @whole
+}
+
+fn SheetReader.read(edit self, part: Excerpt) {
+  @unfinished_line.extend(part.head)
+  if part.line_feeds == 0 { return }
+
+  @finish_line()
+  for found in part.lines { @read_line(@line_feeds + found.number + 1, found.line) }
+  @line_feeds += part.line_feeds
+  @unfinished_line = part.tail
+}
+
+fn SheetReader.finish_line(edit self) {
+  has_mark = @line_feeds == 0 and @unfinished_line.starts_with(byte_order_mark)
+  line = Line.of(@unfinished_line[if has_mark { byte_order_mark.size } else { 0 }..]) else return
+  @read_line(@line_feeds + 1, line)
+}
+
+const a_heading = "a heading that begins \"Sunrise at latitude\""
+
+fn SheetReader.read_line(edit self, number: Int, line: Line) {
+  edit open = @open else {
+    @open = OpenSheet.of(number, line)
+      else fail Unreadable { line_number: number, expected: a_heading }
+    return
+  }
+
+  open.read_line(number, line)
+  if open.days_left == 0 and @open.take() is some(complete) { @whole.push(complete.into_plan()) }
+}
+
+fn OpenSheet.of(number: Int, line: Line) -> OpenSheet? {
+  :other(heading) = line else return none
+  order = try order_in(heading)
+  OpenSheet {
+    heading,
+    heading_number: number,
+    order,
+    steps: [],
+    next_day: order.first.day_number(),
+    days_left: order.day_count(),
+  }
 }
 
 fn order_in(heading: Str) -> Order? {
@@ -62,59 +108,63 @@ fn order_in(heading: Str) -> Order? {
   if last.is_before(first) { none } else { Order { latitude, tolerance, first, last } }
 }
 
-fn SheetReader.read_step(edit self, date: time.Date, days_left: Int) -> Step {
-  expected = "an instruction for 1 to {days_left} days from {date}"
-  line = @next_line(expected)
-  days = days_in(line.text, days_left) else fail line.unreadable(expected)
-  for polar in Polar.all {
-    if line.says(instruction(date, days, polar)) { return Step { days, action: :mark(polar) } }
-  }
-
-  line.must_say(instruction(date, days, none))
-  Step { days, action: :reset(@read_setting()) }
-}
-
-fn instruction(date: time.Date, days: Days, polar: Polar?) -> Text {
-  var out = List<u8>()
-  sheet.add_instruction(edit out, date, days, polar)
-  out.utf8_lossy()
-}
-
-fn days_in(line: Str, days_left: Int) -> Days? {
-  ["For", digits, ..] = line.words().list() else return none
-  days = try Days.of(try digits.to_int())
-  if days <= days_left { days } else { none }
-}
-
-fn SheetReader.read_setting(edit self) -> Setting {
-  var setting = [Column.zero(); column_count]
-  for at in 0..column_count {
-    expected = "column {at} and its {wheels.wheel_count} wheels"
-    line = @next_line(expected)
-    setting[at] = column_in(line.text) else fail line.unreadable(expected)
-    if not line.says(sheet.column_line(at, setting[at]).utf8_lossy()) {
-      fail line.unreadable(expected)
+fn OpenSheet.read_line(edit self, number: Int, line: Line) {
+  match (@reset_days, line) {
+    (some(days), :column(at, column)) if at == @columns_read => {
+      @setting[at] = column
+      @columns_read += 1
+      if @columns_read == column_count { @add_step(Step { days, action: :reset(@setting) }) }
     }
+    (none, :instruction(step))
+        if step.days <= @days_left and step.date.day_number() == @next_day => {
+      if step.polar is some(polar) {
+        @add_step(Step { days: step.days, action: :mark(polar) })
+      } else {
+        @reset_days = step.days
+      }
+    }
+    else => fail Unreadable { line_number: number, expected: @expected_for(line) }
+  }
+}
+
+fn OpenSheet.add_step(edit self, step: Step) {
+  @steps.push(step)
+  (@next_day, @days_left) = (@next_day + step.days, @days_left - step.days)
+  (@reset_days, @columns_read) = (none, 0)
+}
+
+// What the next line has to be.
+fn OpenSheet.expected(self) -> Text {
+  if @reset_days is not none {
+    return "column {@columns_read} and its {wheels.wheel_count} wheels"
   }
 
-  setting
+  "an instruction for 1 to {@days_left} days from {time.Date.from_day_number(@next_day)}"
 }
 
-fn column_in(line: Str) -> Column? {
-  ["column", _, digits] = line.words().list() else return none
-  Column.of(try digits.replace(".", "").to_int())
+// If a wrong line at least begins as the next instruction could, this gives all the words.
+fn OpenSheet.expected_for(self, line: Line) -> Text {
+  days = match line {
+    :instruction(step) => some(step.days)
+    :other(text) => sheet_line.days_in(text)
+    :column(_, _) => none
+  }
+
+  if @reset_days is none and days is some(count) and count <= @days_left {
+    var wording = List<u8>()
+    sheet.add_instruction(edit wording, time.Date.from_day_number(@next_day), count, none)
+    return "\"{wording.utf8_lossy()}\""
+  }
+
+  @expected()
 }
 
-fn SheetReader.next_line(edit self, expected: Str) -> Line {
-  @pending.pop_front() else fail Unreadable { line_number: none, expected }
-}
+fn OpenSheet.into_plan(take self) -> Plan {
+  whole = Plan { order: @order, steps: take @steps }
+  wording = sheet.heading(whole)
+  if not sheet_line.says(@heading, wording) {
+    fail Unreadable { line_number: @heading_number, expected: "\"{wording}\"" }
+  }
 
-fn Line.says(self, text: Str) -> Bool { @text.words().list() == text.words().list() }
-
-fn Line.must_say(self, text: Str) {
-  if not @says(text) { fail @unreadable("\"{text}\"") }
-}
-
-fn Line.unreadable(self, expected: Str) -> Unreadable {
-  Unreadable { line_number: @number, expected }
+  whole
 }

@@ -1,9 +1,28 @@
+import ./plain_reader
 import ./samples { checked, date, planned, printed }
 
-fn plans_in(text: [u8]) -> List<Plan> {
-  var reader = SheetReader()
+type Outcome = accepted(List<Plan>) | refused(Unreadable)
+
+fn plain_outcome(text: [u8]) -> Outcome {
+  var reader = plain_reader.SheetReader()
   for line in text.split('\n') { reader.add_line(line) }
+  :accepted(reader.plans() catch problem { return :refused(problem) })
+}
+
+fn plans_in_parts(text: [u8], part_size: Size) -> List<Plan> {
+  var reader = SheetReader()
+  for part in text.chunks(part_size) { reader.add(Excerpt.of(part)) }
   reader.plans()
+}
+
+fn outcome(text: [u8], part_size: Size) -> Outcome {
+  :accepted(plans_in_parts(text, part_size) catch problem { return :refused(problem) })
+}
+
+// Whatever a test reads, the plain version has to make the same of it.
+fn plans_in(text: [u8]) -> List<Plan> {
+  expect outcome(text, 300) == plain_outcome(text)
+  plans_in_parts(text, text.size + 1)
 }
 
 // Nine days of sunrises, and then two of midnight sun.
@@ -69,4 +88,26 @@ test "a sheet with any one byte damaged is refused, or has the same days" {
       expect plans.size == 1 and plans[0].steps.map(step => step.days) == [9, 2]
     }
   }
+}
+
+test "it doesn't matter where the input is cut into parts" {
+  text = "\u{FEFF}{sample()}2027-05-20  a row\r\n  7 and another\n{sample().trim()}"
+  for part_size in 1..=140 {
+    expect plans_in_parts(text, part_size) == plans_in(sample() + sample())
+    expect plans_in_parts("{text}\n\nmore", part_size) fails Unreadable { line_number, .. }
+      and line_number == 30
+  }
+}
+
+test "lines that are out of place get the plain version's message" (from: u8, to: u8, moves: Bool) {
+  var lines = (sample() + sample()).lines().map(line => "{line}")
+  line = if moves { lines.remove(from % lines.size) } else { copy lines[from % lines.size] }
+  lines.insert(to % lines.size, line)
+  expect outcome(lines.join("\n"), 100) == plain_outcome(lines.join("\n"))
+}
+
+test "and so does any input at all" (text: List<u8>, at: u16) {
+  intact = sample().bytes
+  mixed = concat([intact[..at % intact.size], "\n", text, intact[at % intact.size..]])
+  expect outcome(mixed, 100) == plain_outcome(mixed)
 }

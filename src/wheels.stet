@@ -90,6 +90,19 @@ inline fn numerals_of(eight_wheels: u64) -> u64 {
   (((pairs | (pairs << 4)) & 0x0F0F_0F0F_0F0F_0F0F) | 0x3030_3030_3030_3030).swap_bytes()
 }
 
+// The reverse of `numerals`. Only the low half of each byte is looked at, and it has to be a digit.
+pub inline fn Column.of_numerals(high: u64, low: u64) -> Column? {
+  wheels = (wheels_of(high) << 32) | wheels_of(low)
+  if (wheels >> 3) & ((wheels >> 2) | (wheels >> 1)) & ones == 0 { Column { wheels } } else { none }
+}
+
+inline fn wheels_of(numerals: u64) -> u64 {
+  digits = numerals.swap_bytes() & 0x0F0F_0F0F_0F0F_0F0F
+  pairs = (digits | (digits >> 4)) & 0x00FF_00FF_00FF_00FF
+  fours = (pairs | (pairs >> 8)) & 0x0000_FFFF_0000_FFFF
+  (fours | (fours >> 16)) & 0xFFFF_FFFF
+}
+
 pub const bank_size = 8
 
 // Columns side by side, as one vector holds them.

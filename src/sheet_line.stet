@@ -1,0 +1,72 @@
+// What one line of a printed sheet says, taken by itself.
+//
+// The values are picked out of a line, and it has to have the same words as the line that would be
+// printed for them. So the wording is only in the sheet module.
+import time
+import ./engine { column_count }
+import ./plan { Days }
+import ./sheet
+import ./sun { Polar }
+import ./wheels { Column }
+
+// `polar` is none for a reset.
+pub data Instruction { days: Days, date: time.Date, polar: Polar? }
+
+pub type Line =
+  | column(at: Int, Column)
+  | instruction(Instruction)
+  | other(Text)  // A heading, or a mistake.
+
+// Returns none for a row or a blank line.
+pub fn Line.of(bytes: [u8]) -> Line? {
+  line = bytes.trim()
+  if (try line.first()).is_digit() { return none }
+  if column_in(line) is some(column) { return column }
+  if instruction_in(line) is some(instruction) {
+    :instruction(instruction)
+  } else {
+    :other(line.utf8_lossy())
+  }
+}
+
+// Whether they have the same words.
+pub inline fn says(line: [u8], wording: [u8]) -> Bool {
+  line == wording or has_words_of(line, wording)
+}
+
+fn has_words_of(line: [u8], wording: [u8]) -> Bool { line.words().list() == wording.words().list() }
+
+fn column_in(line: [u8]) -> Line? {
+  rest = (try line.strip_prefix("column")).trim_start()
+  if rest.size < sheet.wheels_size { return none }
+
+  at = Int(rest[0]) - '0'
+  column = try sheet.column_in(rest[rest.size - sheet.wheels_size..])
+  if 0 <= at < column_count and says(line, sheet.column_line(at, column)[2..]) {
+    :column(at, column)
+  } else {
+    none
+  }
+}
+
+fn instruction_in(line: [u8]) -> Instruction? {
+  (before, some(work)) = line.cut(':') else return none
+  days = try days_in(before)
+  date = try time.Date.parse(before.last_items("2027-01-01".size))
+  polar: Polar? = match work.last() {
+    some('"') => if work.ends_with("sun)\"") { :midnight_sun } else { :polar_night }
+    else => none
+  }
+
+  var wording = List<u8>()
+  wording.reserve(line.size)
+  sheet.add_instruction(edit wording, date, days, polar)
+  if says(line, wording) { Instruction { days, date, polar } } else { none }
+}
+
+// The number of days, if the line begins as an instruction does.
+pub fn days_in(line: [u8]) -> Days? {
+  var words = line.words()
+  if try words.next() != "For".bytes { return none }
+  Days.of(try (try words.next()).to_int())
+}
