@@ -1,12 +1,14 @@
 // Lays sheets out, and hands the text on a page at a time.
+import parallel
 import time
 import ./almanac { Almanac, PackedEntry }
 import ./numerals { two_digits }
+import ./plan { Step }
 import ./sheet { Contents }
 import ./sun { Polar }
 
 // A page stays in the processor's cache, and whole pages are what a file takes most quickly.
-const page_size = 128 * 1024
+const page_size = 256 * 1024
 
 const seconds_per_day = 86_400
 
@@ -18,52 +20,75 @@ const minutes: List<u64> = List.filled_by(24 * 60, minute => {
   two_digits(minute / 60) | u64(':') << 16 | two_digits(minute % 60) << 24 | u64(':') << 40
 })
 
-pub type Printer { contents: Contents, out: List<u8>, has_printed: Bool = false }
+pub type Printer { contents: Contents, out: List<u8>, spare: List<u8>, has_printed: Bool = false }
 
-pub fn Printer.new(contents: Contents) -> Printer { Printer { contents, out: [] } }
+// How far a sheet has been laid out.
+type Progress { date: time.Date, days: Size = 0, steps: Size = 0, left_in_step: Size = 0 }
 
-pub fn Printer.print<E>(edit self, book: Almanac, write: fn([u8]) fails E) {
+pub fn Printer.new(contents: Contents) -> Printer { Printer { contents, out: [], spare: [] } }
+
+pub fn Printer.print<E>(edit self, book: Almanac, write: nonblocking fn([u8]) fails E) {
   if @has_printed { @out.push('\n') }
   @has_printed = true
   @out.extend(sheet.heading(book.plan))
   @out.push('\n')
 
-  var date = book.plan.order.first, done = 0
-  for step in book.plan.steps {
-    @out.push('\n')
-    polar = if step.action is :mark(kind) { kind } else { none }
-    sheet.add_instruction(edit @out, date, step.days, polar)
-    @out.push('\n')
-    if step.action is :reset(setting) {
-      for at, column in setting {
-        @out.extend(sheet.column_line(at, column))
-        @out.push('\n')
+  var progress = Progress { date: book.plan.order.first }
+  fill_page(edit @out, book, @contents, edit progress)
+  while @out.size >= page_size {
+    // Another core lays out the next page while this one is written.
+    (@out, @spare) = (@spare, @out)
+    @out.clear()
+    @out.extend(@spare[page_size..])
+    _ = parallel.both_complete(
+      () => write(@spare[..page_size]),
+      () => fill_page(edit @out, book, @contents, edit progress),
+    )
+  }
+}
+
+// Goes on until there's a page or a little more, or the sheet ends.
+fn fill_page(edit out: List<u8>, book: Almanac, contents: Contents, edit progress: Progress) {
+  while out.size < page_size and progress.days < book.entries.size {
+    date = progress.date
+    if progress.left_in_step == 0 {
+      add_step(edit out, date, book.plan.steps[progress.steps])
+      progress.left_in_step = book.plan.steps[progress.steps].days
+      progress.steps += 1
+    }
+
+    left_in_month = time.days_in_month(date.year, date.month) - date.day + 1
+    count = min(progress.left_in_step, left_in_month)
+    if contents == :instructions_and_table {
+      match book.plan.steps[progress.steps - 1].action {
+        :mark(polar) => add_marks(edit out, date, count, polar)
+        :reset(_) => add_times(edit out, date, book.entries[progress.days..progress.days + count])
       }
     }
 
-    var left = step.days
-    while left > 0 {
-      in_month = time.days_in_month(date.year, date.month) - date.day + 1
-      count = min(left, in_month)
-      if @contents == :instructions_and_table {
-        if polar is some(kind) {
-          add_marks(edit @out, date, count, kind)
-        } else {
-          add_times(edit @out, date, book.entries[done..done + count])
-        }
-      }
+    progress.days += count
+    progress.left_in_step -= count
+    progress.date = if count < left_in_month {
+      time.Date { ..date, day: date.day + count }
+    } else {
+      next_month(date)
+    }
+  }
+}
 
-      (left, done) = (left - count, done + count)
-      date = if count < in_month {
-        time.Date { ..date, day: date.day + count }
-      } else {
-        next_month(date)
-      }
-
-      if @out.size >= page_size {
-        write(@out[..page_size])
-        @out.remove_range(0, page_size)
-      }
+fn add_step(edit out: List<u8>, date: time.Date, step: Step) {
+  out.push('\n')
+  sheet.add_instruction(
+    edit out,
+    date,
+    step.days,
+    if step.action is :mark(polar) { polar } else { none },
+  )
+  out.push('\n')
+  if step.action is :reset(setting) {
+    for at, column in setting {
+      out.extend(sheet.column_line(at, column))
+      out.push('\n')
     }
   }
 }

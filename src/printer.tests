@@ -40,7 +40,7 @@ test "a sheet is the plain version's" (
 }
 
 test "and so are sheets that take several pages" {
-  books = [90.0, 69.65].map(latitude => checked(planned(years_from_2027(12, latitude, 600))))
+  books = [90.0, 69.65].map(latitude => checked(planned(years_from_2027(30, latitude, 600))))
   expect printed(books, :instructions_and_table)
     == books.map(book => plain_sheet.text(book, :instructions_and_table)).join("\n")
 }
