@@ -11,8 +11,9 @@ pub const modulus = 10_000_000_000_000_000
 
 pub type Value = Int where -modulus / 2 <= it < modulus / 2
 
-// The lowest bit of each wheel. A set of wheels is a word that has only these bits.
+// The lowest bit of each wheel, and the highest. A set of wheels is a word with only the highest.
 const ones: u64 = 0x1111_1111_1111_1111
+const eights = 8 * ones
 
 pub type Column { wheels: u64 }
   claim is_decimal(@wheels)
@@ -58,8 +59,8 @@ pub fn Column.digits(self) -> Int {
   // Neighboring groups of 1, 2, 4 and 8 wheels are joined in turn.
   pairs = (@wheels & 0x0F0F_0F0F_0F0F_0F0F) + ((@wheels >> 4) & 0x0F0F_0F0F_0F0F_0F0F) * 10
   fours = (pairs & 0x00FF_00FF_00FF_00FF) + ((pairs >> 8) & 0x00FF_00FF_00FF_00FF) * 100
-  eights = (fours & 0x0000_FFFF_0000_FFFF) + ((fours >> 16) & 0x0000_FFFF_0000_FFFF) * 10_000
-  Int(eights & 0xFFFF_FFFF) + Int(eights >> 32) * 100_000_000
+  halves = (fours & 0x0000_FFFF_0000_FFFF) + ((fours >> 16) & 0x0000_FFFF_0000_FFFF) * 10_000
+  Int(halves & 0xFFFF_FFFF) + Int(halves >> 32) * 100_000_000
 }
 
 // The number that the column stands for, which is negative if the top wheel shows five or more.
@@ -147,30 +148,28 @@ pub spec fn is_sum(sum: Column, a: Column, b: Column) -> Bool {
 
 // Adds in three motions, each of which moves all the wheels at once. No carry waits for another.
 //
-// Vectors have no quick way to multiply or to test for overflow, so here and below the products are
-// shifts and the sums wrap. The claims show that nothing is lost but the top wheel's carry.
+// Between the motions, a wheel that hasn't passed nine stands six places on, so that a nine has all
+// its bits set. Vectors have no quick test for overflow, so the sums wrap. The claims show that
+// nothing is lost but the top wheel's carry.
 inline fn sum_of(a: u64, b: u64) -> u64 {
   proved require is_decimal(a), is_decimal(b)
   tested claim is_decimal(result)
   tested claim spelled_from(result, 0) == (spelled_from(a, 0) + spelled_from(b, 0)) % modulus
 
   (turned, warned) = turn_without_carrying(a, b)
-  nines = turned & (turned >> 3) & ones
-  carried = anticipate_carries(warned, nines)
+  (carried, unpassed) = anticipate_carries(turned, warned)
 
-  // A nine that's carried into comes round to zero, by losing ten.
-  wrapped = carried & nines
-  sum = turned +% carried -% ((wrapped <<% 3) | (wrapped <<% 1))
+  // Taking eight and giving back two takes the six off again.
+  sum = carried -% unpassed +% (unpassed >> 2)
 
-  spec passed_on = warned | wrapped
-  prove carried == passed_on <<% 4 by bits
+  spec passed_on = (unpassed ^ eights) >> 3
   prove every place in 0..16 { adds_at(place, a, b, sum, passed_on) } by bits
   proof places_add_up(a, b, sum, passed_on)
   prove is_decimal(sum) by bits
   sum
 }
 
-// The school rule for one place, where `passed_on` is the set of wheels that carry to the next.
+// The school rule for one place, where `passed_on` has a 1 on each wheel that carries to the next.
 spec fn adds_at(place: Int, a: u64, b: u64, sum: u64, passed_on: u64) -> Bool {
   digit(a, place) + digit(b, place) + digit(passed_on, place - 1)
     == digit(sum, place) + 10 * digit(passed_on, place)
@@ -192,16 +191,14 @@ inline fn turn_without_carrying(wheels: u64, by: u64) -> (u64, u64) {
   // With six added, a nibble overflows just when its wheel passes nine. The top bits are added
   // apart from the rest, so that the overflow doesn't reach the next nibble.
   biased = wheels +% 6 * ones
-  sums = ((biased & (7 * ones)) +% (by & (7 * ones))) ^ ((biased ^ by) & (8 * ones))
-  warned = (((biased & by) | ((biased | by) & ~sums)) >> 3) & ones
-  unwarned = warned ^ ones
-  (sums -% ((unwarned <<% 2) | (unwarned <<% 1)), warned)
+  turned = ((biased & ~eights) +% (by & ~eights)) ^ ((biased ^ by) & eights)
+  (turned, ((biased & by) | ((biased | by) & ~turned)) & eights)
 }
 
-// Returns the set of wheels that get a carry: each one above a warned wheel, and each one that's
-// joined to such a wheel by an unbroken run of nines.
-inline fn anticipate_carries(warned: u64, nines: u64) -> u64 {
-  // A run of nines becomes a run of set bits, and a bit that's added at its foot flips them all.
-  runs = (nines <<% 4) -% nines
-  ((runs +% (warned <<% 4)) ^ runs) & ones
+// Moves on each wheel that's above a warned one, and each that's joined to such a wheel by an
+// unbroken run of nines. Returns the wheels, and the set of those that still haven't passed nine.
+inline fn anticipate_carries(turned: u64, warned: u64) -> (u64, u64) {
+  // A run of nines is a run of set bits, and a bit that's added at its foot flips them all.
+  carried = turned +% (warned <<% 1)
+  (carried, (warned ^ eights) & (carried | ~turned))
 }

@@ -83,7 +83,8 @@ test "every pair of digits adds up in every place, with a carry and without" {
 }
 
 test "a warning reaches the end of its run of nines, and no further" {
-  expect anticipate_carries(0x0000_0001, 0x0110_0110) == 0x0000_1110
-  expect anticipate_carries(0x0001_0001, 0x0110_0000) == 0x1110_0010
-  expect anticipate_carries(0, ones) == 0
+  // Here F is a nine and 6 is a zero, unless the wheel has passed nine.
+  expect anticipate_carries(0x6FF6_6FF0, 0x0000_0008) == (0x6FF6_7000, eights ^ 0x0000_0888)
+  expect anticipate_carries(0x6FF0_6660, 0x0008_0008) == (0x7000_6670, eights ^ 0x0888_0008)
+  expect anticipate_carries(15 * ones, 0) == (15 * ones, eights)
 }
