@@ -52,11 +52,15 @@ pub simd fn Fits.round(edit self) -> u8 {
   simd512.enable()
   levels = @references.level(edit @candidates)
 
+  // No polynomial can do better than the level, so a fit that's this close to it has settled.
+  var limits = [0.0; lanes]
+  for k in 0..lanes { limits[k] = levels[k].abs() * good_enough + negligible }
+
   // An idle lane is told that its worst day is day 0, with nothing to fit there.
   var worst = Worst { days: [0.0; lanes], heights: [0.0; lanes], misses: [0.0; lanes] }
   for lane in 0..lanes {
     if (@busy >> lane) & 1 == 1 {
-      miss = @stretches[lane].worst_miss(@candidate(lane))
+      miss = @stretches[lane].worst_miss(@candidate(lane), limits[lane])
       (worst.days[lane], worst.misses[lane]) = (F64(miss.day), miss.by)
       worst.heights[lane] = @stretches[lane].value(miss.day)
     }
@@ -65,8 +69,7 @@ pub simd fn Fits.round(edit self) -> u8 {
   var finished = @references.exchange(levels, worst)
   for k in 0..lanes { @rounds[k] += 1.0 }
   for k in 0..lanes {
-    // No polynomial can do better than the level.
-    is_settled = worst.misses[k].abs() <= levels[k].abs() * good_enough + negligible
+    is_settled = worst.misses[k].abs() <= limits[k]
     finished |= if is_settled | (@rounds[k] == F64(max_rounds)) { u8(1) << k } else { 0 }
   }
 

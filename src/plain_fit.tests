@@ -14,7 +14,7 @@ const max_rounds = 60
 type Reference = [Int; reference_size]
 
 // How far a day's value is above a polynomial.
-data Miss { day: Int, by: F64 }
+pub data Miss { day: Int, by: F64 }
 
 // Fits values that are for days 0, 1, 2 and so on.
 pub fn closest(values: [F64]) -> Polynomial {
@@ -64,7 +64,7 @@ fn alternating(at: Int) -> F64 {
   if at % 2 == 0 { 1.0 } else { -1.0 }
 }
 
-fn worst_miss(candidate: Polynomial, values: [F64]) -> Miss {
+pub fn worst_miss(candidate: Polynomial, values: [F64]) -> Miss {
   var worst = Miss { day: 0, by: 0.0 }
   for day, value in values {
     by = value - candidate.at(day)

@@ -3,7 +3,7 @@ import math { pi }
 import ./engine { Setting, column_count }
 import ./wheels { Column }
 
-pub type Polynomial { pub readonly differences: [F64; column_count] }
+pub data Polynomial { differences: [F64; column_count] }
 
 fn Polynomial.constant(value: F64) -> Polynomial {
   var differences = [0.0; column_count]

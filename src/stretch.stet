@@ -3,29 +3,28 @@ import hint
 import cpu/simd512
 import ./engine { column_count }
 import ./polynomial { Polynomial }
+import ./screen { Miss, Screen }
 
 // This many days are tried side by side.
 const width = 8
 
 type Row = [F64; width]
 
-// How far a day's value is above a polynomial.
-pub data Miss { day: Int, by: F64 }
-
 // The last row is filled up with NaNs, which are never the worst.
-pub type Stretch { rows: List<Row> }
+pub type Stretch { rows: List<Row>, screen: Screen }
 
 type Factors = [Row; column_count - 1]
 
-// They're worked out in advance for the rows of the first two years.
-const factors: List<Factors> = List.filled_by(2 * 366 / width, row => factors_of(row))
+// They're worked out in advance for the days that can be screened.
+const factors: List<Factors> = List.filled_by(screen.max_days / width, row => factors_of(row))
 
-pub fn Stretch.new() -> Stretch { Stretch { rows: [] } }
+pub fn Stretch.new() -> Stretch { Stretch { rows: [], screen: Screen() } }
 
 // Takes these values, with `lift` added to each.
 pub simd fn Stretch.fill(edit self, values: [F64], lift: F64) {
   simd512.enable()
   @rows.clear()
+  @screen.forget()
   whole = values.size / width
   for at in 0..whole {
     var row = [0.0; width]
@@ -42,26 +41,49 @@ pub simd fn Stretch.fill(edit self, values: [F64], lift: F64) {
 
 pub inline fn Stretch.value(self, day: Size) -> F64 { @rows[day / width][day % width] }
 
-// Returns the first of the days that the polynomial misses by most.
-pub simd fn Stretch.worst_miss(self, candidate: Polynomial) -> Miss {
+// Finds the first of the days that the polynomial misses by most. The size of the miss may be
+// rough, but is on the right side of `limit`. If it's within that, the day may be any.
+pub simd fn Stretch.worst_miss(edit self, candidate: Polynomial, limit: F64) -> Miss {
   hint.no_inline()
   simd512.enable()
-  if @rows.size <= factors.size {
-    @worst_miss_by(candidate, (row, order, k) => factors[row][order][k])
-  } else {
-    @worst_miss_by(candidate, (row, order, k) => polynomial.factor(order, F64(row * width + k)))
-  }
+  if @screen.worst_miss(candidate, limit) is some(miss) { return miss }
+  @exact_worst_miss(candidate)
 }
 
-inline fn Stretch.worst_miss_by(
-  self,
+simd fn Stretch.exact_worst_miss(edit self, candidate: Polynomial) -> Miss {
+  hint.no_inline()
+  simd512.enable()
+  if @rows.size > factors.size {
+    return worst_among(
+      @rows,
+      candidate,
+      (row, order, k) => polynomial.factor(order, F64(row * width + k)),
+      (_, _) => {},
+    )
+  }
+
+  // The rounds after this one are screened against it.
+  worst = worst_among(
+    @rows,
+    candidate,
+    (row, order, k) => factors[row][order][k],
+    (day, by) => @screen.keep(Miss { day, by }),
+  )
+  @screen.start_from(candidate, @rows.size * width, worst)
+  worst
+}
+
+inline fn worst_among(
+  rows: [Row],
   candidate: Polynomial,
   factor: fn(Int, Int, Int) -> F64,
+  keep: fn(Int, F64),
 ) -> Miss {
   var sizes = [0.0; width], misses = [0.0; width], found_in = [0; width]
-  for at in 0..@rows.size {
+  for at in 0..rows.size {
     for k in 0..width {
-      by = @rows[at][k] - candidate.by_factors(order => factor(at, order, k))
+      by = rows[at][k] - candidate.by_factors(order => factor(at, order, k))
+      keep(at * width + k, by)
       is_worse = by.abs() > sizes[k]
       found_in[k] = if is_worse { at } else { found_in[k] }
       misses[k] = if is_worse { by } else { misses[k] }
