@@ -18,7 +18,7 @@ import ./sky { Sky }
 import ./sun { Latitude }
 
 // A core reads this many bytes of a large file at a time.
-const part_size = 256 * 1024
+const part_size = 128 * 1024
 
 // Prints sunrise tables with a simulated difference engine.
 type Command =
@@ -43,6 +43,9 @@ Options is cli.Cli {
 // The ways that `follow` can fail. Each holds the message for the user.
 type Refusal = bad_input(Text) | wrong_table(Text)
 
+// How a sheet's check came out.
+type Checked = passed(Almanac) | refused(WrongEntry)
+
 fn print_planned(latitudes: [Latitude], options: Options, contents: Contents) {
   first = options.first
     else time.Date { year: (options.last else time.date(Clock.now())).year, month: 1, day: 1 }
@@ -53,7 +56,9 @@ fn print_planned(latitudes: [Latitude], options: Options, contents: Contents) {
   orders = latitudes.map(latitude => Order { latitude, tolerance: options.tolerance, first, last })
   var printer = Printer(contents)
   for batch in orders.chunks(cores.count() * reference.lanes) {
-    if print_checked(planner.plans(batch, sky, cores.count()), sky, edit printer) is some(wrong) {
+    var waiting = planner.plans(batch, sky, cores.count())
+    waiting.reverse()
+    if print_checked(edit waiting, sky, edit printer) is some(wrong) {
       panic("the planner trusted a setting that's wrong on {wrong.date}")
     }
   }
@@ -63,15 +68,13 @@ fn print_planned(latitudes: [Latitude], options: Options, contents: Contents) {
 
 fn print_followed(path: Path?) {
   reader = read_sheets(path) catch e { fail Refusal.bad_input("{e}") }
-  var plans = reader.plans() catch e { fail Refusal.bad_input(describe(e)) }
+  var waiting = reader.plans() catch e { fail Refusal.bad_input(describe(e)) }
+  waiting.reverse()
+
   var printer = Printer(:instructions_and_table)
-  while plans.size > 0 {
-    // Sheets that follow one another with the same dates share a sky.
-    (first, last) = (plans[0].order.first, plans[0].order.last)
-    alike = plans.find_where(plan => plan.order.first != first or plan.order.last != last)
-    later = plans.split_off(alike else plans.size)
-    if print_checked(replace(edit plans, later), Sky.over(first, last), edit printer)
-        is some(wrong) {
+  while waiting.last() is some(next) {
+    sky = Sky.over(next.order.first, next.order.last)
+    if print_checked(edit waiting, sky, edit printer) is some(wrong) {
       printer.finish(write)
       fail Refusal.wrong_table(
         "at latitude {wrong.order.latitude}, the entry for {wrong.date}"
@@ -83,26 +86,29 @@ fn print_followed(path: Path?) {
   printer.finish(write)
 }
 
-type Checked = passed(Almanac) | refused(WrongEntry)
-
-// Prints each plan's sheet while other cores crank and check the next. It stops before a sheet that
-// has a wrong entry, and returns that.
-fn print_checked(take plans: List<Plan>, sky: Sky, edit printer: Printer) -> WrongEntry? {
-  var ready: Almanac? = none
-  for plan in take plans {
-    (_, next) = parallel.both_complete(
-      () => if ready is some(book) { printer.print(book, write) },
-      () => Checked.passed(Almanac.of(plan, sky) catch wrong { return Checked.refused(wrong) }),
-    )
-
-    match take next {
-      :passed(book) => ready = book
+// Takes plans from the end of the list while the sky covers them, and prints each one's sheet as
+// other cores crank and check the next. It stops before a sheet with a wrong entry, and returns
+// that.
+fn print_checked(edit waiting: List<Plan>, sky: Sky, edit printer: Printer) -> WrongEntry? {
+  var ready = check_last(edit waiting, sky)
+  loop {
+    book = match take ready {
+      :passed(book) => book
       :refused(wrong) => return wrong
     }
-  }
 
-  if ready is some(book) { printer.print(book, write) }
-  none
+    if not waiting.last_items(1).any(next => sky.covers(next.order.first, next.order.last)) {
+      printer.print(book, write)
+      return none
+    }
+
+    (_, ready) =
+      parallel.both_complete(() => printer.print(book, write), () => check_last(edit waiting, sky))
+  }
+}
+
+fn check_last(edit waiting: List<Plan>, sky: Sky) -> Checked {
+  :passed(Almanac.of(waiting.remove(waiting.size - 1), sky) catch wrong { return :refused(wrong) })
 }
 
 // Reads standard input if there's no path.

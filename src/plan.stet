@@ -15,4 +15,18 @@ pub data Step { days: Days, action: Action }
 pub data Plan { order: Order, steps: List<Step> }
   where steps.sum(step => step.days) == order.day_count()
 
+// An empty list with room for the steps of nearly any plan for this order. Room that's never
+// written takes no memory, whereas a list that grows leaves each smaller copy of itself behind.
+pub fn room_for_steps(order: Order) -> List<Step> {
+  var steps = List<Step>()
+  steps.reserve(order.day_count() / 16)
+  steps
+}
+
+// Gives back the room that the steps didn't take, if that's nearly all of it.
+pub fn Plan.of(order: Order, take steps: List<Step>) -> Plan {
+  if steps.size < order.day_count() / 512 { steps.shrink_to_fit() }
+  Plan { order, steps }
+}
+
 pub fn Plan.reset_count(self) -> Size { @steps.count(step => step.action is :reset(_)) }

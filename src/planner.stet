@@ -47,7 +47,12 @@ pub fn plans(orders: [Order], sky: Sky, core_count: Int) -> List<Plan> {
 fn plans_in_lanes(orders: [Order], sky: Sky) -> List<Plan> {
   require orders.size <= reference.lanes
 
-  var drafts = orders.map(order => Draft { order, outlook: Outlook(order, sky), steps: [] })
+  var drafts = orders.map(order => Draft {
+    order,
+    outlook: Outlook(order, sky),
+    steps: plan.room_for_steps(order),
+  })
+
   var fits = Fits()
   for lane in 0..drafts.size { drafts[lane].start_fit(sky, edit fits, lane) }
   while fits.has_work() {
@@ -61,9 +66,7 @@ fn plans_in_lanes(orders: [Order], sky: Sky) -> List<Plan> {
   }
 
   var made = List<Plan>()
-  for draft in take drafts {
-    made.push(Plan { order: draft.order, steps: take draft.steps })
-  }
+  for draft in take drafts { made.push(Plan.of(draft.order, take draft.steps)) }
 
   made
 }

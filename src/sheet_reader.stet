@@ -93,7 +93,7 @@ fn OpenSheet.of(number: Int, line: Line) -> OpenSheet? {
     heading,
     heading_number: number,
     order,
-    steps: [],
+    steps: plan.room_for_steps(order),
     next_day: order.first.day_number(),
     days_left: order.day_count(),
   }
@@ -160,7 +160,7 @@ fn OpenSheet.expected_for(self, line: Line) -> Text {
 }
 
 fn OpenSheet.into_plan(take self) -> Plan {
-  whole = Plan { order: @order, steps: take @steps }
+  whole = Plan.of(@order, take @steps)
   wording = sheet.heading(whole)
   if not sheet_line.says(@heading, wording) {
     fail Unreadable { line_number: @heading_number, expected: "\"{wording}\"" }
