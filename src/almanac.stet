@@ -25,32 +25,33 @@ const polar_night = 50_001
 
 // There's an entry for each day of the plan's order.
 pub type Almanac { pub readonly plan: Plan, pub readonly entries: List<PackedEntry> }
-  tested claim is_true_to_model(@entries, @plan.order)
+  claim is_true_to_model(@entries, @plan.order)
 
 // The first day on which a plan's table disagrees with the model.
 pub data WrongEntry { order: Order, date: time.Date }
 
 spec fn is_true_to_model(entries: [PackedEntry], order: Order) -> Bool {
+  entries.size == order.last.day_number() - order.first.day_number() + 1
+    and agree_between(entries, 0, entries.size, order)
+}
+
+spec fn agree_between(entries: [PackedEntry], start: Int, end: Int, order: Order) -> Bool {
   first = order.first.day_number()
-  entries.size == order.last.day_number() - first + 1 and every at in 0..entries.size {
+  every at in start..end {
     agrees(entry_of(entries[at]), sun.sunrise(order.latitude, first + at), order.tolerance)
   }
 }
 
 // The sky has to cover the plan's dates.
 pub fn Almanac.of(take plan: Plan, sky: Sky) -> Almanac {
-  tested claim if succeeds { identical(result.plan, old plan) }
-  tested claim if succeeds { result.entries == cranked((old plan).steps) }
+  claim if succeeds { identical(result.plan, old plan) }
+  claim if succeeds { result.entries == cranked((old plan).steps) }
 
   entries = cranked(plan.steps)
   order = plan.order
   if entries.size != order.day_count() { panic("a plan's steps cover its order") }
 
-  parallel.each_index(entries.size.ceil_div(batch_days), batch => {
-    start = batch * batch_days
-    check(entries[start..min(start + batch_days, entries.size)], start, order, sky)
-  })
-
+  check(entries, order, sky)
   Almanac { plan, entries }
 }
 
@@ -96,26 +97,63 @@ fn carry_out(steps: [Step], edit entries: [PackedEntry]) {
   }
 }
 
-// Compares entries with the model. `start` is how many of the order's days come before them.
-simd fn check(entries: [PackedEntry], start: Size, order: Order, sky: Sky) {
-  require entries.size <= batch_days
+// Compares an order's entries with the model.
+fn check(entries: [PackedEntry], order: Order, sky: Sky) {
+  require entries.size == order.day_count()
+  claim if succeeds { agree_between(entries, 0, entries.size, order) }
 
-  simd512.enable()
-  first = order.first.day_number() + start
-  var sunrises = [0.0; batch_days]
-  sky.find_sunrises(order.latitude, first, edit sunrises[..entries.size])
-  for at, entry in entries {
-    if not agrees_packed(entry, sunrises[at], order.tolerance) {
-      fail WrongEntry { order, date: time.Date.from_day_number(first + at) }
+  findings = parallel.filled_by(
+    entries.size.ceil_div(batch_days),
+    batch => first_wrong(entries, batch, order, sky),
+  )
+  for batch, wrong in findings {
+    invariant agree_between(entries, 0, min(batch * batch_days, entries.size), order)
+
+    if wrong is some(at) {
+      fail WrongEntry { order, date: time.Date.from_day_number(order.first.day_number() + at) }
     }
+
+    prove first_wrong(entries, batch, order, sky) is none
   }
 }
 
-// This is `agrees` with no branches. No reading is within any tolerance of an infinity.
+simd fn first_wrong(entries: [PackedEntry], batch: Size, order: Order, sky: Sky) -> Size? {
+  require entries.size == order.day_count(), batch * batch_days < entries.size
+  claim if result is none {
+    agree_between(entries, batch * batch_days, min((batch + 1) * batch_days, entries.size), order)
+  }
+
+  simd512.enable()
+  (start, end) = (batch * batch_days, min((batch + 1) * batch_days, entries.size))
+  var sunrises = [0.0; batch_days]
+  sky.find_sunrises(order.latitude, order.first.day_number() + start, edit sunrises[..end - start])
+  for at in start..end {
+    invariant agree_between(entries, start, at, order)
+
+    if not agrees_packed(entries[at], sunrises[at - start], order.tolerance) { return at }
+    proof packing_agrees(
+      entries[at],
+      sun.sunrise(order.latitude, order.first.day_number() + at),
+      order.tolerance,
+    )
+  }
+
+  none
+}
+
+// This is `agrees` with no branches.
 inline fn agrees_packed(entry: PackedEntry, model: Packed, tolerance: Tolerance) -> Bool {
-  ((entry < midnight_sun) & ((F64(entry) - model).abs() <= F64(tolerance)))
+  ((entry >= -50_000)
+      & (entry < midnight_sun)
+      & model.is_finite()
+      & ((F64(entry) - model).abs() <= F64(tolerance)))
     | ((entry == midnight_sun) & (model == sky.packed(:never_rises(:midnight_sun))))
     | ((entry == polar_night) & (model == sky.packed(:never_rises(:polar_night))))
+}
+
+proof fn packing_agrees(entry: PackedEntry, model: Sunrise, tolerance: Tolerance) {
+  require agrees_packed(entry, sky.packed(model), tolerance)
+  claim agrees(entry_of(entry), model, tolerance)
 }
 
 // The rule that `agrees_packed` applies.

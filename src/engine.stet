@@ -34,18 +34,18 @@ pub fn Engine.new() -> Engine { Engine { bank: Bank.of([Column.zero(); column_co
 
 pub fn Engine.reset(edit self, setting: Setting) {
   // Nothing is left over from the work before.
-  tested claim every at in 0..column_count { @bank.column(at) == setting[at] }
+  claim every at in 0..column_count { @bank.column(at) == setting[at] }
 
   @bank = Bank.of(setting)
 }
 
 // Adds to each column the number that the next one held before this turn.
 pub inline fn Engine.crank(edit self) {
-  tested claim every at in 0..column_count - 1 {
+  claim every at in 0..column_count - 1 {
     wheels.is_sum(@bank.column(at), (old @bank).column(at), (old @bank).column(at + 1))
   }
 
-  tested claim @bank.column(column_count - 1) == (old @bank).column(column_count - 1)
+  claim @bank.column(column_count - 1) == (old @bank).column(column_count - 1)
 
   @bank.add_neighbors()
 }

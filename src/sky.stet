@@ -13,6 +13,20 @@ const part_days = 8192
 
 // The parts of each day's Place have a list each, which suits vectors.
 pub type Sky { first: time.DayNumber, sines: List<F64>, cosines: List<F64>, noons: List<F64> }
+  claim are_places(@first, @sines, @cosines, @noons)
+
+spec fn are_places(from: Int, sines: [F64], cosines: [F64], noons: [F64]) -> Bool {
+  cosines.size == sines.size
+    and noons.size == sines.size
+    and every at in 0..sines.size { is_place(from + at, sines[at], cosines[at], noons[at]) }
+}
+
+spec fn is_place(day: Int, sine: F64, cosine: F64, noon_degrees: F64) -> Bool {
+  time.DayNumber.of(day) is some(number) and identical(sun.place_of_sun(number), Place {
+    declination: Angle { sine, cosine },
+    noon_degrees,
+  })
+}
 
 // Both of the dates are included.
 pub fn Sky.over(first: time.Date, last: time.Date) -> Sky {
@@ -46,6 +60,7 @@ simd fn find_places(
 ) {
   require cosines.size == sines.size, noons.size == sines.size
   require time.DayNumber.of(from + sines.size - 1) is not none
+  claim are_places(from, sines, cosines, noons)
 
   simd512.enable()
   for at in 0..sines.size {
@@ -63,6 +78,10 @@ pub simd fn Sky.find_sunrises(
   from: time.DayNumber,
   edit found: [Packed],
 ) {
+  claim every at in 0..found.size {
+    identical(found[at], packed(sun.sunrise(latitude, from + at)))
+  }
+
   simd512.enable()
   north = Angle.of(latitude.to_radians())
   start = from - @first
@@ -74,9 +93,10 @@ pub simd fn Sky.find_sunrises(
   }
 }
 
+// No time is infinite, but one that was mustn't pass for a day without a sunrise.
 pub inline fn packed(sunrise: Sunrise) -> Packed {
   match sunrise {
-    :at(seconds) => seconds
+    :at(seconds) => if seconds.is_finite() { seconds } else { F64.nan() }
     :never_rises(:polar_night) => F64.infinity()
     :never_rises(:midnight_sun) => -F64.infinity()
   }

@@ -71,7 +71,7 @@ pub fn Column.value(self) -> Value {
 
 // The number that the top five wheels stand for by themselves.
 pub inline fn Column.top_five(self) -> i32 {
-  tested claim result == @value().floor_div(modulus / 100_000)
+  claim result == @value().floor_div(modulus / 100_000)
 
   top = i32(@wheels >> 44)
   pairs = (top & 0xF_0F0F) + ((top >> 4) & 0x0F0F) * 10
@@ -108,10 +108,10 @@ pub const bank_size = 8
 
 // Columns side by side, as one vector holds them.
 pub type Bank { columns: [u64; bank_size] }
-  tested claim every at in 0..bank_size { is_decimal(@columns[at]) }
+  claim every at in 0..bank_size { is_decimal(@columns[at]) }
 
 pub inline fn Bank.of(columns: [Column; bank_size]) -> Bank {
-  tested claim every at in 0..bank_size { result.column(at) == columns[at] }
+  claim every at in 0..bank_size { result.column(at) == columns[at] }
 
   var words = [u64(0); bank_size]
   for at in 0..bank_size { words[at] = columns[at].wheels }
@@ -126,11 +126,11 @@ pub inline fn Bank.column(self, at: Int) -> Column {
 
 // Adds to each column what the next one holds, all at once. The last has zero added.
 pub inline fn Bank.add_neighbors(edit self) {
-  tested claim every at in 0..bank_size - 1 {
+  claim every at in 0..bank_size - 1 {
     is_sum(@column(at), (old self).column(at), (old self).column(at + 1))
   }
 
-  tested claim @column(bank_size - 1) == (old self).column(bank_size - 1)
+  claim @column(bank_size - 1) == (old self).column(bank_size - 1)
 
   var addends = [u64(0); bank_size]
   for at in 0..bank_size {
@@ -153,8 +153,9 @@ pub spec fn is_sum(sum: Column, a: Column, b: Column) -> Bool {
 // nothing is lost but the top wheel's carry.
 inline fn sum_of(a: u64, b: u64) -> u64 {
   proved require is_decimal(a), is_decimal(b)
-  tested claim is_decimal(result)
-  tested claim spelled_from(result, 0) == (spelled_from(a, 0) + spelled_from(b, 0)) % modulus
+  claim is_decimal(result)
+  claim spelled_from(a, 0) + spelled_from(b, 0) == spelled_from(result, 0)
+    or spelled_from(a, 0) + spelled_from(b, 0) == spelled_from(result, 0) + modulus
 
   (turned, warned) = turn_without_carrying(a, b)
   (carried, unpassed) = anticipate_carries(turned, warned)
