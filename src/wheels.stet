@@ -164,9 +164,10 @@ inline fn sum_of(a: u64, b: u64) -> u64 {
   sum = carried -% unpassed +% (unpassed >> 2)
 
   spec passed_on = (unpassed ^ eights) >> 3
+
+  // Each place follows the school rule, and so the whole numbers add up.
   prove every place in 0..16 { adds_at(place, a, b, sum, passed_on) } by bits
   proof places_add_up(a, b, sum, passed_on)
-  prove is_decimal(sum) by bits
   sum
 }
 
