@@ -47,21 +47,42 @@ instructions that it can't read, and 3 if output was lost.
   lasts. It searches for the longest stretch, and then starts the next.
 
 Within 30 s, that takes one or two resets a year up to 65°, and up to six or so in the polar regions.
-A century at a dozen latitudes takes about half a second.
+
+## Speed
+
+On four cores, a thousand years at a dozen latitudes (4.4 million rows, 120 MB) takes about 0.2 s
+and 19 MB for `table`, and 0.07 s and 22 MB for `follow`. slow/time_full_run.py times that.
+`STET_CORES` limits the cores, and the sheets are the same on any number of them.
+
+- The sun's place is found once for each day, and shared by all the latitudes (src/sky.stet). That
+  takes 24 bytes a day, so all 10,000 years take 100 to 140 MB.
+- Each core fits up to four latitudes side by side (src/reference.stet). Later rounds of a fit look
+  for the worst day in narrow floats, and search exactly if in doubt (src/screen.stet).
+- The planner rehearses with integers. Every printed time still comes from the decimal wheels, with
+  all eight columns turning in one vector.
+- One sheet is laid out and written while the next is cranked and checked.
+
+The last bit of a float can change the wheels on a sheet, so the planner's arithmetic is done in the
+same order as in the plain versions, which are in src/plain_*.tests.
 
 ## What's proved and what's tested
 
 **Proved, for all numbers:** no wheel is ever past nine, and a column reads as the number that it
-was set to. Adding two columns gives the integers' sum, negative or not, if that fits on the wheels,
-and in any case the sum modulo 10^16. A turn of the crank does that to each column but the last,
-which stays as it is. A reset replaces every wheel.
+was set to. A turn of the crank adds to each column the next one, which gives the integers' sum,
+negative or not, if that fits on the wheels, and in any case the sum modulo 10^16. The last column
+stays as it is. A reset replaces every wheel. The five wheels before a column's point show its whole
+seconds, rounded down.
 
-**Checked on every run:** before a latitude's sheet is printed, its table is cranked out on a fresh
-engine and each entry is compared with the model, computed directly. There has to be one for each
-day, with a time within the tolerance or the right mark for no sunrise. It's proved that the program
-can't hold a finished table that hasn't passed this check.
+**Checked on every run:** before a latitude's sheet is printed, its table is cranked out from the
+instructions and each entry is compared with the model. There has to be one for each day, with a
+time within the tolerance or the right mark for no sunrise. It's proved that the program can't hold
+a finished table that hasn't passed this check, and that sharing the sun's places gives the check
+exactly the times that the model does when it's computed directly.
 
 **Only tested:** the model itself, that the planner always finds a plan that passes, that resets are
-few, reading seconds off column 0, and writing and reading the sheets, and so that following the
-printed instructions reproduces the table. test/century.py checks a century at a dozen latitudes
-against its own copy of the model and an operator who uses ordinary integers, and times it.
+few, that each day gets the right turn of the right setting, and writing and reading the sheets, and
+so that following the printed instructions reproduces the table. It's also only tested that the
+tuned planner, printer and reader give just what their plain versions do, which covers the error
+bounds in src/screen.stet and src/division.stet. test/same_sheets.sh has the checksums of sheets from
+before the tuning. test/century.py checks a century at a dozen latitudes against its own copy of the
+model and an operator who uses ordinary integers, and times it.
