@@ -2,7 +2,6 @@
 //
 // Column 0 holds a time in seconds, column 1 holds its change from one day to the next, column 2
 // the change in that change, and so on. So it tabulates any polynomial up to the seventh degree.
-import arrays
 import cpu/simd512
 import ./division { Divisor }
 import ./wheels { Bank, Column }
@@ -28,7 +27,11 @@ const one_second = Divisor.of_whole(F64(units_per_second))
 
 pub inline fn in_seconds(units: F64) -> F64 { one_second.divide(units) }
 
-pub fn setting_of(units: Units) -> Setting { arrays.map(units, number => Column.of(number)) }
+pub fn setting_of(units: Units) -> Setting {
+  var setting = [Column.zero(); column_count]
+  for at, number in units { setting[at] = Column.of(number) }
+  setting
+}
 
 pub fn Engine.new() -> Engine { Engine { bank: Bank.of([Column.zero(); column_count]) } }
 

@@ -1,7 +1,6 @@
 // Polynomials in the number of a day, kept the way that the engine wants them: as their value and
 // differences on day 0. Nothing here has to be exact, since the planner tries every proposal. But
 // the last bit of a float can change the wheels on a sheet, so don't regroup the arithmetic.
-import hint
 import math { pi }
 import ./engine { Units, column_count, units_per_second }
 
@@ -100,10 +99,7 @@ fn Polynomial.rounded_by(self, flat: Flats) -> Units {
 // This is `round`, but its answer comes sooner for a number that's seldom halfway.
 inline fn round_soon(number: F64) -> F64 {
   even = number.round_half_even()
-  if (number - even).abs() == 0.5 {
-    hint.cold_path()
-    return number.round()
-  }
+  if (number - even).abs() == 0.5 { return number.round() }
 
   even
 }

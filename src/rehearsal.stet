@@ -3,7 +3,6 @@
 //
 // The wheels agree with integer addition, so integers can stand in for them until column 0
 // overflows. Only the planner does that. A table always comes from the engine.
-import hint
 import ./engine { Engine, Reading, Units }
 import ./order { Tolerance }
 import ./wheels { Value }
@@ -45,7 +44,6 @@ fn is_wrong(reading: Reading, seconds: F64, tolerance: Tolerance) -> Bool {
 }
 
 fn trusted_on_wheels(units: Units, times: [F64], tolerance: Tolerance) -> Size {
-  hint.no_inline()
   var machine = Engine()
   machine.reset(engine.setting_of(units))
   for day, seconds in times {

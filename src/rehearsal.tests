@@ -1,4 +1,3 @@
-import arrays
 import ./engine { units_per_second }
 import ./plain_planner
 
@@ -25,6 +24,7 @@ test "any numbers last as long as they do on the wheels" (units: Units, toleranc
 }
 
 test "and so do those that drift off slowly" (numbers: [i32; 8], tolerance: u16) {
-  units = arrays.map(numbers, number => Int(number))
+  var units = [0; 8]
+  for at, number in numbers { units[at] = number }
   expect_as_on_wheels(units, List.filled(400, 0.5), Int(tolerance) + 1)
 }

@@ -1,5 +1,4 @@
 // The values that a polynomial is being fitted to, for days 0, 1, 2 and so on.
-import hint
 import cpu/simd512
 import ./engine { column_count }
 import ./polynomial { Polynomial }
@@ -44,14 +43,12 @@ pub inline fn Stretch.value(self, day: Size) -> F64 { @rows[day / width][day % w
 // Finds the first of the days that the polynomial misses by most. The size of the miss may be
 // rough, but is on the right side of `limit`. If it's within that, the day may be any.
 pub simd fn Stretch.worst_miss(edit self, candidate: Polynomial, limit: F64) -> Miss {
-  hint.no_inline()
   simd512.enable()
   if @screen.worst_miss(candidate, limit) is some(miss) { return miss }
   @exact_worst_miss(candidate)
 }
 
 simd fn Stretch.exact_worst_miss(edit self, candidate: Polynomial) -> Miss {
-  hint.no_inline()
   simd512.enable()
   if @rows.size > factors.size {
     return worst_among(
