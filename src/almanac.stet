@@ -5,7 +5,7 @@ import time
 import cpu/simd512
 import ./engine { Engine, Reading }
 import ./order { Order, Tolerance }
-import ./plan { Plan, Step }
+import ./plan { Action, Plan, Step, days_before }
 import ./sky { Packed, Sky }
 import ./sun { Polar, Sunrise }
 
@@ -26,6 +26,7 @@ const polar_night = 50_001
 // There's an entry for each day of the plan's order.
 pub type Almanac { pub readonly plan: Plan, pub readonly entries: List<PackedEntry> }
   claim is_true_to_model(@entries, @plan.order)
+  claim are_from_steps(@entries, @plan.steps)
 
 // The first day on which a plan's table disagrees with the model.
 pub data WrongEntry { order: Order, date: time.Date }
@@ -39,6 +40,27 @@ spec fn agree_between(entries: [PackedEntry], start: Int, end: Int, order: Order
   first = order.first.day_number()
   every at in start..end {
     agrees(entry_of(entries[at]), sun.sunrise(order.latitude, first + at), order.tolerance)
+  }
+}
+
+// Whether each day has just what an operator gets from its step.
+pub spec fn are_from_steps(entries: [PackedEntry], steps: [Step]) -> Bool {
+  entries.size == days_before(steps, steps.size)
+    and every at in 0..steps.size { has_step(entries, days_before(steps, at), steps[at]) }
+}
+
+// Whether a step's entries are in the table, from `start` on.
+pub spec fn has_step(entries: [PackedEntry], start: Int, step: Step) -> Bool {
+  0 <= start <= entries.size - step.days
+    and every day in start..start + step.days { is_entry(entries[day], step.action, day - start) }
+}
+
+// Whether it's the entry for the day that's `turns` days into a step.
+pub spec fn is_entry(entry: PackedEntry, action: Action, turns: Int) -> Bool {
+  match action {
+    :mark(:midnight_sun) => entry == midnight_sun
+    :mark(:polar_night) => entry == polar_night
+    :reset(setting) => entry == engine.reading_after(setting, turns)
   }
 }
 
@@ -63,8 +85,15 @@ pub inline fn entry_of(packed: PackedEntry) -> Entry {
 // Does what the operator does, knowing nothing of the sun. A reset leaves nothing of the work
 // before it, so each core can take some of the steps to an engine of its own.
 fn cranked(steps: [Step]) -> List<PackedEntry> {
+  claim are_from_steps(result, steps)
+
   var first_steps: List<Int> = [0], first_days: List<Int> = [0], day_count = 0
   for at, step in steps {
+    invariant day_count == days_before(steps, at)
+    invariant are_bounds(first_steps, first_days, steps)
+    invariant first_steps[first_steps.size - 1] <= at
+    invariant if at == steps.size { first_steps[first_steps.size - 1] == at }
+
     day_count += step.days
     if day_count - first_days[first_days.size - 1] >= part_days or at == steps.size - 1 {
       first_steps.push(at + 1)
@@ -74,15 +103,35 @@ fn cranked(steps: [Step]) -> List<PackedEntry> {
 
   var entries = List.filled(day_count, i32(0))
   parallel.parts(edit entries, first_days, (part, edit days) => {
+    invariant every at in 0..first_steps[part] {
+      has_step(entries, days_before(steps, at), steps[at])
+    }
+
     carry_out(steps[first_steps[part]..first_steps[part + 1]], edit days)
   })
 
   entries
 }
 
+// Whether each part begins on the first day of its first step.
+spec fn are_bounds(first_steps: [Int], first_days: [Int], steps: [Step]) -> Bool {
+  first_days.size == first_steps.size > 0
+    and first_steps[0] == 0
+    and every part, first in first_steps {
+      0 <= first <= steps.size and first_days[part] == days_before(steps, first)
+    }
+}
+
 fn carry_out(steps: [Step], edit entries: [PackedEntry]) {
+  claim every at in 0..steps.size { has_step(entries, days_before(steps, at), steps[at]) }
+
   var machine = Engine(), done = 0
-  for step in steps {
+  for at, step in steps {
+    invariant done == days_before(steps, at)
+    invariant every past in 0..at {
+      has_step(entries[..done], days_before(steps, past), steps[past])
+    }
+
     edit days = entries[done..done + step.days]
     match step.action {
       :mark(:midnight_sun) => days.fill(midnight_sun)

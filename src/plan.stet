@@ -15,6 +15,13 @@ pub data Step { days: Days, action: Action }
 pub data Plan { order: Order, steps: List<Step> }
   where steps.sum(step => step.days) == order.day_count()
 
+// How many days come before a step's first.
+pub spec fn days_before(steps: [Step], at: Int) -> Int {
+  require 0 <= at <= steps.size
+
+  steps[..at].sum(step => step.days)
+}
+
 // An empty list with room for the steps of nearly any plan for this order. Room that's never
 // written takes no memory, whereas a list that grows leaves each smaller copy of itself behind.
 pub fn room_for_steps(order: Order) -> List<Step> {
