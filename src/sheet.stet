@@ -35,9 +35,31 @@ pub fn add_instruction(edit out: List<u8>, date: time.Date, days: Days, polar: P
 pub const wheels_size = 17
 const column_line_size = 12 + wheels_size
 
+// Each wheel's digit from the top down, with the point after the fifth.
+pub spec fn wheels_text(column: Column) -> [u8] {
+  digits = range_list(0, wheels.wheel_count).map(k => column.numeral(wheels.wheel_count - 1 - k))
+  digits[..5] + "." + digits[5..]
+}
+
+pub spec fn column_text(at: Int, column: Column) -> [u8] {
+  "  column " + [u8.wrap('0' + at)] + "  " + wheels_text(column)
+}
+
+// Read as an ordinary decimal, that's the column's number.
+pub proof fn wheels_text_is_number(column: Column) {
+  claim every at, byte in wheels_text(column) {
+    if at == 5 { byte == '.' } else { byte.is_digit() }
+  }
+
+  claim value_of_digits(wheels_text(column).without(5), 10) == column.digits()
+
+  wheels.numerals_spell_digits(column, wheels_text(column).without(5))
+}
+
 // Shows each wheel as the operator has to set it, so a negative number begins with nines.
 pub inline fn column_line(at: Int, column: Column) -> [u8; column_line_size] {
   require 0 <= at < engine.column_count
+  claim result[..] == column_text(at, column)
 
   (high, low) = column.numerals()
   var line = [u8(0); column_line_size]
@@ -53,9 +75,24 @@ pub inline fn column_line(at: Int, column: Column) -> [u8; column_line_size] {
 // Reads the digits of a line's wheels, taking no notice of the point between them.
 pub inline fn column_in(text: [u8]) -> Column? {
   require text.size == wheels_size
+  claim every column: Column {
+    if text == wheels_text(column) { result == column }
+  }
 
   high = (text.load_le64(0) & 0xFF_FFFF_FFFF) | (u64(text.load_le32(6)) <<% 40)
-  Column.of_numerals(high, text.load_le64(9))
+  low = text.load_le64(9)
+  prove every k in 0..8 {
+    byte_of(high, k) == text[if k < 5 { k } else { k + 1 }]
+  } by {
+    cases k
+  }
+
+  proof loaded_word_has_bytes(text, 9)
+  prove every column: Column {
+    if text == wheels_text(column) { column.has_numerals(high, low) }
+  }
+
+  Column.of_numerals(high, low)
 }
 
 pub table mark(polar: Polar) -> Str {

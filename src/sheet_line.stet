@@ -29,6 +29,17 @@ pub fn Line.of(bytes: [u8]) -> Line? {
   }
 }
 
+// A column's line reads back as the same column.
+pub proof fn column_reads_back(at: Int, column: Column, line: [u8]) {
+  require 0 <= at < column_count, line == sheet.column_text(at, column)
+  claim Line.of(line) is some(:column(found_at, found)) and found_at == at and found == column
+
+  sheet.wheels_text_is_number(column)
+  prove line.size == 29 and line[28] == sheet.wheels_text(column)[16]
+  prove line.trim() == line[2..]
+  prove line[12..] == sheet.wheels_text(column)
+}
+
 // Whether they have the same words.
 pub inline fn says(line: [u8], wording: [u8]) -> Bool {
   line == wording or has_words_of(line, wording)

@@ -79,9 +79,20 @@ pub inline fn Column.top_five(self) -> i32 {
   if digits < 50_000 { digits } else { digits - 100_000 }
 }
 
-// The digits on the top eight wheels and on the rest, as text. Each word's first byte is its
-// lowest.
+// The digit on one wheel, as text.
+pub spec fn Column.numeral(self, place: Int) -> u8 { u8('0' + digit(@wheels, place)) }
+
+// Whether the words have the digits on the top eight wheels and on the rest, as text.
+pub spec fn Column.has_numerals(self, high: u64, low: u64) -> Bool {
+  every k in 0..8 {
+    byte_of(high, k) == @numeral(15 - k) and byte_of(low, k) == @numeral(7 - k)
+  }
+}
+
+// Each word's first byte is its lowest.
 pub inline fn Column.numerals(self) -> (u64, u64) {
+  claim @has_numerals(result.0, result.1)
+
   (numerals_of(@wheels >> 32), numerals_of(@wheels & 0xFFFF_FFFF))
 }
 
@@ -93,7 +104,17 @@ inline fn numerals_of(eight_wheels: u64) -> u64 {
 
 // The reverse of `numerals`. Only the low half of each byte is looked at, and it has to be a digit.
 pub inline fn Column.of_numerals(high: u64, low: u64) -> Column? {
+  claim every column: Column {
+    if column.has_numerals(high, low) { result == column }
+  }
+
   wheels = (wheels_of(high) << 32) | wheels_of(low)
+  prove every column: Column {
+    if column.has_numerals(high, low) { wheels == column.wheels }
+  } by {
+    numerals_undone(column, high, low)
+  }
+
   if (wheels >> 3) & ((wheels >> 2) | (wheels >> 1)) & ones == 0 { Column { wheels } } else { none }
 }
 
@@ -102,6 +123,35 @@ inline fn wheels_of(numerals: u64) -> u64 {
   pairs = (digits | (digits >> 4)) & 0x00FF_00FF_00FF_00FF
   fours = (pairs | (pairs >> 8)) & 0x0000_FFFF_0000_FFFF
   (fours | (fours >> 16)) & 0xFFFF_FFFF
+}
+
+proof fn numerals_undone(column: Column, high: u64, low: u64) {
+  claim if column.has_numerals(high, low) {
+    (wheels_of(high) << 32) | wheels_of(low) == column.wheels
+  }
+
+  (top, rest) = (numerals_of(column.wheels >> 32), numerals_of(column.wheels & 0xFFFF_FFFF))
+  prove column.has_numerals(top, rest)
+  prove (wheels_of(top) << 32) | wheels_of(rest) == column.wheels by bits
+  same_bytes(high, top)
+  same_bytes(low, rest)
+}
+
+proof fn same_bytes(a: u64, b: u64) {
+  claim if every k in 0..8 { byte_of(a, k) == byte_of(b, k) } { a == b } by bits
+}
+
+// Sixteen numerals that are read as an ordinary decimal give the column's number.
+pub proof fn numerals_spell_digits(column: Column, text: [u8]) {
+  require text.size == wheel_count
+  require every k in 0..wheel_count { text[k] == column.numeral(wheel_count - 1 - k) }
+  claim every byte in text { byte.is_digit() }
+  claim value_of_digits(text, 10) == column.digits()
+
+  prove every place in 0..16 { digit(column.wheels, place) < 10 } by bits
+  prove every k in 0..wheel_count + 1 {
+    value_of_digits(text[..k], 10) == spelled_from(column.wheels, wheel_count - k)
+  }
 }
 
 pub const bank_size = 8
