@@ -3,20 +3,47 @@
 //
 // The wheels agree with integer addition, so integers can stand in for them until column 0
 // overflows. Only the planner does that. A table always comes from the engine.
-import ./engine { Engine, Reading, Units }
+import ./engine { Engine, Reading, Setting, Units, after_turns, column_count }
 import ./order { Tolerance }
 import ./wheels { Value }
 
+// Whether an engine with this setting prints the first `days` times rightly.
+spec fn is_right_for(days: Int, setting: Setting, times: [F64], tolerance: Tolerance) -> Bool {
+  days <= times.size
+    and every day in 0..days { not prints_wrongly(setting, day, times[day], tolerance) }
+}
+
+// Whether it does so, and then gets any next time wrong.
+spec fn lasts_just(days: Size, setting: Setting, times: [F64], tolerance: Tolerance) -> Bool {
+  is_right_for(days, setting, times, tolerance)
+    and (days == times.size or prints_wrongly(setting, days, times[days], tolerance))
+}
+
+spec fn prints_wrongly(setting: Setting, day: Int, seconds: F64, tolerance: Tolerance) -> Bool {
+  (F64(engine.reading_after(setting, day)) - seconds).abs() > F64(tolerance)
+}
+
 // Returns how many of the days come before the first that would be printed wrongly.
 pub fn trusted_days(units: Units, times: [F64], tolerance: Tolerance) -> Size {
+  claim lasts_just(result, engine.setting_of(units), times, tolerance)
+
   if not units.all(number => Value.of(number) is not none) {
     return trusted_on_wheels(units, times, tolerance)
   }
 
-  // The sums may wrap. But on the first day that column 0 is beyond the wheels' range, it's at most
-  // 255 times that range, which an Int holds. So it's right up to that day, which is noticed.
+  spec setting = engine.setting_of(units)
   var columns = units
   for day, seconds in times {
+    invariant every at in 0..column_count { columns[at] == wrapped(after_turns(setting, at, day)) }
+    invariant fits_before(setting, day)
+    invariant is_right_for(day, setting, times, tolerance)
+
+    // The sums may wrap. But on the first day that column 0 is beyond the wheels' range, it's at
+    // most 255 times that range, which an Int holds. So it's right up to that day, which is
+    // noticed.
+    proof overflow_is_small(setting, day, 0)
+    prove columns[0] == after_turns(setting, 0, day)
+
     value = Value.of(columns[0]) else return trusted_on_wheels(units, times, tolerance)
     if is_wrong(reading_of(value), seconds, tolerance) { return day }
     columns = [
@@ -34,8 +61,44 @@ pub fn trusted_days(units: Units, times: [F64], tolerance: Tolerance) -> Size {
   times.size
 }
 
+// What's left of a number in an Int whose sums wrap.
+spec fn wrapped(number: Int) -> Int { (number + (1 << 63)).floor_mod(1 << 64) - (1 << 63) }
+
+const wheel_range = wheels.modulus / 2
+
+// Whether column 0 has stayed within the wheels' range before this day.
+spec fn fits_before(setting: Setting, day: Int) -> Bool {
+  every past in 0..day { after_turns(setting, 0, past).abs() <= wheel_range }
+}
+
+// Each column is the change in the one before, so it's at most twice as large.
+proof fn differences_are_small(setting: Setting, day: Int, at: Int, turns: Int) {
+  require fits_before(setting, day), 0 <= at < column_count, 0 <= turns, at + turns < day
+  decreases at
+  claim after_turns(setting, at, turns).abs() <= (1 << at) * wheel_range by { cases at }
+
+  if at > 0 {
+    differences_are_small(setting, day, at - 1, turns)
+    differences_are_small(setting, day, at - 1, turns + 1)
+  }
+}
+
+// Column 0's next number is a sum of one such difference from each column.
+proof fn overflow_is_small(setting: Setting, day: Int, at: Int) {
+  require fits_before(setting, day), 0 <= at <= column_count, at <= day
+  decreases column_count - at
+  claim after_turns(setting, at, day - at).abs() <= (256 - (1 << at)) * wheel_range by { cases at }
+
+  if at < column_count and at < day {
+    differences_are_small(setting, day, at, day - at - 1)
+    overflow_is_small(setting, day, at + 1)
+  }
+}
+
 // Rounds down, as the printer does.
 fn reading_of(value: Value) -> Reading {
+  claim result == value.floor_div(engine.units_per_second)
+
   (value + wheels.modulus / 2) / engine.units_per_second - 50_000
 }
 
@@ -44,9 +107,16 @@ fn is_wrong(reading: Reading, seconds: F64, tolerance: Tolerance) -> Bool {
 }
 
 fn trusted_on_wheels(units: Units, times: [F64], tolerance: Tolerance) -> Size {
+  claim lasts_just(result, engine.setting_of(units), times, tolerance)
+
+  setting = engine.setting_of(units)
   var machine = Engine()
-  machine.reset(engine.setting_of(units))
+  machine.reset(setting)
   for day, seconds in times {
+    invariant machine.has_turned(setting, day)
+    invariant is_right_for(day, setting, times, tolerance)
+
+    prove machine.reading() == engine.reading_after(setting, day)
     if is_wrong(machine.reading(), seconds, tolerance) { return day }
     machine.crank()
   }
