@@ -1,10 +1,15 @@
 // Lays sheets out, and hands the text on a page at a time.
+part proofs/printer
+
 import parallel
 import time
-import ./almanac { Almanac, PackedEntry }
-import ./numerals { two_digits }
-import ./plan { Step }
+import ./almanac { Almanac, PackedEntry, entry_of }
+import ./numerals { bytes_of, month_text, two_digits }
+import ./plan { Step, days_before }
 import ./sheet { Contents }
+import ./sheet_text {
+  body_text, clock_text, columns_text, rows_text, step_text, table_text, text_up_to,
+}
 import ./sun { Polar }
 
 // A page stays in the processor's cache, and whole pages are what a file takes most quickly.
@@ -19,6 +24,18 @@ const row_size = 21
 const minutes: List<u64> = List.filled_by(24 * 60, minute => {
   two_digits(minute / 60) | u64(':') << 16 | two_digits(minute % 60) << 24 | u64(':') << 40
 })
+
+inline fn hour_and_minute(minute: Int) -> u64 {
+  require 0 <= minute < 24 * 60
+  claim result < 1 << 48
+  claim bytes_of(result, 6) == zero_padded(minute / 60, 2) + ":" + zero_padded(minute % 60, 2) + ":"
+
+  proof numerals.padded_pair(minute / 60)
+  proof numerals.padded_pair(minute % 60)
+  prove minutes[minute]
+    == two_digits(minute / 60) | u64(':') << 16 | two_digits(minute % 60) << 24 | u64(':') << 40
+  minutes[minute]
+}
 
 pub type Printer { contents: Contents, out: List<u8>, spare: List<u8>, has_printed: Bool = false }
 
@@ -49,34 +66,95 @@ pub fn Printer.print<E>(edit self, book: Almanac, write: nonblocking fn([u8]) fa
 
 // Goes on until there's a page or a little more, or the sheet ends.
 fn fill_page(edit out: List<u8>, book: Almanac, contents: Contents, edit progress: Progress) {
+  proved require progress.is_within(book)
+  claim progress.is_within(book)
+  claim out.size >= page_size or progress.days == book.entries.size
+  claim progress.text(book, contents) == (old progress).text(book, contents) + out[old out.size..]
+  claim (old out).is_prefix_of(out)
+
   while out.size < page_size and progress.days < book.entries.size {
-    date = progress.date
+    invariant progress.is_within(book)
+    invariant (old out).is_prefix_of(out)
+    invariant progress.text(book, contents)
+      == (old progress).text(book, contents) + out[old out.size..]
+
     if progress.left_in_step == 0 {
-      add_step(edit out, date, book.plan.steps[progress.steps])
-      progress.left_in_step = book.plan.steps[progress.steps].days
-      progress.steps += 1
+      start_step(edit out, book, proof_only(contents), edit progress)
     }
 
-    left_in_month = time.days_in_month(date.year, date.month) - date.day + 1
-    count = min(progress.left_in_step, left_in_month)
-    if contents == :instructions_and_table {
-      match book.plan.steps[progress.steps - 1].action {
-        :mark(polar) => add_marks(edit out, date, count, polar)
-        :reset(_) => add_times(edit out, date, book.entries[progress.days..progress.days + count])
-      }
-    }
-
-    progress.days += count
-    progress.left_in_step -= count
-    progress.date = if count < left_in_month {
-      time.Date { ..date, day: date.day + count }
-    } else {
-      next_month(date)
-    }
+    go_through_month(edit out, book, contents, edit progress)
   }
 }
 
+inline fn start_step(
+  edit out: List<u8>,
+  book: Almanac,
+  contents: ProofOnly<Contents>,
+  edit progress: Progress,
+) {
+  proved require progress.is_within(book),
+    progress.left_in_step == 0,
+    progress.days < book.entries.size
+  claim progress.is_within(book) and progress.left_in_step > 0
+  claim (old out).is_prefix_of(out)
+  claim progress.text(book, contents) == (old progress).text(book, contents) + out[old out.size..]
+
+  add_step(edit out, progress.date, book.plan.steps[progress.steps])
+  progress.left_in_step = book.plan.steps[progress.steps].days
+  progress.steps += 1
+}
+
+// Goes on to the end of the step or of the month, whichever comes first.
+inline fn go_through_month(
+  edit out: List<u8>,
+  book: Almanac,
+  contents: Contents,
+  edit progress: Progress,
+) {
+  proved require progress.is_within(book), progress.left_in_step > 0
+  claim progress.is_within(book)
+  claim (old out).is_prefix_of(out)
+  claim progress.text(book, contents) == (old progress).text(book, contents) + out[old out.size..]
+
+  date = progress.date
+  left_in_month = time.days_in_month(date.year, date.month) - date.day + 1
+  count = min(progress.left_in_step, left_in_month)
+  spec (first_day, days) =
+    (time.epoch_day(date), book.entries[progress.days..progress.days + count])
+  proof time.date_round_trip_from_day(time.epoch_day(book.plan.order.first) + progress.days)
+  prove first_day == time.epoch_day(book.plan.order.first) + progress.days
+  prove almanac.has_step(
+    book.entries,
+    days_before(book.plan.steps, progress.steps - 1),
+    book.plan.steps[progress.steps - 1],
+  )
+  if contents == :instructions_and_table {
+    match book.plan.steps[progress.steps - 1].action {
+      :mark(polar) => {
+        add_marks(edit out, date, count, polar)
+        proof marks_are_rows(date, days, polar)
+      }
+      :reset(_) => add_times(edit out, date, book.entries[progress.days..progress.days + count])
+    }
+  }
+
+  prove out == old out + table_text(book, contents, progress.days, progress.days + count)
+  proof text_goes_on(book, contents, progress.steps, progress.days, progress.days + count)
+  progress.days += count
+  progress.left_in_step -= count
+  progress.date = if count < left_in_month {
+    time.Date { ..date, day: date.day + count }
+  } else {
+    next_month(date)
+  }
+
+  prove if progress.days < book.entries.size { time.epoch_day(progress.date) == first_day + count }
+  proof time.epoch_day_round_trip(progress.date)
+}
+
 fn add_step(edit out: List<u8>, date: time.Date, step: Step) {
+  claim out == old out + step_text(date, step)
+
   out.push('\n')
   sheet.add_instruction(
     edit out,
@@ -86,7 +164,10 @@ fn add_step(edit out: List<u8>, date: time.Date, step: Step) {
   )
   out.push('\n')
   if step.action is :reset(setting) {
+    spec above = out
     for at, column in setting {
+      invariant out == above + columns_text(setting, at)
+
       out.extend(sheet.column_line(at, column))
       out.push('\n')
     }
@@ -98,6 +179,9 @@ pub fn Printer.finish<E>(take self, write: fn([u8]) fails E) { write(@out) }
 
 // The calendar's last month has none after it, and no row either.
 fn next_month(date: time.Date) -> time.Date {
+  claim result == date or time.epoch_day(result) == time.epoch_day(date) + days_left_in_month(date)
+  claim if result == date { date.year == 9999 and date.month == 12 }
+
   if date.month < 12 {
     return time.Date { year: date.year, month: date.month + 1, day: 1 }
   }
@@ -107,12 +191,20 @@ fn next_month(date: time.Date) -> time.Date {
 
 // Adds rows from this date on, all within its month.
 fn add_times(edit out: List<u8>, first: time.Date, readings: [PackedEntry]) {
+  proved require are_in_month(first, readings.size), are_times(readings)
+  claim out == old out + rows_text(time.epoch_day(first), readings)
+
   month = numerals.year_and_month(first.year, first.month)
   start = out.size
   out.grow_by(readings.size * row_size, '\n')
   edit rows = out[start..]
   for at, reading in readings {
+    invariant rows[..at * row_size] == rows_text(time.epoch_day(first), readings[..at])
+    invariant every later in at..readings.size { rows[later * row_size + row_size - 1] == '\n' }
+
+    proof date_in_month(first, at)
     if reading < 0 {
+      proof rows_join(time.epoch_day(first), readings, at)
       out.truncate(start + at * row_size)
       return add_any_times(edit out, first.with_day(first.day + at), readings[at..])
     }
@@ -123,8 +215,14 @@ fn add_times(edit out: List<u8>, first: time.Date, readings: [PackedEntry]) {
 
 // This is slower, but can add the words that follow a time before midnight.
 fn add_any_times(edit out: List<u8>, first: time.Date, readings: [PackedEntry]) {
+  proved require are_in_month(first, readings.size), are_times(readings)
+  claim out == old out + rows_text(time.epoch_day(first), readings)
+
   month = numerals.year_and_month(first.year, first.month)
   for at, reading in readings {
+    invariant out == old out + rows_text(time.epoch_day(first), readings[..at])
+
+    proof date_in_month(first, at)
     var row = [u8(0); row_size - 1]
     write_row(edit row, month, first.day + at, Int(reading).floor_mod(seconds_per_day))
     out.extend(row)
@@ -133,12 +231,19 @@ fn add_any_times(edit out: List<u8>, first: time.Date, readings: [PackedEntry]) 
 }
 
 inline fn write_row(edit row: [u8], month: u64, day: Int, seconds: Int) {
+  proved require row.size >= 20, 0 <= seconds < seconds_per_day
+  claim row[..20] == bytes_of(month, 8) + zero_padded(day, 2) + "  " + clock_text(seconds)
+  claim row[20..] == (old row)[20..]
+
   row.store_le64(0, month)
   row.store_le32(8, u32(two_digits(day) | 0x2020_0000))
-  row.store_le64(12, minutes[seconds / 60] | two_digits(seconds % 60) << 48)
+  row.store_le64(12, hour_and_minute(seconds / 60) | two_digits(seconds % 60) << 48)
 }
 
 fn add_marks(edit out: List<u8>, first: time.Date, count: Size, polar: Polar) {
+  proved require are_in_month(first, count)
+  claim out == old out + rows_like(first, count, "0000-00-00  " + sheet.mark(polar).bytes + "\n")
+
   match polar {
     :midnight_sun => add_rows_like(edit out, first, count, sun_row)
     :polar_night => add_rows_like(edit out, first, count, night_row)
@@ -149,8 +254,13 @@ const sun_row: Text = "0000-00-00  {sheet.mark(:midnight_sun)}\n"
 const night_row: Text = "0000-00-00  {sheet.mark(:polar_night)}\n"
 
 inline fn add_rows_like(edit out: List<u8>, first: time.Date, count: Size, model: [u8]) {
+  proved require are_in_month(first, count), model.size >= 10
+  claim out == old out + rows_like(first, count, model)
+
   month = numerals.year_and_month(first.year, first.month)
   for day in first.day..first.day + count {
+    invariant out == old out + rows_like(first, day - first.day, model)
+
     start = out.size
     out.extend(model)
     out.store_le64(start, month)

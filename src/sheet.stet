@@ -16,8 +16,26 @@ pub fn heading(whole: Plan) -> Text {
     + " within {order.tolerance} s: {resets} reset{if resets == 1 { "" } else { "s" }}"
 }
 
+pub spec fn instruction_text(date: time.Date, days: Days, polar: Polar?) -> [u8] {
+  work = if polar is some(kind) {
+    "leave the engine, and write \"".bytes + mark(kind) + "\""
+  } else {
+    "set the wheels as below, then print and crank once a day".bytes
+  }
+
+  "For "
+    + signed_decimal(days)
+    + (if days == 1 { " day" } else { " days" })
+    + " from "
+    + time.date_text(date)
+    + ": "
+    + work
+}
+
 // `polar` is none for a reset.
 pub fn add_instruction(edit out: List<u8>, date: time.Date, days: Days, polar: Polar?) {
+  claim out == old out + instruction_text(date, days, polar)
+
   out.extend("For ")
   out.extend_number(days, 10)
   if days == 1 { out.extend(" day from ") } else { out.extend(" days from ") }
