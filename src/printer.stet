@@ -8,7 +8,7 @@ import ./numerals { bytes_of, month_text, two_digits }
 import ./plan { Step, days_before }
 import ./sheet { Contents }
 import ./sheet_text {
-  body_text, clock_text, columns_text, rows_text, step_text, table_text, text_up_to,
+  clock_text, columns_text, rows_text, step_text, table_text, text_up_to, whole_text,
 }
 import ./sun { Polar }
 
@@ -37,31 +37,73 @@ inline fn hour_and_minute(minute: Int) -> u64 {
   minutes[minute]
 }
 
-pub type Printer { contents: Contents, out: List<u8>, spare: List<u8>, has_printed: Bool = false }
+pub type Printer {
+  contents: Contents,
+  out: List<u8>,
+  spare: List<u8>,
+  has_printed: Bool = false,
+  handed_on: ProofOnly<List<u8>> = proof_only([]),  // All that has gone to `write`.
+}
+
+// All that has been laid out, whether it's been handed on or not.
+spec fn Printer.text(self) -> [u8] { @handed_on + @out }
 
 // How far a sheet has been laid out.
 type Progress { date: time.Date, days: Size = 0, steps: Size = 0, left_in_step: Size = 0 }
 
-pub fn Printer.new(contents: Contents) -> Printer { Printer { contents, out: [], spare: [] } }
+pub fn Printer.new(contents: Contents) -> Printer {
+  claim result.text().is_empty() and not result.has_printed and result.contents == contents
+
+  Printer { contents, out: [], spare: [] }
+}
 
 pub fn Printer.print<E>(edit self, book: Almanac, write: nonblocking fn([u8]) fails E) {
+  claim if succeeds {
+    gap = if old @has_printed { "\n" } else { "" }
+    @text() == (old self).text() + gap + whole_text(book, @contents)
+  }
+
+  claim @has_printed and @contents == old @contents
+
   if @has_printed { @out.push('\n') }
   @has_printed = true
   @out.extend(sheet.heading(book.plan))
   @out.push('\n')
 
+  spec headed = @text()
+  proof time.epoch_day_round_trip(book.plan.order.first)
   var progress = Progress { date: book.plan.order.first }
   fill_page(edit @out, book, @contents, edit progress)
   while @out.size >= page_size {
+    invariant progress.is_within(book)
+    invariant @out.size >= page_size or progress.days == book.entries.size
+    invariant @text() == headed + progress.text(book, @contents)
+
     // Another core lays out the next page while this one is written.
     (@out, @spare) = (@spare, @out)
     @out.clear()
     @out.extend(@spare[page_size..])
     _ = parallel.both_complete(
-      () => write(@spare[..page_size]),
+      () => hand_on(@spare[..page_size], write, edit @handed_on),
       () => fill_page(edit @out, book, @contents, edit progress),
     )
   }
+
+  prove progress.steps == book.plan.steps.size
+}
+
+// Hands on what's left of the last page.
+pub fn Printer.finish<E>(edit self, write: fn([u8]) fails E) {
+  claim @handed_on == (old self).text() and @out.is_empty()
+
+  last_page = replace(edit @out, [])
+  hand_on(last_page, write, edit @handed_on)
+}
+
+// A claim can't name a callback's calls. So they're all made here, and kept for the proofs.
+inline fn hand_on<E>(page: [u8], write: fn([u8]) fails E, edit handed_on: ProofOnly<List<u8>>) {
+  handed_on = proof_only(handed_on + page)
+  write(page)
 }
 
 // Goes on until there's a page or a little more, or the sheet ends.
@@ -173,9 +215,6 @@ fn add_step(edit out: List<u8>, date: time.Date, step: Step) {
     }
   }
 }
-
-// Hands on what's left of the last page.
-pub fn Printer.finish<E>(take self, write: fn([u8]) fails E) { write(@out) }
 
 // The calendar's last month has none after it, and no row either.
 fn next_month(date: time.Date) -> time.Date {

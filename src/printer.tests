@@ -44,3 +44,30 @@ test "and so are sheets that take several pages" {
   expect printed(books, :instructions_and_table)
     == books.map(book => plain_sheet.text(book, :instructions_and_table)).join("\n")
 }
+
+// The proofs stop at `hand_on`, so these tests are what tie them to the calls of `write`.
+test "whole pages are handed on, each once, wherever a sheet's end falls among them" {
+  first = date("2027-01-01")
+  last = first.plus_days(each(12_456..12_466)) else panic("not a date")
+  book = checked(planned(Order { latitude: 0.0, tolerance: 9000, first, last }))
+  var printer = Printer(:instructions_and_table), pages = List<List<u8>>()
+  for _ in 0..2 { printer.print(book, page => pages.push(page)) }
+  expect pages.all(page => page.size == page_size)
+
+  printer.finish(page => pages.push(page))
+  text = plain_sheet.text(book, :instructions_and_table)
+  expect pages.join([]) == "{text}\n{text}".bytes
+}
+
+type Jammed {}
+
+test "a page that can't be written stops the sheet, so that none follows a gap" {
+  book = checked(planned(years_from_2027(80, 0.0, 9000)))
+  var printer = Printer(:instructions_and_table), tries = 0
+  expect printer.print(book, _ => {
+    tries += 1
+    if tries == 1 { fail Jammed {} }
+  }) fails Jammed {}
+
+  expect tries == 1
+}

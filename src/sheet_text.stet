@@ -6,9 +6,10 @@ import ./engine { Setting, column_count }
 import ./plan { Step, days_before }
 import ./sheet { Contents }
 
-// All that comes after the heading.
-pub spec fn body_text(book: Almanac, contents: Contents) -> [u8] {
-  text_up_to(book, contents, book.plan.steps.size, book.entries.size)
+pub spec fn whole_text(book: Almanac, contents: Contents) -> [u8] {
+  sheet.heading(book.plan).bytes
+    + "\n"
+    + text_up_to(book, contents, book.plan.steps.size, book.entries.size)
 }
 
 // The first few steps, each above its rows. The last one's rows stop before day `end`.
