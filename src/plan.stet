@@ -15,6 +15,11 @@ pub data Step { days: Days, action: Action }
 pub data Plan { order: Order, steps: List<Step> }
   where steps.sum(step => step.days) == order.day_count()
 
+// Whether there's a plan for each order, in turn.
+pub spec fn are_for(plans: [Plan], orders: [Order]) -> Bool {
+  plans.size == orders.size and every at, order in orders { identical(plans[at].order, order) }
+}
+
 // How many days come before a step's first.
 pub spec fn days_before(steps: [Step], at: Int) -> Int {
   require 0 <= at <= steps.size

@@ -4,7 +4,7 @@ import ./engine { Units, column_count }
 import ./fit { Fits }
 import ./order { Order }
 import ./outlook { Outlook }
-import ./plan { Plan, Step }
+import ./plan { Plan, Step, are_for }
 import ./polynomial { Polynomial }
 import ./reference { Lane }
 import ./rehearsal
@@ -32,6 +32,8 @@ type Draft {
 // Plans the orders on this many cores, or more if they haven't the lanes. The sky has to cover
 // their dates.
 pub fn plans(orders: [Order], sky: Sky, core_count: Int) -> List<Plan> {
+  claim are_for(result, orders)
+
   // Latitudes that are listed together tend to be equally hard, so they're dealt out like cards.
   hand_count = min(orders.size, max(core_count, orders.size.ceil_div(reference.lanes)))
   var hands = parallel.filled_by(hand_count, hand => {
@@ -40,12 +42,40 @@ pub fn plans(orders: [Order], sky: Sky, core_count: Int) -> List<Plan> {
   })
 
   var dealt = List<Plan>()
-  for at in 0..orders.size { dealt.push(hands[at % hand_count].remove(0)) }
+  prove every hand, held in hands { is_hand(held, orders, hand, hand_count) }
+  spec var turn = 0
+  for at in 0..orders.size {
+    invariant hands.size == hand_count and are_for(dealt, orders[..at])
+    invariant orders.is_empty() or turn == at % hand_count
+    invariant every hand, held in hands {
+      is_hand(held, orders, at + hand - turn + if hand < turn { hand_count } else { 0 }, hand_count)
+    }
+
+    proof rest_of_hand(hands[turn], orders, at, hand_count)
+    dealt.push(hands[at % hand_count].remove(0))
+    spec turn = if turn + 1 == hand_count { 0 } else { turn + 1 }
+  }
+
   dealt
+}
+
+// Whether the plans are for orders that are `apart` places apart, from the one at `first` on.
+spec fn is_hand(held: [Plan], orders: [Order], first: Int, apart: Int) -> Bool {
+  every at, each_plan in held {
+    if 0 <= first + at * apart < orders.size {
+      identical(each_plan.order, orders[first + at * apart])
+    }
+  }
+}
+
+proof fn rest_of_hand(held: [Plan], orders: [Order], first: Int, apart: Int) {
+  require is_hand(held, orders, first, apart)
+  claim if held.size > 0 { is_hand(held[1..], orders, first + apart, apart) }
 }
 
 fn plans_in_lanes(orders: [Order], sky: Sky) -> List<Plan> {
   require orders.size <= reference.lanes
+  claim are_for(result, orders)
 
   var drafts = orders.map(order => Draft {
     order,
