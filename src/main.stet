@@ -8,7 +8,7 @@ import time
 import ./almanac { Almanac, WrongEntry }
 import ./excerpt { Excerpt }
 import ./order { Order, Tolerance }
-import ./plan { Plan }
+import ./plan { Plan, are_for }
 import ./planner
 import ./printer { Printer }
 import ./reference
@@ -52,46 +52,90 @@ fn print_planned(latitudes: [Latitude], options: Options, contents: Contents) {
   last = options.last else time.Date { year: first.year, month: 12, day: 31 }
   if last.is_before(first) { fail cli.invalid("brass", "--to is before --from") }
 
-  sky = Sky.over(first, last)
   orders = latitudes.map(latitude => Order { latitude, tolerance: options.tolerance, first, last })
   var printer = Printer(contents)
+  print_orders(orders, Sky.over(first, last), edit printer)
+  printer.finish(write)
+}
+
+fn print_orders(orders: [Order], sky: Sky, edit printer: Printer) {
+  proved require printer.plans.is_empty()
+  proved require every order in orders { sky.covers(order.first, order.last) }
+  claim if succeeds { are_for(printer.plans, orders) }
+
+  spec var done = 0
   for batch in orders.chunks(cores.count() * reference.lanes) {
+    invariant 0 <= done <= orders.size and are_for(printer.plans, orders[..done])
+    invariant identical(_rest.remaining().flat_map(part => part), orders[done..])
+
     var waiting = planner.plans(batch, sky, cores.count())
     waiting.reverse()
     if print_checked(edit waiting, sky, edit printer) is some(wrong) {
       panic("the planner trusted a setting that's wrong on {wrong.date}")
     }
-  }
 
-  printer.finish(write)
+    spec done += batch.size
+  }
 }
 
 fn print_followed(path: Path?) {
   reader = read_sheets(path) catch e { fail Refusal.bad_input("{e}") }
-  var waiting = reader.plans() catch e { fail Refusal.bad_input(describe(e)) }
-  waiting.reverse()
+  plans = reader.plans() catch e { fail Refusal.bad_input(describe(e)) }
 
   var printer = Printer(:instructions_and_table)
-  while waiting.last() is some(next) {
-    sky = Sky.over(next.order.first, next.order.last)
-    if print_checked(edit waiting, sky, edit printer) is some(wrong) {
-      printer.finish(write)
-      fail Refusal.wrong_table(
-        "at latitude {wrong.order.latitude}, the entry for {wrong.date}"
-          + " would not be within {wrong.order.tolerance} s of the model"
-      )
-    }
+  refused = print_plans(plans, edit printer)
+  printer.finish(write)
+  if refused is some(wrong) {
+    fail Refusal.wrong_table(
+      "at latitude {wrong.order.latitude}, the entry for {wrong.date}"
+        + " would not be within {wrong.order.tolerance} s of the model"
+    )
+  }
+}
+
+// It stops before a sheet with a wrong entry, and returns that.
+fn print_plans(take plans: List<Plan>, edit printer: Printer) -> WrongEntry? {
+  proved require printer.plans.is_empty()
+  claim if succeeds {
+    printer.plans.size <= (old plans).size
+      and identical(printer.plans, (old plans)[..printer.plans.size])
   }
 
-  printer.finish(write)
+  claim if succeeds { (result is none) == (printer.plans.size == (old plans).size) }
+
+  var waiting = take plans
+  waiting.reverse()
+  while waiting.last() is some(next) {
+    invariant identical(printer.plans + waiting.reversed(), old plans)
+
+    sky = Sky.over(next.order.first, next.order.last)
+    if print_checked(edit waiting, sky, edit printer) is some(wrong) { return wrong }
+  }
+
+  none
 }
 
 // Takes plans from the end of the list while the sky covers them, and prints each one's sheet as
 // other cores crank and check the next. It stops before a sheet with a wrong entry, and returns
 // that.
 fn print_checked(edit waiting: List<Plan>, sky: Sky, edit printer: Printer) -> WrongEntry? {
+  spec all = (old printer).plans + (old waiting).reversed()
+  claim if succeeds and result is none {
+    identical(printer.plans + waiting.reversed(), all)
+      and (waiting.last() is none
+        or waiting.last() is some(next) and not sky.covers(next.order.first, next.order.last))
+  }
+
+  claim if succeeds and result is not none {
+    printer.plans.size < all.size and identical(printer.plans, all[..printer.plans.size])
+  }
+
   var ready = check_last(edit waiting, sky)
   loop {
+    invariant printer.plans.size < all.size
+    invariant identical(printer.plans + [all[printer.plans.size]] + waiting.reversed(), all)
+    invariant if ready is :passed(book) { identical(book.plan, all[printer.plans.size]) }
+
     book = match take ready {
       :passed(book) => book
       :refused(wrong) => return wrong
@@ -108,6 +152,9 @@ fn print_checked(edit waiting: List<Plan>, sky: Sky, edit printer: Printer) -> W
 }
 
 fn check_last(edit waiting: List<Plan>, sky: Sky) -> Checked {
+  claim identical(waiting, (old waiting)[..old waiting.size - 1])
+  claim if result is :passed(book) { identical(book.plan, (old waiting)[waiting.size]) }
+
   :passed(Almanac.of(waiting.remove(waiting.size - 1), sky) catch wrong { return :refused(wrong) })
 }
 

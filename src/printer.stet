@@ -5,7 +5,7 @@ import parallel
 import time
 import ./almanac { Almanac, PackedEntry, entry_of }
 import ./numerals { bytes_of, month_text, two_digits }
-import ./plan { Step, days_before }
+import ./plan { Plan, Step, days_before }
 import ./sheet { Contents }
 import ./sheet_text {
   clock_text, columns_text, rows_text, step_text, table_text, text_up_to, whole_text,
@@ -42,7 +42,8 @@ pub type Printer {
   out: List<u8>,
   spare: List<u8>,
   has_printed: Bool = false,
-  handed_on: ProofOnly<List<u8>> = proof_only([]),  // All that has gone to `write`.
+  handed_on: ProofOnly<List<u8>> = proof_only([]),             // All that has gone to `write`.
+  pub readonly plans: ProofOnly<List<Plan>> = proof_only([]),  // The plan of each sheet so far.
 }
 
 // All that has been laid out, whether it's been handed on or not.
@@ -53,6 +54,7 @@ type Progress { date: time.Date, days: Size = 0, steps: Size = 0, left_in_step: 
 
 pub fn Printer.new(contents: Contents) -> Printer {
   claim result.text().is_empty() and not result.has_printed and result.contents == contents
+  claim result.plans.is_empty()
 
   Printer { contents, out: [], spare: [] }
 }
@@ -64,7 +66,9 @@ pub fn Printer.print<E>(edit self, book: Almanac, write: nonblocking fn([u8]) fa
   }
 
   claim @has_printed and @contents == old @contents
+  claim identical(@plans, old @plans + [book.plan])
 
+  @plans = proof_only(@plans + [book.plan])
   if @has_printed { @out.push('\n') }
   @has_printed = true
   @out.extend(sheet.heading(book.plan))

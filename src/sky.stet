@@ -31,6 +31,7 @@ spec fn is_place(day: Int, sine: F64, cosine: F64, noon_degrees: F64) -> Bool {
 // Both of the dates are included.
 pub fn Sky.over(first: time.Date, last: time.Date) -> Sky {
   require first.day_number() <= last.day_number()
+  claim result.covers(first, last)
 
   start = first.day_number()
   count = last.day_number() - start + 1
