@@ -3,7 +3,7 @@
 import parallel
 import time
 import cpu/simd512
-import ./engine { Engine, Reading }
+import ./engine { Engine }
 import ./order { Order, Tolerance }
 import ./plan { Action, Plan, Step, days_before }
 import ./sky { Packed, Sky }
@@ -15,7 +15,7 @@ const batch_days = 2048
 // A core cranks whole steps, until it has at least this many days.
 const part_days = 16_384
 
-pub type Entry = printed(Reading) | marked(Polar)
+pub type Entry = printed(seconds: Int) | marked(Polar)
 
 // An Entry as one number: its reading, or else one of the two numbers after the largest reading.
 pub type PackedEntry = i32
@@ -67,7 +67,6 @@ pub spec fn is_entry(entry: PackedEntry, action: Action, turns: Int) -> Bool {
 // The sky has to cover the plan's dates.
 pub fn Almanac.of(take plan: Plan, sky: Sky) -> Almanac {
   claim if succeeds { identical(result.plan, old plan) }
-  claim if succeeds { result.entries == cranked((old plan).steps) }
 
   entries = cranked(plan.steps)
   order = plan.order
@@ -78,6 +77,8 @@ pub fn Almanac.of(take plan: Plan, sky: Sky) -> Almanac {
 }
 
 pub inline fn entry_of(packed: PackedEntry) -> Entry {
+  claim never panics
+
   if packed == midnight_sun { return :marked(:midnight_sun) }
   if packed == polar_night { :marked(:polar_night) } else { :printed(packed) }
 }

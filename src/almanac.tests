@@ -1,3 +1,4 @@
+import ./engine { Reading }
 import ./samples { checked, date, planned, years_from_2027 }
 import ./wheels { Column }
 
