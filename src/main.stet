@@ -17,6 +17,10 @@ import ./sheet_reader { SheetReader, Unreadable }
 import ./sky { Sky }
 import ./sun { Latitude }
 
+// Apart from the help, only a Printer's pages reach standard output, and none is written twice.
+claim never uses Stdout except [write, cli.read, cli.report]
+claim before write(_) inside printer.hand_on { not write called }
+
 // A core reads this many bytes of a large file at a time.
 const part_size = 128 * 1024
 
@@ -79,6 +83,9 @@ fn print_orders(orders: [Order], sky: Sky, edit printer: Printer) {
 }
 
 fn print_followed(path: Path?) {
+  // The table comes from the instructions that were read, and isn't planned again.
+  claim never uses planner.plans
+
   reader = read_sheets(path) catch e { fail Refusal.bad_input("{e}") }
   plans = reader.plans() catch e { fail Refusal.bad_input(describe(e)) }
 
@@ -190,7 +197,11 @@ fn describe(problem: Unreadable) -> Text {
   "{place}: expected {problem.expected}"
 }
 
-fn write(text: [u8]) { io.with_stdout(add => add(text)) }
+fn write(text: [u8]) {
+  claim if succeeds { io.printed() == text }
+
+  io.with_stdout(add => add(text))
+}
 
 fn run() {
   match cli.read<Command>("brass") {
