@@ -12,6 +12,8 @@ import ./wheels { Column }
 // `polar` is none for a reset.
 pub data Instruction { days: Days, date: time.Date, polar: Polar? }
 
+pub spec fn Instruction.text(self) -> [u8] { sheet.instruction_text(@date, @days, @polar) }
+
 pub type Line =
   | column(at: Int, Column)
   | instruction(Instruction)
@@ -40,6 +42,14 @@ pub proof fn column_reads_back(at: Int, column: Column, line: [u8]) {
   prove line[12..] == sheet.wheels_text(column)
 }
 
+// So does an instruction's, with the same days, date and work.
+pub proof fn instruction_reads_back(step: Instruction, line: [u8]) {
+  require line == step.text()
+  claim Line.of(line) is some(:instruction(found)) and found == step
+
+  prove line.trim() == line
+}
+
 // Whether they have the same words.
 pub inline fn says(line: [u8], wording: [u8]) -> Bool {
   line == wording or has_words_of(line, wording)
@@ -61,6 +71,16 @@ fn column_in(line: [u8]) -> Line? {
 }
 
 fn instruction_in(line: [u8]) -> Instruction? {
+  claim every step: Instruction {
+    if line == step.text() { result == step }
+  }
+
+  prove every step: Instruction {
+    if line == step.text() { has_parts(line, step) }
+  } by {
+    text_has_parts(step, line)
+  }
+
   (before, some(work)) = line.cut(':') else return none
   days = try days_in(before)
   date = try time.Date.parse(before.last_items("2027-01-01".size))
@@ -75,8 +95,42 @@ fn instruction_in(line: [u8]) -> Instruction? {
   if says(line, wording) { Instruction { days, date, polar } } else { none }
 }
 
+// Whether the step's values are where `instruction_in` looks for them.
+spec fn has_parts(line: [u8], step: Instruction) -> Bool {
+  (before, some(work)) = line.cut(':') else return false
+  before.starts_with("For " + signed_decimal(step.days) + " ")
+    and before.size >= 10
+    and time.parsed_date(before[before.size - 10..]) == step.date
+    and (work.last() == '"') == (step.polar is not none)
+    and work.ends_with("sun)\"") == (step.polar == :midnight_sun)
+}
+
+proof fn text_has_parts(step: Instruction, line: [u8]) {
+  claim if line == step.text() { has_parts(line, step) }
+
+  if line == step.text() {
+    date = time.date_text(step.date)
+    time.date_text_round_trip(step.date, date)
+    before = "For "
+      + signed_decimal(step.days)
+      + (if step.days == 1 { " day" } else { " days" })
+      + " from "
+      + date
+    prove every byte in date { byte != ':' }
+    prove every byte in signed_decimal(step.days) { byte != ':' }
+    prove every byte in before { byte != ':' }
+    prove line[..before.size] == before and line[before.size] == ':'
+    prove line.find(':') == before.size
+    prove before[before.size - 10..] == date
+  }
+}
+
 // The number of days, if the line begins as an instruction does.
 pub fn days_in(line: [u8]) -> Days? {
+  claim every days: Days {
+    if line.starts_with("For " + signed_decimal(days) + " ") { result == days }
+  }
+
   var words = line.words()
   if try words.next() != "For".bytes { return none }
   Days.of(try (try words.next()).to_int())
