@@ -14,6 +14,7 @@ from math import acos, asin, cos, degrees, radians, sin
 LATITUDES = [0, 12.5, -23.4, 35, -45, 51.5, 60, 65.7, -66.5, 69.65, 78.2, 89.9]
 FIRST, LAST = date(2000, 1, 1), date(2099, 12, 31)
 DAYS = [FIRST + timedelta(n) for n in range((LAST - FIRST).days + 1)]
+INSTRUCTION = r"^For (\d+) days? from (\S+): (.*)\n((?:  col.*\n)*)"
 
 
 def sun_on(day):
@@ -38,7 +39,10 @@ def model(latitude, declination, equation_of_time):
 
 def follow(sheet):
     """Yields each day's seconds or mark, from the instructions alone."""
-    for days, work, lines in re.findall(r"^For (\d+) days? from \S+ (.*)\n((?:  col.*\n)*)", sheet, re.M):
+    done = 0
+    for days, start, work, lines in re.findall(INSTRUCTION, sheet, re.M):
+        assert start == str(DAYS[done])
+        done += int(days)
         if work.startswith("leave"):
             yield from [work.split('"')[1]] * int(days)
             continue
@@ -69,6 +73,10 @@ def check(tolerance, most_resets, suns):
     sheets = output.split("Sunrise at latitude ")[1:]
     assert len(sheets) == len(LATITUDES)
     for latitude, sheet in zip(LATITUDES, sheets):
+        count = sheet.count("set the wheels")
+        wording = f"{latitude} from {FIRST} to {LAST} within {tolerance} s: {count} reset"
+        assert sheet.split("\n")[0] == wording + ("" if count == 1 else "s")
+
         entries = list(follow(sheet))
         assert len(entries) == len(DAYS)
         assert re.findall(r"^\d{4}-.*", sheet, re.M) == list(map(row, DAYS, entries)), latitude
@@ -84,3 +92,5 @@ def check(tolerance, most_resets, suns):
 SUNS = [sun_on(day) for day in DAYS]
 check(1, 4700, SUNS)
 check(60, 2600, SUNS)
+check(2500, 900, SUNS)
+check(9000, 700, SUNS)
