@@ -1,8 +1,11 @@
 #!/usr/bin/env python3
 """Times an almanac maker's full run: a thousand years at a dozen latitudes, and then `follow`.
 
+Then it runs the whole calendar once at each of three tolerances, for README.md's figures on memory.
+
 Usage: slow/time_full_run.py PROGRAM [REPEATS]. It needs GNU time.
 """
+import os
 import statistics
 import subprocess
 import sys
@@ -39,6 +42,12 @@ def main(program, repeats="5"):
             total += report(f"table {tolerance} s", table + LATITUDES, sheets, int(repeats))
             total += report(f"follow {tolerance} s", [program, "follow", sheets], followed, int(repeats))
     print(f"{'all four':12} {total * 1000:6.0f} ms")
+
+    print("all 10,000 years:")
+    for tolerance in [1, 30, 9000]:
+        table = [program, "table", f"-t{tolerance}", "--from=0000-01-01", "--to=9999-12-31"]
+        report(f"one {tolerance} s", table + ["51.5"], os.devnull, 1)
+        report(f"dozen {tolerance} s", table + LATITUDES, os.devnull, 1)
 
 
 main(*sys.argv[1:])
