@@ -1,5 +1,7 @@
 // Carries out a plan on a fresh engine, and checks the table against the model. This is the only
 // way to get an Almanac, and only an Almanac's table is ever printed.
+part proofs/almanac
+
 import parallel
 import time
 import cpu/simd512
@@ -64,13 +66,30 @@ pub spec fn is_entry(entry: PackedEntry, action: Action, turns: Int) -> Bool {
   }
 }
 
+// Whether it's a reading or a mark.
+spec fn is_in_range(entry: PackedEntry) -> Bool { -50_000 <= entry <= polar_night }
+
 // The sky has to cover the plan's dates.
 pub fn Almanac.of(take plan: Plan, sky: Sky) -> Almanac {
   claim if succeeds { identical(result.plan, old plan) }
 
+  // Instructions that are right are never refused.
+  claim every table: List<PackedEntry> {
+    if are_from_steps(table, (old plan).steps) and is_true_to_model(table, (old plan).order) {
+      succeeds
+    }
+  }
+
   entries = cranked(plan.steps)
   order = plan.order
   if entries.size != order.day_count() { panic("a plan's steps cover its order") }
+
+  proof steps_give_entries(entries, plan.steps, plan.steps.size)
+  prove every table: List<PackedEntry> {
+    if are_from_steps(table, plan.steps) { table == entries }
+  } by {
+    steps_give_one_table(table, entries, plan.steps, plan.steps.size)
+  }
 
   check(entries, order, sky)
   Almanac { plan, entries }
@@ -150,7 +169,8 @@ fn carry_out(steps: [Step], edit entries: [PackedEntry]) {
 // Compares an order's entries with the model.
 fn check(entries: [PackedEntry], order: Order, sky: Sky) {
   require entries.size == order.day_count()
-  claim if succeeds { agree_between(entries, 0, entries.size, order) }
+  proved require every entry in entries { is_in_range(entry) }
+  claim succeeds == agree_between(entries, 0, entries.size, order)
 
   findings = parallel.filled_by(
     entries.size.ceil_div(batch_days),
@@ -160,6 +180,7 @@ fn check(entries: [PackedEntry], order: Order, sky: Sky) {
     invariant agree_between(entries, 0, min(batch * batch_days, entries.size), order)
 
     if wrong is some(at) {
+      prove first_wrong(entries, batch, order, sky) == at
       fail WrongEntry { order, date: time.Date.from_day_number(order.first.day_number() + at) }
     }
 
@@ -173,6 +194,11 @@ simd fn first_wrong(entries: [PackedEntry], batch: Size, order: Order, sky: Sky)
     agree_between(entries, batch * batch_days, min((batch + 1) * batch_days, entries.size), order)
   }
 
+  claim if result is some(at) {
+    at < entries.size
+      and not (is_in_range(entries[at]) and agree_between(entries, at, at + 1, order))
+  }
+
   simd512.enable()
   (start, end) = (batch * batch_days, min((batch + 1) * batch_days, entries.size))
   var sunrises = [0.0; batch_days]
@@ -180,12 +206,12 @@ simd fn first_wrong(entries: [PackedEntry], batch: Size, order: Order, sky: Sky)
   for at in start..end {
     invariant agree_between(entries, start, at, order)
 
-    if not agrees_packed(entries[at], sunrises[at - start], order.tolerance) { return at }
     proof packing_agrees(
       entries[at],
       sun.sunrise(order.latitude, order.first.day_number() + at),
       order.tolerance,
     )
+    if not agrees_packed(entries[at], sunrises[at - start], order.tolerance) { return at }
   }
 
   none
@@ -202,8 +228,8 @@ inline fn agrees_packed(entry: PackedEntry, model: Packed, tolerance: Tolerance)
 }
 
 proof fn packing_agrees(entry: PackedEntry, model: Sunrise, tolerance: Tolerance) {
-  require agrees_packed(entry, sky.packed(model), tolerance)
-  claim agrees(entry_of(entry), model, tolerance)
+  claim agrees_packed(entry, sky.packed(model), tolerance)
+    == (is_in_range(entry) and agrees(entry_of(entry), model, tolerance))
 }
 
 // The rule that `agrees_packed` applies.

@@ -1,0 +1,29 @@
+// The lemmas that show that right instructions are never refused.
+part of almanac
+
+// Each day of the first few steps has a reading or a mark.
+proof fn steps_give_entries(entries: [PackedEntry], steps: [Step], count: Int) {
+  require are_from_steps(entries, steps), 0 <= count <= steps.size
+  decreases count
+  claim every day in 0..days_before(steps, count) { is_in_range(entries[day]) }
+
+  if count > 0 {
+    steps_give_entries(entries, steps, count - 1)
+    prove has_step(entries, days_before(steps, count - 1), steps[count - 1])
+  }
+}
+
+// The instructions leave the operator no choice.
+proof fn steps_give_one_table(a: [PackedEntry], b: [PackedEntry], steps: [Step], count: Int) {
+  require 0 <= count <= steps.size
+  decreases count
+  claim if are_from_steps(a, steps) and are_from_steps(b, steps) {
+    every day in 0..days_before(steps, count) { a[day] == b[day] }
+  }
+
+  if count > 0 and are_from_steps(a, steps) and are_from_steps(b, steps) {
+    steps_give_one_table(a, b, steps, count - 1)
+    prove has_step(a, days_before(steps, count - 1), steps[count - 1])
+    prove has_step(b, days_before(steps, count - 1), steps[count - 1])
+  }
+}
