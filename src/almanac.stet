@@ -111,7 +111,6 @@ fn cranked(steps: [Step]) -> List<PackedEntry> {
   for at, step in steps {
     invariant day_count == days_before(steps, at)
     invariant are_bounds(first_steps, first_days, steps)
-    invariant first_steps[first_steps.size - 1] <= at
     invariant if at == steps.size { first_steps[first_steps.size - 1] == at }
 
     day_count += step.days
@@ -180,11 +179,8 @@ fn check(entries: [PackedEntry], order: Order, sky: Sky) {
     invariant agree_between(entries, 0, min(batch * batch_days, entries.size), order)
 
     if wrong is some(at) {
-      prove first_wrong(entries, batch, order, sky) == at
       fail WrongEntry { order, date: time.Date.from_day_number(order.first.day_number() + at) }
     }
-
-    prove first_wrong(entries, batch, order, sky) is none
   }
 }
 

@@ -139,7 +139,6 @@ fn print_checked(edit waiting: List<Plan>, sky: Sky, edit printer: Printer) -> W
 
   var ready = check_last(edit waiting, sky)
   loop {
-    invariant printer.plans.size < all.size
     invariant identical(printer.plans + [all[printer.plans.size]] + waiting.reversed(), all)
     invariant if ready is :passed(book) { identical(book.plan, all[printer.plans.size]) }
 

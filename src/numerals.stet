@@ -11,7 +11,6 @@ pub inline fn two_digits(number: Int) -> u64 {
   claim result == '0' + number / 10 + 256 * ('0' + number % 10)
   claim bytes_of(result, 2) == zero_padded(number, 2)
 
-  proof padded_pair(number)
   pairs[number]
 }
 
@@ -39,6 +38,7 @@ pub proof fn padded_pair(number: Int) {
 proof fn padded_year(year: time.Year) {
   claim zero_padded(year, 4) == zero_padded(year / 100, 2) + zero_padded(year % 100, 2)
 
+  // Each half of the year is a pair of digits.
   padded_pair(year / 100)
   padded_pair(year % 100)
 }

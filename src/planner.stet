@@ -42,9 +42,9 @@ pub fn plans(orders: [Order], sky: Sky, core_count: Int) -> List<Plan> {
   })
 
   var dealt = List<Plan>()
-  prove every hand, held in hands { is_hand(held, orders, hand, hand_count) }
   spec var turn = 0
   for at in 0..orders.size {
+    // The plans so far are in order, and each hand's next is for the next order that it was dealt.
     invariant hands.size == hand_count and are_for(dealt, orders[..at])
     invariant orders.is_empty() or turn == at % hand_count
     invariant every hand, held in hands {

@@ -75,7 +75,6 @@ pub fn Printer.print<E>(edit self, book: Almanac, write: nonblocking fn([u8]) fa
   @out.push('\n')
 
   spec headed = @text()
-  proof time.epoch_day_round_trip(book.plan.order.first)
   var progress = Progress { date: book.plan.order.first }
   fill_page(edit @out, book, @contents, edit progress)
   while @out.size >= page_size {
@@ -119,11 +118,6 @@ fn fill_page(edit out: List<u8>, book: Almanac, contents: Contents, edit progres
   claim (old out).is_prefix_of(out)
 
   while out.size < page_size and progress.days < book.entries.size {
-    invariant progress.is_within(book)
-    invariant (old out).is_prefix_of(out)
-    invariant progress.text(book, contents)
-      == (old progress).text(book, contents) + out[old out.size..]
-
     if progress.left_in_step == 0 {
       start_step(edit out, book, proof_only(contents), edit progress)
     }
@@ -168,7 +162,6 @@ inline fn go_through_month(
   spec (first_day, days) =
     (time.epoch_day(date), book.entries[progress.days..progress.days + count])
   proof time.date_round_trip_from_day(time.epoch_day(book.plan.order.first) + progress.days)
-  prove first_day == time.epoch_day(book.plan.order.first) + progress.days
   prove almanac.has_step(
     book.entries,
     days_before(book.plan.steps, progress.steps - 1),
@@ -184,7 +177,6 @@ inline fn go_through_month(
     }
   }
 
-  prove out == old out + table_text(book, contents, progress.days, progress.days + count)
   proof text_goes_on(book, contents, progress.steps, progress.days, progress.days + count)
   progress.days += count
   progress.left_in_step -= count
@@ -195,7 +187,6 @@ inline fn go_through_month(
   }
 
   prove if progress.days < book.entries.size { time.epoch_day(progress.date) == first_day + count }
-  proof time.epoch_day_round_trip(progress.date)
 }
 
 fn add_step(edit out: List<u8>, date: time.Date, step: Step) {
@@ -210,10 +201,7 @@ fn add_step(edit out: List<u8>, date: time.Date, step: Step) {
   )
   out.push('\n')
   if step.action is :reset(setting) {
-    spec above = out
     for at, column in setting {
-      invariant out == above + columns_text(setting, at)
-
       out.extend(sheet.column_line(at, column))
       out.push('\n')
     }

@@ -35,8 +35,10 @@ pub fn trusted_days(units: Units, times: [F64], tolerance: Tolerance) -> Size {
   var columns = units
   for day, seconds in times {
     invariant every at in 0..column_count { columns[at] == wrapped(after_turns(setting, at, day)) }
-    invariant fits_before(setting, day)
     invariant is_right_for(day, setting, times, tolerance)
+
+    // Otherwise the wheels would have taken over by now.
+    invariant fits_before(setting, day)
 
     // The sums may wrap. But on the first day that column 0 is beyond the wheels' range, it's at
     // most 255 times that range, which an Int holds. So it's right up to that day, which is
@@ -75,7 +77,7 @@ spec fn fits_before(setting: Setting, day: Int) -> Bool {
 proof fn differences_are_small(setting: Setting, day: Int, at: Int, turns: Int) {
   require fits_before(setting, day), 0 <= at < column_count, 0 <= turns, at + turns < day
   decreases at
-  claim after_turns(setting, at, turns).abs() <= (1 << at) * wheel_range by { cases at }
+  claim after_turns(setting, at, turns).abs() <= (1 << at) * wheel_range
 
   if at > 0 {
     differences_are_small(setting, day, at - 1, turns)
@@ -87,7 +89,7 @@ proof fn differences_are_small(setting: Setting, day: Int, at: Int, turns: Int) 
 proof fn overflow_is_small(setting: Setting, day: Int, at: Int) {
   require fits_before(setting, day), 0 <= at <= column_count, at <= day
   decreases column_count - at
-  claim after_turns(setting, at, day - at).abs() <= (256 - (1 << at)) * wheel_range by { cases at }
+  claim after_turns(setting, at, day - at).abs() <= (256 - (1 << at)) * wheel_range
 
   if at < column_count and at < day {
     differences_are_small(setting, day, at, day - at - 1)

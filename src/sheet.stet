@@ -101,14 +101,9 @@ pub inline fn column_in(text: [u8]) -> Column? {
   low = text.load_le64(9)
   prove every k in 0..8 {
     byte_of(high, k) == text[if k < 5 { k } else { k + 1 }]
-  } by {
-    cases k
   }
 
   proof loaded_word_has_bytes(text, 9)
-  prove every column: Column {
-    if text == wheels_text(column) { column.has_numerals(high, low) }
-  }
 
   Column.of_numerals(high, low)
 }

@@ -116,9 +116,6 @@ proof fn text_has_parts(step: Instruction, line: [u8]) {
       + (if step.days == 1 { " day" } else { " days" })
       + " from "
       + date
-    prove every byte in date { byte != ':' }
-    prove every byte in signed_decimal(step.days) { byte != ':' }
-    prove every byte in before { byte != ':' }
     prove line[..before.size] == before and line[before.size] == ':'
     prove line.find(':') == before.size
     prove before[before.size - 10..] == date

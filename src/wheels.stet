@@ -132,7 +132,6 @@ proof fn numerals_undone(column: Column, high: u64, low: u64) {
 
   (top, rest) = (numerals_of(column.wheels >> 32), numerals_of(column.wheels & 0xFFFF_FFFF))
   prove column.has_numerals(top, rest)
-  prove (wheels_of(top) << 32) | wheels_of(rest) == column.wheels by bits
   same_bytes(high, top)
   same_bytes(low, rest)
 }

@@ -7,10 +7,7 @@ proof fn steps_give_entries(entries: [PackedEntry], steps: [Step], count: Int) {
   decreases count
   claim every day in 0..days_before(steps, count) { is_in_range(entries[day]) }
 
-  if count > 0 {
-    steps_give_entries(entries, steps, count - 1)
-    prove has_step(entries, days_before(steps, count - 1), steps[count - 1])
-  }
+  if count > 0 { steps_give_entries(entries, steps, count - 1) }
 }
 
 // The instructions leave the operator no choice.
@@ -23,7 +20,5 @@ proof fn steps_give_one_table(a: [PackedEntry], b: [PackedEntry], steps: [Step],
 
   if count > 0 and are_from_steps(a, steps) and are_from_steps(b, steps) {
     steps_give_one_table(a, b, steps, count - 1)
-    prove has_step(a, days_before(steps, count - 1), steps[count - 1])
-    prove has_step(b, days_before(steps, count - 1), steps[count - 1])
   }
 }
