@@ -55,7 +55,7 @@ and 19 MB for `table`, and 0.07 s and 22 MB for `follow`. slow/time_full_run.py 
 `STET_CORES` limits the cores, and the sheets are the same on any number of them.
 
 - The sun's place is found once for each day, and shared by all the latitudes (src/sky.stet). That
-  takes 24 bytes a day, so all 10,000 years take 100 to 140 MB.
+  takes 24 bytes a day, or 88 MB for all 10,000 years.
 - Each core fits up to four latitudes side by side (src/reference.stet). Later rounds of a fit look
   for the worst day in narrow floats, and search exactly if in doubt (src/screen.stet).
 - The planner rehearses with integers. Every printed time still comes from the decimal wheels, with
@@ -65,24 +65,70 @@ and 19 MB for `table`, and 0.07 s and 22 MB for `follow`. slow/time_full_run.py 
 The last bit of a float can change the wheels on a sheet, so the planner's arithmetic is done in the
 same order as in the plain versions, which are in src/plain_*.tests.
 
+Memory grows with the days, and with the latitudes that are planned at once, which are up to four
+for each core. A tolerance of hours takes the most, since a setting can then last for the whole
+table, and the planner holds all its days. These are the peaks for all 10,000 years, on four cores:
+
+| Latitudes | Within 1 s | Within 30 s | Within 9000 s |
+|-|-:|-:|-:|
+| 51.5 alone | 110 MB | 105 MB | 140 MB |
+| the dozen of the full run | 170 MB | 155 MB | 400 MB |
+
+More latitudes can take more: each degree from 1 to 48, within 20,000 s, took about 730 MB. A
+century at the dozen takes about 10 MB or less.
+
 ## What's proved and what's tested
 
-**Proved, for all numbers:** no wheel is ever past nine, and a column reads as the number that it
-was set to. A turn of the crank adds to each column the next one, which gives the integers' sum,
-negative or not, if that fits on the wheels, and in any case the sum modulo 10^16. The last column
-stays as it is. A reset replaces every wheel. The five wheels before a column's point show its whole
-seconds, rounded down.
+### Proved
 
-**Checked on every run:** before a latitude's sheet is printed, its table is cranked out from the
-instructions and each entry is compared with the model. There has to be one for each day, with a
-time within the tolerance or the right mark for no sunrise. It's proved that the program can't hold
-a finished table that hasn't passed this check, and that sharing the sun's places gives the check
-exactly the times that the model does when it's computed directly.
+The proofs are about calls that return. None says that the program can't panic or that it finishes.
 
-**Only tested:** the model itself, that the planner always finds a plan that passes, that resets are
-few, that each day gets the right turn of the right setting, and writing and reading the sheets, and
-so that following the printed instructions reproduces the table. It's also only tested that the
-tuned planner, printer and reader give just what their plain versions do, which covers the error
-bounds in src/screen.stet and src/division.stet. test/same_sheets.sh has the checksums of sheets from
-before the tuning. test/century.py checks a century at a dozen latitudes against its own copy of the
-model and an operator who uses ordinary integers, and times it.
+- **The wheels.** No wheel is ever past nine, and a column reads as the number that it was set to. A
+  turn of the crank adds to each column the next one, which gives the integers' sum, negative or
+  not, if that fits on the wheels, and in any case the sum modulo 10^16. The last column stays as it
+  is. A reset replaces every wheel.
+- **The entries.** Each day's entry is its step's mark, or the whole seconds that an operator with
+  ordinary integers gets from its step's setting after that many turns, going round at 50,000 as the
+  five wheels do. That holds however the cores share the steps.
+- **The check,** which is described below. The printer can only be given a table that has passed it,
+  and it refuses just the tables that are wrong. Sharing the sun's places gives it exactly the times
+  that the model does when it's computed directly.
+- **The text.** A sheet is its heading, and then each instruction above its own rows, with one row
+  for each checked entry, under the right date. A column's printed digits are its wheels. Nothing is
+  lost or repeated between pages. src/sheet_text.stet says what the bytes have to be.
+- **The order of the sheets.** Each latitude gets its own sheet, in turn. So does each plan that
+  `follow` has read, unless the check stops it. `follow` never uses the planner.
+- **The output.** Apart from the help, only the printer writes to standard output.
+- **Reading a line back.** An instruction's line, as it was printed, reads as the same days, date
+  and work, and a column's line as the same wheels.
+- **The rehearsal.** The planner's wrapping integers give just the number of days that a setting
+  lasts on the wheels, for the times that it's given.
+
+### Checked on every run
+
+Before a latitude's sheet is printed, its table is cranked out from the instructions and each entry
+is compared with the model. There has to be one for each day, with a time within the tolerance or
+the right mark for no sunrise. If not, `follow` exits with 1, and `table` or `plan` panics. So it's
+this check that keeps a wrong time out of print, and not a proof of the planner.
+
+### Only tested
+
+- **The model itself,** against known sunrises and the sun's altitude. The proofs take it as given.
+- **The planner:** that it always finds a plan that passes, that resets are few, and that it's fast.
+- **The two ends of the printing proofs.** At the start, that's turning the command line into
+  latitudes and dates. At the end, it's that the printer's `hand_on` really writes the
+  page that it records, and that each command has the last page written.
+- **The words** of the heading and of the two marks, and which day a refusal names.
+- **Reading whole sheets:** finding the lines, reading the heading, other spacing, and putting the
+  lines together into a plan. So it's only tested that `follow` reproduces a table from end to end.
+- **The error bounds** in src/division.stet and src/screen.stet. Division is compared with `/` on
+  the quotients that are nearest to halfway between two floats, for every divisor up to 1,461 and
+  for samples up to 2^40. The screen's rough misses are compared with the exact ones for every
+  number of rows, and its bounds with the roundings that its comment counts. A slip in either could
+  change the plan, but its table would still be checked.
+- **That the tuning changed nothing.** The planner and the reader are compared with their plain
+  versions, and test/same_sheets.sh has the checksums of sheets from before the tuning.
+
+test/century.py checks a century at a dozen latitudes against its own copy of the model and an
+operator who uses ordinary integers, and times it. test/any_cores.sh compares the sheets from
+different numbers of cores. The figures for memory were measured by hand, and no test holds them.
