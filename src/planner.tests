@@ -1,7 +1,7 @@
 import time
 import ./order { Tolerance }
 import ./plain_planner
-import ./samples { date, planned, years_from_2027 }
+import ./samples { checked, date, planned, years_from_2027 }
 import ./sun { Latitude }
 
 fn resets_in_ten_years(latitude: Latitude, tolerance: Tolerance) -> Int {
@@ -32,6 +32,29 @@ test "a single day takes a single setting" {
   day = date("2027-06-21")
   steps = planned(Order { latitude: 51.5, tolerance: 1, first: day, last: day }).steps
   expect steps is [Step { days: 1, action: :reset(_) }]
+}
+
+// Follows the plan as an operator would on paper, where no number ever goes round.
+fn expect_as_on_paper(order: Order) {
+  book = checked(planned(order))
+  var done = 0
+  for step in book.plan.steps {
+    if step.action is :reset(setting) {
+      var columns = setting.map(column => i128(column.value()))
+      for entry in book.entries[done..done + step.days] {
+        expect columns[0].floor_div(engine.units_per_second) == entry
+        for at in 0..column_count - 1 { columns[at] += columns[at + 1] }
+      }
+    }
+
+    done += step.days
+  }
+}
+
+test "a wide tolerance doesn't let a time come from wheels that have overflowed" {
+  (first, last) = (date("2008-09-15"), date("2008-09-25"))
+  expect_as_on_paper(Order { latitude: -87.96, tolerance: 20_000, first, last })
+  expect_as_on_paper(years_from_2027(1, 0.0, 86_400))
 }
 
 type Hundredths = Int where -9000 <= it <= 9000
