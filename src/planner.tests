@@ -60,6 +60,16 @@ test "a wide tolerance doesn't let a time come from wheels that have overflowed"
 type Hundredths = Int where -9000 <= it <= 9000
 type Span = Int where 0 <= it <= 800
 
+test "any plan gives the same times on paper as on the engine" (
+  hundredths: Hundredths,
+  tolerance: Tolerance,
+  first: time.Date,
+  span: Span,
+) {
+  last = first.plus_days(span) else date("9999-12-31")
+  expect_as_on_paper(Order { latitude: F64(hundredths) / 100.0, tolerance, first, last })
+}
+
 test "the plans are the plain planner's, anywhere and at any time" (
   hundredths: Hundredths,
   tolerance: Tolerance,

@@ -27,6 +27,12 @@ spec fn prints_wrongly(setting: Setting, day: Int, seconds: F64, tolerance: Tole
 pub fn trusted_days(units: Units, times: [F64], tolerance: Tolerance) -> Size {
   claim lasts_just(result, engine.setting_of(units), times, tolerance)
 
+  // On each of those days, the engine prints what an operator gets by adding on paper.
+  claim every day in 0..result {
+    engine.reading_after(engine.setting_of(units), day)
+      == after_turns(engine.setting_of(units), 0, day).floor_div(engine.units_per_second)
+  }
+
   if not units.all(number => Value.of(number) is not none) {
     return trusted_on_wheels(units, times, tolerance)
   }
