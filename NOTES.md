@@ -26,6 +26,8 @@
   that it begins, as in `23:58:10 the day before`.
 - The model holds the sun's place fixed for each day. So at the poles themselves polar night turns
   straight into midnight sun, and no day has a time.
+- However wide the tolerance, the wheels are reset before column 0 would overflow. `follow` still
+  takes instructions that let it, if their times are within the tolerance.
 - A day's time can differ, within the tolerance, between tables that start or end on different dates.
 - `follow` passes over blank lines, spacing and lines that begin with a digit, which are the rows.
   Every other word has to be as it was printed. It prints nothing unless all its input can be read,

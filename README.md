@@ -102,7 +102,8 @@ The proofs are about calls that return. None says that the program can't panic o
 - **Reading a line back.** An instruction's line, as it was printed, reads as the same days, date
   and work, and a column's line as the same wheels.
 - **The rehearsal.** The planner's wrapping integers give just the number of days that a setting
-  lasts on the wheels, for the times that it's given.
+  lasts on the wheels, for the times that it's given. That stops before column 0 overflows, so on
+  each of those days the engine prints what adding on paper gives.
 
 ### Checked on every run
 
@@ -114,7 +115,8 @@ this check that keeps a wrong time out of print, and not a proof of the planner.
 ### Only tested
 
 - **The model itself,** against known sunrises and the sun's altitude. The proofs take it as given.
-- **The planner:** that it always finds a plan that passes, that resets are few, and that it's fast.
+- **The planner:** that it always finds a plan that passes, that it keeps no setting for longer
+  than the rehearsal says, that resets are few, and that it's fast.
 - **The two ends of the printing proofs.** At the start, that's turning the command line into
   latitudes and dates. At the end, it's that the printer's `hand_on` really writes the
   page that it records, and that each command has the last page written.
@@ -127,7 +129,8 @@ this check that keeps a wrong time out of print, and not a proof of the planner.
   number of rows, and its bounds with the roundings that its comment counts. A slip in either could
   change the plan, but its table would still be checked.
 - **That the tuning changed nothing.** The planner and the reader are compared with their plain
-  versions, and test/same_sheets.sh has the checksums of sheets from before the tuning.
+  versions, and test/same_sheets.sh has the checksums of sheets from before the tuning, for
+  tolerances up to 9000 s.
 
 test/century.py checks a century at a dozen latitudes against its own copy of the model and an
 operator who uses ordinary integers, and times it. test/any_cores.sh compares the sheets from

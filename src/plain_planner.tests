@@ -67,13 +67,15 @@ fn trial(times: [F64], aim: Size, tolerance: Tolerance) -> Trial {
 }
 
 // Rehearses the setting on an engine, which takes in the fit's error, the rounding of the
-// differences and the printer's rounding all at once.
+// differences and the printer's rounding all at once. It has to print what adding on paper gives.
 pub fn trusted_days(setting: Setting, times: [F64], tolerance: Tolerance) -> Size {
-  var machine = Engine()
+  var machine = Engine(), on_paper = setting.map(column => i128(column.value()))
   machine.reset(setting)
   for day, seconds in times {
     if (F64(machine.reading()) - seconds).abs() > F64(tolerance) { return day }
+    if on_paper[0].floor_div(engine.units_per_second) != machine.reading() { return day }
     machine.crank()
+    for at in 0..engine.column_count - 1 { on_paper[at] += on_paper[at + 1] }
   }
 
   times.size

@@ -2,8 +2,9 @@
 // differences and the printer's rounding all at once.
 //
 // The wheels agree with integer addition, so integers can stand in for them until column 0
-// overflows. Only the planner does that. A table always comes from the engine.
-import ./engine { Engine, Reading, Setting, Units, after_turns, column_count }
+// overflows, and a setting is never trusted past that. Only the planner does this. A table always
+// comes from the engine.
+import ./engine { Reading, Setting, Units, after_turns, column_count }
 import ./order { Tolerance }
 import ./wheels { Value }
 
@@ -19,8 +20,10 @@ spec fn lasts_just(days: Size, setting: Setting, times: [F64], tolerance: Tolera
     and (days == times.size or prints_wrongly(setting, days, times[days], tolerance))
 }
 
+// A column 0 that has overflowed is wrong, even if it goes round to a time that's close enough.
 spec fn prints_wrongly(setting: Setting, day: Int, seconds: F64, tolerance: Tolerance) -> Bool {
-  (F64(engine.reading_after(setting, day)) - seconds).abs() > F64(tolerance)
+  Value.of(after_turns(setting, 0, day)) is none
+    or (F64(engine.reading_after(setting, day)) - seconds).abs() > F64(tolerance)
 }
 
 // Returns how many of the days come before the first that would be printed wrongly.
@@ -33,17 +36,11 @@ pub fn trusted_days(units: Units, times: [F64], tolerance: Tolerance) -> Size {
       == after_turns(engine.setting_of(units), 0, day).floor_div(engine.units_per_second)
   }
 
-  if not units.all(number => Value.of(number) is not none) {
-    return trusted_on_wheels(units, times, tolerance)
-  }
-
   spec setting = engine.setting_of(units)
-  var columns = units
+  var columns = if units.all(number => Value.of(number) is not none) { units } else { shown(units) }
   for day, seconds in times {
     invariant every at in 0..column_count { columns[at] == wrapped(after_turns(setting, at, day)) }
     invariant is_right_for(day, setting, times, tolerance)
-
-    // Otherwise the wheels would have taken over by now.
     invariant fits_before(setting, day)
 
     // The sums may wrap. But on the first day that column 0 is beyond the wheels' range, it's at
@@ -52,7 +49,7 @@ pub fn trusted_days(units: Units, times: [F64], tolerance: Tolerance) -> Size {
     proof overflow_is_small(setting, day, 0)
     prove columns[0] == after_turns(setting, 0, day)
 
-    value = Value.of(columns[0]) else return trusted_on_wheels(units, times, tolerance)
+    value = Value.of(columns[0]) else return day
     if is_wrong(reading_of(value), seconds, tolerance) { return day }
     columns = [
       columns[0] +% columns[1],
@@ -67,6 +64,15 @@ pub fn trusted_days(units: Units, times: [F64], tolerance: Tolerance) -> Size {
   }
 
   times.size
+}
+
+// The numbers that the wheels stand for once they're set, which differ from any that don't fit.
+fn shown(units: Units) -> Units {
+  claim every at in 0..column_count { result[at] == engine.setting_of(units)[at].value() }
+
+  var numbers = [0; column_count]
+  for at, column in engine.setting_of(units) { numbers[at] = column.value() }
+  numbers
 }
 
 // What's left of a number in an Int whose sums wrap.
@@ -112,22 +118,4 @@ fn reading_of(value: Value) -> Reading {
 
 fn is_wrong(reading: Reading, seconds: F64, tolerance: Tolerance) -> Bool {
   (F64(reading) - seconds).abs() > F64(tolerance)
-}
-
-fn trusted_on_wheels(units: Units, times: [F64], tolerance: Tolerance) -> Size {
-  claim lasts_just(result, engine.setting_of(units), times, tolerance)
-
-  setting = engine.setting_of(units)
-  var machine = Engine()
-  machine.reset(setting)
-  for day, seconds in times {
-    invariant machine.has_turned(setting, day)
-    invariant is_right_for(day, setting, times, tolerance)
-
-    prove machine.reading() == engine.reading_after(setting, day)
-    if is_wrong(machine.reading(), seconds, tolerance) { return day }
-    machine.crank()
-  }
-
-  times.size
 }

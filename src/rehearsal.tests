@@ -13,10 +13,18 @@ test "a setting is trusted up to the first day that it would print wrongly" {
   expect trusted_days(still, [100.0, 101.0], 2) == 2
 }
 
-test "a column that overflows goes round, as the wheels do" {
+test "a setting isn't trusted once column 0 overflows, whatever it goes round to" {
   climbing = [49_998 * units_per_second, units_per_second, 0, 0, 0, 0, 0, 0]
-  expect trusted_days(climbing, [49_998.0, 49_999.0, -50_000.0, -49_999.0, 0.0], 1) == 4
+  expect trusted_days(climbing, [49_998.0, 49_999.0, -50_000.0, -49_999.0, 0.0], 1) == 2
   expect trusted_days(climbing, [49_998.0, 49_999.0, 50_000.0], 1) == 2
+
+  falling = [-49_999 * units_per_second, -units_per_second, 0, 0, 0, 0, 0, 0]
+  expect trusted_days(falling, [0.0, 0.0, 0.0], Int.max_value()) == 2
+}
+
+test "a difference that's too large for the wheels counts as what they show" {
+  units = [100 * units_per_second, 100_001 * units_per_second, 0, 0, 0, 0, 0, 0]
+  expect trusted_days(units, [100.0, 101.0, 102.0, 105.0], 1) == 3
 }
 
 test "any numbers last as long as they do on the wheels" (units: Units, tolerance: Tolerance) {

@@ -94,3 +94,4 @@ check(1, 4700, SUNS)
 check(60, 2600, SUNS)
 check(2500, 900, SUNS)
 check(9000, 700, SUNS)
+check(86400, 620, SUNS)

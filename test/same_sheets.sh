@@ -1,6 +1,6 @@
 #!/bin/sh
-# The sheets are the same, to the last wheel, as those that the program printed before it was tuned.
-# Each line at the end has the checksum and size of that program's output, and then its arguments.
+# The sheets don't change, to the last wheel. Each line at the end has the checksum and size of the
+# output, and then its arguments. Up to 9000 s, they're from the program before it was tuned.
 set -eu
 
 while read -r sum size arguments; do
@@ -20,7 +20,7 @@ done << END
 3008007073 12859144 table 3 -20 44 -58 65.5 -72 85 -t 600 --from 9800-02-03 --to 9999-12-31
 4011399412 19710119 table 0 10 -30 51.5 64 -70 -t 2500 --from 1500-06-01 --to 1900-03-01
 689763553 14369714 table 0 51.5 65 -80 -t 9000 --from 2000-01-01 --to 2400-01-01
-2685851196 14329918 table 0 51.5 65 -80 -t 40000 --from 2000-01-01 --to 2400-01-01
-1623315721 13689783 table 0 65.7 -80 -t 9223372036854775807 --from 2000-01-01 --to 2400-01-01
+1592981239 14330413 table 0 51.5 65 -80 -t 40000 --from 2000-01-01 --to 2400-01-01
+1491108581 11265213 table 0 65.7 -80 -t 9223372036854775807 --from 2000-01-01 --to 2400-01-01
 2880328364 23627676 plan 66.6 -40 -t 7 --from 0000-01-01 --to 9999-12-31
 END
