@@ -1,5 +1,5 @@
 // These tests run the real main on a simulated machine.
-import server/scenarios { CommandResult, run_command, write_file }
+import server/scenarios { CommandResult, run_command, start_command, write_file }
 
 fn with_tool(scene: fn()) { scenarios.run(main, autostart: false, scene) }
 
@@ -114,6 +114,15 @@ test "instructions that can't be read are refused" with scenarios {
       == CommandResult { exit_code: 2, stderr: "brass: at the end: {heading}" }
     expect run_command("follow x")
       == CommandResult { exit_code: 2, stderr: "brass: \"x\": no such file or folder\n" }
+  })
+}
+
+test "a wrong line is refused while the input is still open" with scenarios {
+  with_tool(() => {
+    follower = start_command("follow")
+    follower.type_text("hello\n")
+    expect follower.wait_for_exit(1m) == 2
+    expect follower.stderr().starts_with("brass: line 1: expected a heading")
   })
 }
 
