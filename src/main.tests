@@ -126,6 +126,24 @@ test "a wrong line is refused while the input is still open" with scenarios {
   })
 }
 
+test "so is a mistake on any line, with the same message as if the input had ended" (
+  at: u8,
+  is_doubled: Bool,
+) with scenarios {
+  with_tool(() => {
+    var lines = output_of("plan 69.65 0 --from 2027-05-10 --to 2027-05-20")
+      .lines()
+      .filter_map(line => if line.is_blank() { none } else { some("{line}\n") })
+    edit line = lines[at % lines.size]
+    line = if is_doubled { line.repeat(2) } else { line.replace("\n", " and so on\n") }
+
+    follower = start_command("follow")
+    follower.type_text(lines.join(""))
+    expect follower.wait_for_exit(1m) == 2 and follower.stdout() == ""
+    expect follower.stderr() == run_command("follow", input: lines.join("")).stderr
+  })
+}
+
 test "more latitudes than the cores have lanes are printed in order" with scenarios {
   with_tool(() => {
     latitudes = List.filled_by(70, at => "{at * 2 - 60}")
