@@ -86,8 +86,12 @@ fn print_followed(path: Path?) {
   // The table comes from the instructions that were read, and isn't planned again.
   claim never uses planner.plans
 
-  reader = read_sheets(path) catch e { fail Refusal.bad_input("{e}") }
-  plans = reader.plans() catch e { fail Refusal.bad_input(describe(e)) }
+  plans = read_sheets(path).plans() catch failure {
+    fail Refusal.bad_input(match failure {
+      io.Error(e) => "{e}"
+      Unreadable(problem) => describe(problem)
+    })
+  }
 
   var printer = Printer(:instructions_and_table)
   refused = print_plans(plans, edit printer)

@@ -18,7 +18,6 @@ pub data Unreadable { line_number: Int?, expected: Text }
 pub type SheetReader {
   whole: List<Plan>,
   open: OpenSheet? = none,
-  problem: Unreadable? = none,  // The first one. Nothing after it is looked at.
   line_feeds: Int = 0,
   unfinished_line: List<u8>,
 }
@@ -38,26 +37,8 @@ type OpenSheet {
 
 pub fn SheetReader.new() -> SheetReader { SheetReader { whole: [], unfinished_line: [] } }
 
-// Takes the next part of the input.
-pub fn SheetReader.add(edit self, take part: Excerpt) {
-  if @problem is none {
-    @read(part) catch problem { @problem = problem }
-  }
-}
-
-// Returns a plan for each sheet in the input. There has to be at least one.
-pub fn SheetReader.plans(take self) -> List<Plan> {
-  if @problem is some(problem) { fail problem }
-  @finish_line()
-  if @open is some(open) {
-    fail Unreadable { line_number: none, expected: open.expected() }
-  }
-
-  if @whole.is_empty() { fail Unreadable { line_number: none, expected: a_heading } }
-  take @whole
-}
-
-fn SheetReader.read(edit self, part: Excerpt) {
+// Takes the next part of the input, and fails at the first mistake that it shows.
+pub fn SheetReader.add(edit self, part: Excerpt) {
   @unfinished_line.extend(part.head)
   if part.line_feeds == 0 { return }
 
@@ -65,6 +46,17 @@ fn SheetReader.read(edit self, part: Excerpt) {
   for found in part.lines { @read_line(@line_feeds + found.number + 1, found.line) }
   @line_feeds += part.line_feeds
   @unfinished_line = part.tail
+}
+
+// Returns a plan for each sheet in the input. There has to be at least one.
+pub fn SheetReader.plans(take self) -> List<Plan> {
+  @finish_line()
+  if @open is some(open) {
+    fail Unreadable { line_number: none, expected: open.expected() }
+  }
+
+  if @whole.is_empty() { fail Unreadable { line_number: none, expected: a_heading } }
+  take @whole
 }
 
 fn SheetReader.finish_line(edit self) {

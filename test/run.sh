@@ -19,6 +19,9 @@ test "$(grep -c '^2028-' sheet)" = 366
 
 expect_exit 2 "$PROGRAM" table 91
 
+# Input that's wrong is refused, even if it never ends.
+yes | expect_exit 2 timeout 60 "$PROGRAM" follow
+
 # Output that's lost is reported, unless its reader has just seen enough.
 if [ -w /dev/full ]; then
   expect_exit 3 "$PROGRAM" table 51.5 > /dev/full
