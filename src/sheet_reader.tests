@@ -73,6 +73,12 @@ test "a mistake is reported with its line" {
     and line_number == number
 }
 
+test "a miscopied mark isn't answered with the words for a reset" {
+  expect plans_in(sample().replace("midnight", "midnite")) fails Unreadable { expected, .. }
+    and expected
+      == `"For 2 days from 2027-05-19: leave the engine, and write "no sunrise (midnight sun)""`
+}
+
 test "a sheet that's cut short anywhere is refused" {
   text = sample().trim().bytes
   for size in 0..text.size { expect plans_in(text[..size]) fails Unreadable { .. } }
