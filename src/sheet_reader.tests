@@ -1,5 +1,5 @@
 import ./plain_reader
-import ./samples { checked, date, planned, printed }
+import ./samples { checked, date, planned, printed, years_from_2027 }
 
 type Outcome = accepted(List<Plan>) | refused(Unreadable)
 
@@ -77,6 +77,20 @@ test "a miscopied mark isn't answered with the words for a reset" {
   expect plans_in(sample().replace("midnight", "midnite")) fails Unreadable { expected, .. }
     and expected
       == `"For 2 days from 2027-05-19: leave the engine, and write "no sunrise (midnight sun)""`
+}
+
+type Degrees = Int where -90 <= it <= 90
+
+test "any miscopied instruction is answered with the one that was printed" (
+  degrees: Degrees,
+  choice: u8,
+) {
+  text = printed([checked(planned(years_from_2027(1, F64(degrees), 30)))], :instructions)
+  instructions = text.lines().filter(line => line.starts_with("For "))
+  right = instructions[choice % instructions.size]
+  wrong = each(right.replace("2027", "2072"), right.replace(" the ", " "), right.cut(':').0)
+  expect plans_in(text.replace(right, wrong)) fails Unreadable { expected, .. }
+    and expected == "\"{right}\""
 }
 
 test "a sheet that's cut short anywhere is refused" {
