@@ -134,7 +134,8 @@ fn OpenSheet.expected(self) -> Text {
   "an instruction for 1 to {@days_left} days from {time.Date.from_day_number(@next_day)}"
 }
 
-// If a wrong line at least begins as the next instruction could, this gives all the words.
+// If a wrong line at least begins as the next instruction could, this gives all the words. The
+// model says whether they're for a reset or a mark, since the line can't be trusted to.
 fn OpenSheet.expected_for(self, line: Line) -> Text {
   days = match line {
     :instruction(step) => some(step.days)
@@ -143,8 +144,9 @@ fn OpenSheet.expected_for(self, line: Line) -> Text {
   }
 
   if @reset_days is none and days is some(count) and count <= @days_left {
+    polar = if sun.sunrise(@order.latitude, @next_day) is :never_rises(kind) { kind } else { none }
     var wording = List<u8>()
-    sheet.add_instruction(edit wording, time.Date.from_day_number(@next_day), count, none)
+    sheet.add_instruction(edit wording, time.Date.from_day_number(@next_day), count, polar)
     return "\"{wording.utf8_lossy()}\""
   }
 
