@@ -1,4 +1,5 @@
 // These tests run the real main on a simulated machine.
+import system { FakeDisk }
 import server/scenarios { CommandResult, run_command, start_command, write_file }
 
 fn with_tool(scene: fn()) { scenarios.run(main, autostart: false, scene) }
@@ -177,4 +178,31 @@ test "a file that several cores read is followed, and its lines are counted" wit
     write_file("sheets", printed + "hello")
     expect run_command("follow sheets").stderr.contains("line {printed.lines().size + 1}: expected")
   })
+}
+
+test "whatever read or write fails, the exit code says how much was printed" with scenarios {
+  with_tool(() => {
+    printed = output_of("table 90 -90 --from 2027-01-01 --to 2036-12-31")
+    expect printed.size > 2 * part_size
+    write_file("sheets", printed)
+    simulate(() => {
+      CommandResult { exit_code, stdout, stderr, .. } = run_command("follow sheets")
+      match exit_code {
+        0 => expect stdout == printed and stderr == ""
+        2 => expect stdout == "" and stderr.starts_with("brass: \"sheets\": ")
+        137 => expect printed.starts_with(stdout) and stderr == ""  // The simulation killed it.
+        else => {
+          expect exit_code == 3 and printed.starts_with(stdout)
+          expect stderr.starts_with("brass: the output is incomplete")
+        }
+      }
+    })
+  })
+}
+
+test "a file that ends before its size, as when it's being replaced, is refused"
+    with Fs, Disk, FileInfo, FileControl = FakeDisk.new() {
+  Fs.files["sheets"] = List.filled(2 * part_size, u8('\n'))
+  Disk.read_at.answer_next(:ok(0))
+  expect read_sheets("sheets") fails io.Error { reason: :busy, .. }
 }
