@@ -1,32 +1,27 @@
 # Notes
 
 ## Open questions
-- The spec doesn't give the tolerance's unit. Times are printed to the second, so it's a whole number
-  of seconds, and at least 1. Should an almanac be printed to the minute, or to fractions of a second?
-- The spec doesn't say whether a fresh engine should print whatever it's set to. `follow` checks its
-  table against the model too, so a miscopied wheel can't put a wrong time in print.
-- Does "the wheels always agree with ordinary integer addition" cover wheels that no printed time
-  depends on? Near the poles, at any tolerance, columns 1 to 7 can overflow in a setting's last days,
-  and then keep only the sum's last sixteen digits. The table is still what adding on paper gives.
-  Ruling that out would change those sheets, and could take more resets.
-- Should a run of sheets say where it ends? Each sheet stands alone, so if a file is cut off just
-  between two, `follow` prints those that are left and exits with 0. A count or a closing line would
-  catch that, but sheets could no longer be split up or joined freely.
-- Should memory be limited? Nothing limits it now. It grows with the cores when many latitudes are
-  planned over thousands of years (README.md has figures), and planning fewer at once would be
-  slower. `follow` holds each line whole, so 100 MB with no line feed can take 1 GB, and a line that
-  never ends would take all there is. A limit on a line would also limit its spacing.
+None.
 
 ## Rules that must always hold
-1. Every time that's printed is within my tolerance of the model, computed directly.
+1. Every time that's printed is within my tolerance of the model, computed directly. On a clock
+   sheet, that's clock sunrise: mean time, plus the unrounded correction, plus any summer hour.
 2. Every day that I ask for appears once, in order. A day without a sunrise is marked, and no other
    day is.
-3. The wheels always agree with ordinary integer addition, negative differences included.
+3. The wheels always agree with ordinary integer addition, negative differences included. Columns 1
+   to 7 may keep just a sum's last sixteen digits, so long as the table is what adding on paper gives.
 4. If I follow the printed instructions on a fresh engine, I get exactly the printed table.
 5. I seldom have to reset the wheels.
 6. A century at a dozen latitudes takes seconds.
+7. Summer time never costs a reset. With and without `--summer` the wheels are the same, and the
+   times differ by exactly an hour on just the summer days.
 
 ## Other rules
+- Tolerances are whole seconds, from 1 up.
+- Each sheet stands alone, with no closing line. So a file that's cut off between two sheets is
+  followed as far as it goes. So is a clock sheet that has lost its last changes of the dial, if every
+  entry is still within the tolerance.
+- Memory has no limit, and nor has the length of a line that `follow` reads.
 - Dates are Gregorian, from 0000-01-01 to 9999-12-31. The model keeps the orbit of the year 2000 for
   all of them, so it drifts from the real sky over the centuries.
 - With only `--from` or only `--to`, the other is the end or the start of that date's year. "This
@@ -45,3 +40,10 @@
   Every other word has to be as it was printed. It stops reading at the first mistake that it finds,
   and then prints nothing. It also stops at the first sheet with a wrong entry, having printed those
   before it.
+- A zone has two digits on each side of its colon, and summer time's words are in lower case.
+  `--zone -00:00` is taken, and printed as `+00:00`. On a sheet, `follow` refuses `-00:00` and `-0 s`.
+- A correction that's just halfway between two seconds is rounded away from zero.
+- A dial's line comes after all eight columns of a reset. `follow` prints each dial as it was written,
+  above the row of its date, even if it changes nothing.
+- If a clock sheet has no dial for its first day, `follow` names the line where it expected one, or
+  the end of the input, and also the line of that sheet's heading.
