@@ -7,12 +7,32 @@ import ./planner
 import ./printer { Printer }
 import ./sheet { Contents }
 import ./sky { Sky }
+import ./summer { Summer }
 import ./sun { Latitude }
+import ./town { Longitude, Town, Zone }
 
 pub fn date(text: Str) -> time.Date { time.Date.parse(text) else panic("not a date") }
 
 pub fn years_from_2027(years: Int, latitude: Latitude, tolerance: Tolerance) -> Order {
   Order { latitude, tolerance, first: date("2027-01-01"), last: date("{2026 + years}-12-31") }
+}
+
+// An empty `summer` means that it has none.
+pub fn town_at(longitude: Longitude, zone: Str, summer: Str = "") -> Town {
+  Town {
+    longitude,
+    zone: Zone.parse(zone) else panic("not a zone"),
+    summer: if summer == "" { none } else { some(Summer.parse(summer) else panic("not a summer")) },
+  }
+}
+
+// Any town, in a form that can be generated. It's up to 90 degrees east of its zone's meridian.
+pub data AnyTown { zone: Zone, thousandths: Thousandths, summer: Summer? }
+pub type Thousandths = Int where -90_000 <= it <= 90_000
+
+pub fn AnyTown.town(self) -> Town {
+  thousandths = (@zone.minutes * 250 + @thousandths + 180_000).floor_mod(360_000) - 180_000
+  Town { longitude: F64(thousandths) / 1000.0, zone: @zone, summer: @summer }
 }
 
 pub fn planned(order: Order) -> Plan {
