@@ -41,7 +41,7 @@ spec fn is_true_to_model(entries: [PackedEntry], order: Order) -> Bool {
 spec fn agree_between(entries: [PackedEntry], start: Int, end: Int, order: Order) -> Bool {
   first = order.first.day_number()
   every at in start..end {
-    agrees(entry_of(entries[at]), sun.sunrise(order.latitude, first + at), order.tolerance)
+    agrees(entry_of(entries[at]), order.wheel_time(first + at), order.tolerance)
   }
 }
 
@@ -69,7 +69,7 @@ pub spec fn is_entry(entry: PackedEntry, action: Action, turns: Int) -> Bool {
 // Whether it's a reading or a mark.
 spec fn is_in_range(entry: PackedEntry) -> Bool { -50_000 <= entry <= polar_night }
 
-// The sky has to cover the plan's dates.
+// The sky has to cover the plan's order.
 pub fn Almanac.of(take plan: Plan, sky: Sky) -> Almanac {
   claim if succeeds { identical(result.plan, old plan) }
 
@@ -198,13 +198,13 @@ simd fn first_wrong(entries: [PackedEntry], batch: Size, order: Order, sky: Sky)
   simd512.enable()
   (start, end) = (batch * batch_days, min((batch + 1) * batch_days, entries.size))
   var sunrises = [0.0; batch_days]
-  sky.find_sunrises(order.latitude, order.first.day_number() + start, edit sunrises[..end - start])
+  sky.find_sunrises(order, order.first.day_number() + start, edit sunrises[..end - start])
   for at in start..end {
     invariant agree_between(entries, start, at, order)
 
     proof packing_agrees(
       entries[at],
-      sun.sunrise(order.latitude, order.first.day_number() + at),
+      order.wheel_time(order.first.day_number() + at),
       order.tolerance,
     )
     if not agrees_packed(entries[at], sunrises[at - start], order.tolerance) { return at }

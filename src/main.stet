@@ -58,13 +58,13 @@ fn print_planned(latitudes: [Latitude], options: Options, contents: Contents) {
 
   orders = latitudes.map(latitude => Order { latitude, tolerance: options.tolerance, first, last })
   var printer = Printer(contents)
-  print_orders(orders, Sky.over(first, last), edit printer)
+  print_orders(orders, Sky.over(orders[0]), edit printer)
   printer.finish(write)
 }
 
 fn print_orders(orders: [Order], sky: Sky, edit printer: Printer) {
   proved require printer.plans.is_empty()
-  proved require every order in orders { sky.covers(order.first, order.last) }
+  proved require every order in orders { sky.covers(order) }
   claim if succeeds { are_for(printer.plans, orders) }
 
   spec var done = 0
@@ -119,7 +119,7 @@ fn print_plans(take plans: List<Plan>, edit printer: Printer) -> WrongEntry? {
   while waiting.last() is some(next) {
     invariant identical(printer.plans + waiting.reversed(), old plans)
 
-    sky = Sky.over(next.order.first, next.order.last)
+    sky = Sky.over(next.order)
     if print_checked(edit waiting, sky, edit printer) is some(wrong) { return wrong }
   }
 
@@ -133,8 +133,7 @@ fn print_checked(edit waiting: List<Plan>, sky: Sky, edit printer: Printer) -> W
   spec all = (old printer).plans + (old waiting).reversed()
   claim if succeeds and result is none {
     identical(printer.plans + waiting.reversed(), all)
-      and (waiting.last() is none
-        or waiting.last() is some(next) and not sky.covers(next.order.first, next.order.last))
+      and (waiting.last() is none or waiting.last() is some(next) and not sky.covers(next.order))
   }
 
   claim if succeeds and result is not none {
@@ -151,7 +150,7 @@ fn print_checked(edit waiting: List<Plan>, sky: Sky, edit printer: Printer) -> W
       :refused(wrong) => return wrong
     }
 
-    if not waiting.last_items(1).any(next => sky.covers(next.order.first, next.order.last)) {
+    if not waiting.last_items(1).any(next => sky.covers(next.order)) {
       printer.print(book, write)
       return none
     }

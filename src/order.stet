@@ -1,12 +1,32 @@
 // What the almanac maker asks for.
 import time
-import ./sun { Latitude }
+import ./sun { Latitude, Sunrise }
+import ./town { Town }
 
 // In seconds. The table is printed to the second, so it can't promise less than one.
 pub type Tolerance = Int where it >= 1, "has to be at least 1 second"
 
-// Both of the dates are included.
-pub data Order { latitude: Latitude, tolerance: Tolerance, first: time.Date, last: time.Date }
-  where first.day_number() <= last.day_number()
+// Both of the dates are included. With no town, the table is in mean time.
+pub data Order {
+  latitude: Latitude,
+  tolerance: Tolerance,
+  first: time.Date,
+  last: time.Date,
+  town: Town? = none,
+} where first.day_number() <= last.day_number()
 
 pub fn Order.day_count(self) -> Size { @last.day_number() - @first.day_number() + 1 }
+
+// The longitude for which the sun's place is taken.
+pub fn Order.east(self) -> F64 {
+  if @town is some(place) { place.east() } else { 0.0 }
+}
+
+pub fn Order.leftover(self) -> F64 {
+  if @town is some(place) { place.leftover() } else { 0.0 }
+}
+
+// The part of the model's sunrise that the wheels carry. The rest is the dial's whole seconds.
+pub fn Order.wheel_time(self, day: time.DayNumber) -> Sunrise {
+  sun.sunrise(@latitude, @east(), day).later_by(@leftover())
+}

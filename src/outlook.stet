@@ -4,13 +4,13 @@
 // A season is an unbroken run of sunrises, of polar night or of midnight sun.
 import ./order { Order }
 import ./sky { Packed, Sky, unpacked }
-import ./sun { Latitude, Polar }
+import ./sun { Polar }
 
 // At least this many days are worked out together.
 const batch_days = 2048
 
 pub type Outlook {
-  latitude: Latitude,
+  order: Order,
   next_day: Int,  // The first day that hasn't been worked out.
   end_day: Int,   // The day after the order's last.
   sunrises: List<Packed>,
@@ -20,7 +20,7 @@ pub type Outlook {
 
 pub fn Outlook.new(order: Order, sky: Sky) -> Outlook {
   var outlook = Outlook {
-    latitude: order.latitude,
+    order,
     next_day: order.first.day_number(),
     end_day: order.last.day_number() + 1,
     sunrises: [],
@@ -64,7 +64,7 @@ fn Outlook.work_out(edit self, sky: Sky, days: Size) {
   (known, added) = (@sunrises.size, min(days, @end_day - @next_day))
   if added == 0 { return }
   @sunrises.grow_by(added, 0.0)
-  sky.find_sunrises(@latitude, @next_day, edit @sunrises[known..])
+  sky.find_sunrises(@order, @next_day, edit @sunrises[known..])
   @next_day += added
 }
 

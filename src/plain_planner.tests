@@ -11,12 +11,14 @@ data Trial { setting: Setting, days: Size }
 pub fn plan(order: Order) -> Plan {
   var steps = List<Step>()
   first = order.first.day_number()
-  sunrises = List.filled_by(order.day_count(), at => sun.sunrise(order.latitude, first + at))
+  sunrises =
+    List.filled_by(order.day_count(), at => sun.sunrise(order.latitude, order.east(), first + at))
   for season in sunrises.chunks_by(sunrise => polar_kind(sunrise)) {
     if polar_kind(season[0]) is some(polar) {
       steps.push(Step { days: season.size, action: :mark(polar) })
     } else {
-      steps.append(resets(season.filter_map(sunrise => time_of(sunrise)), order.tolerance))
+      times = season.filter_map(sunrise => time_of(sunrise))
+      steps.append(resets(times.map(seconds => seconds + order.leftover()), order.tolerance))
     }
   }
 

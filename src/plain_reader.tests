@@ -37,7 +37,7 @@ fn SheetReader.read_plan(edit self) -> Plan {
   var steps = List<Step>(), done = 0
   while done < order.day_count() {
     date = time.Date.from_day_number(order.first.day_number() + done)
-    step = @read_step(order.latitude, date, order.day_count() - done)
+    step = @read_step(order, date, order.day_count() - done)
     steps.push(step)
     done += step.days
   }
@@ -56,7 +56,7 @@ fn order_in(heading: Str) -> Order? {
   if last.is_before(first) { none } else { Order { latitude, tolerance, first, last } }
 }
 
-fn SheetReader.read_step(edit self, latitude: Latitude, date: time.Date, days_left: Int) -> Step {
+fn SheetReader.read_step(edit self, order: Order, date: time.Date, days_left: Int) -> Step {
   expected = "an instruction for 1 to {days_left} days from {date}"
   line = @next_line(expected)
   days = days_in(line.text, days_left) else fail line.unreadable(expected)
@@ -70,7 +70,7 @@ fn SheetReader.read_step(edit self, latitude: Latitude, date: time.Date, days_le
     return Step { days, action: :reset(@read_setting()) }
   }
 
-  right = match sun.sunrise(latitude, date.day_number()) {
+  right = match sun.sunrise(order.latitude, order.east(), date.day_number()) {
     :at(_) => any_reset
     :never_rises(polar) => Step { days, action: :mark(polar) }
   }

@@ -30,7 +30,7 @@ type Draft {
 }
 
 // Plans the orders on this many cores, or more if they haven't the lanes. The sky has to cover
-// their dates.
+// them.
 pub fn plans(orders: [Order], sky: Sky, core_count: Int) -> List<Plan> {
   claim are_for(result, orders)
 

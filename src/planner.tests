@@ -1,7 +1,7 @@
 import time
 import ./order { Tolerance }
 import ./plain_planner
-import ./samples { checked, date, planned, years_from_2027 }
+import ./samples { AnyClockOrder, checked, date, planned, town_at, years_from_2027 }
 import ./sun { Latitude }
 
 fn resets_in_ten_years(latitude: Latitude, tolerance: Tolerance) -> Int {
@@ -89,6 +89,17 @@ test "and over more years than are worked out at once" {
 test "latitudes that are planned together get the plans that they would alone" {
   tolerance = each(1, 30)
   orders = [35.0, 90.0, -66.5, 78.2, 0.0].map(latitude => years_from_2027(3, latitude, tolerance))
-  sky = Sky.over(date("2020-01-01"), date("2030-12-31"))
+  sky = Sky.over(Order { ..orders[0], first: date("2020-01-01"), last: date("2030-12-31") })
   expect plans(orders, sky, each(1, 2, 8)) == orders.map(order => plain_planner.plan(order))
+}
+
+test "a town's plan is the plain planner's, and passes the check" (any: AnyClockOrder) {
+  order = Order { ..any.order(), tolerance: each(1, any.tolerance) }
+  expect checked(planned(order)).plan == plain_planner.plan(order)
+}
+
+test "at longitude 0 the wheels are those for mean time, in any zone" {
+  mean = years_from_2027(2, each(51.5, -69.65), 1)
+  place = town_at(0.0, each("+00:00", "-06:00", "+05:45"), "last-sun-mar,last-sun-oct")
+  expect planned(Order { ..mean, town: place }).steps == planned(mean).steps
 }

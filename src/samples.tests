@@ -35,13 +35,31 @@ pub fn AnyTown.town(self) -> Town {
   Town { longitude: F64(thousandths) / 1000.0, zone: @zone, summer: @summer }
 }
 
-pub fn planned(order: Order) -> Plan {
-  planner.plans([order], Sky.over(order.first, order.last), 1)[0]
+// Any order for a clock sheet of up to two years or so.
+pub data AnyClockOrder {
+  hundredths: Hundredths,
+  tolerance: Tolerance,
+  first: time.Date,
+  span: Span,
+  place: AnyTown,
 }
 
-pub fn checked(whole: Plan) -> Almanac {
-  Almanac.of(whole, Sky.over(whole.order.first, whole.order.last))
+pub type Hundredths = Int where -9000 <= it <= 9000
+pub type Span = Int where 0 <= it <= 800
+
+pub fn AnyClockOrder.order(self) -> Order {
+  Order {
+    latitude: F64(@hundredths) / 100.0,
+    tolerance: @tolerance,
+    first: @first,
+    last: @first.plus_days(@span) else date("9999-12-31"),
+    town: @place.town(),
+  }
 }
+
+pub fn planned(order: Order) -> Plan { planner.plans([order], Sky.over(order), 1)[0] }
+
+pub fn checked(whole: Plan) -> Almanac { Almanac.of(whole, Sky.over(whole.order)) }
 
 pub fn printed(books: [Almanac], contents: Contents) -> Text {
   var printer = Printer(contents), out = List<u8>()

@@ -144,7 +144,7 @@ fn OpenSheet.expected_for(self, line: Line) -> Text {
   }
 
   if @reset_days is none and days is some(count) and count <= @days_left {
-    polar = if sun.sunrise(@order.latitude, @next_day) is :never_rises(kind) { kind } else { none }
+    polar = if @order.wheel_time(@next_day) is :never_rises(kind) { kind } else { none }
     var wording = List<u8>()
     sheet.add_instruction(edit wording, time.Date.from_day_number(@next_day), count, polar)
     return "\"{wording.utf8_lossy()}\""

@@ -1,31 +1,31 @@
-import ./samples { date }
+import ./samples { AnyClockOrder, date, town_at, years_from_2027 }
 
-fn expect_as_computed_directly(
-  latitude: Latitude,
-  first: time.Date,
-  last: time.Date,
-  skipped: Size,
-) {
-  from = first.day_number() + skipped
-  var found = List.filled(last.day_number() - from + 1, 0.0)
-  Sky.over(first, last).find_sunrises(latitude, from, edit found)
-  for at, sunrise in found { expect unpacked(sunrise) == sun.sunrise(latitude, from + at) }
+fn expect_as_computed_directly(order: Order, skipped: Size) {
+  from = order.first.day_number() + skipped
+  var found = List.filled(order.last.day_number() - from + 1, 0.0)
+  Sky.over(order).find_sunrises(order, from, edit found)
+  for at, sunrise in found { expect unpacked(sunrise) == order.wheel_time(from + at) }
 }
 
 type Tenths = Int where -900 <= it <= 900
 
 test "the sunrises are exactly the model's" (tenths: Tenths, first: time.Date, span: u8) {
   last = first.plus_days(span) else date("9999-12-31")
-  expect_as_computed_directly(F64(tenths) / 10.0, first, last, time.days_between(first, last) / 3)
+  order = Order { latitude: F64(tenths) / 10.0, tolerance: 1, first, last }
+  expect_as_computed_directly(order, time.days_between(first, last) / 3)
 }
+
+test "so are a town's" (any: AnyClockOrder) { expect_as_computed_directly(any.order(), 0) }
 
 test "and so they are where one core's part meets the next" {
-  expect_as_computed_directly(each(51.5, -69.65), date("2000-01-01"), date("2049-12-31"), 8000)
+  expect_as_computed_directly(years_from_2027(50, each(51.5, -69.65), 1), 8000)
 }
 
-test "a sky covers its own dates, and no others" {
-  year = Sky.over(date("2027-01-01"), date("2027-12-31"))
-  expect year.covers(date("2027-01-01"), date("2027-12-31"))
-  expect not year.covers(date("2026-12-31"), date("2027-12-31"))
-  expect not year.covers(date("2027-01-01"), date("2028-01-01"))
+test "a sky covers its own dates and longitude, and no others" {
+  order = years_from_2027(1, 51.5, 30)
+  year = Sky.over(order)
+  expect year.covers(order) and year.covers(Order { ..order, latitude: 0.0 })
+  expect not year.covers(Order { ..order, town: town_at(-0.13, "+00:00") })
+  expect not year.covers(Order { ..order, first: date("2026-12-31") })
+  expect not year.covers(Order { ..order, last: date("2028-01-01") })
 }

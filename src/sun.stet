@@ -25,8 +25,13 @@ pub data Angle { sine: F64, cosine: F64 }
 // `noon_degrees` is how far the Earth turns from midnight until the sun is highest.
 pub data Place { declination: Angle, noon_degrees: F64 }
 
-pub fn sunrise(latitude: Latitude, day: time.DayNumber) -> Sunrise {
-  sunrise_from(Angle.of(latitude.to_radians()), place_of_sun(day))
+// `east` is the longitude in degrees.
+pub fn sunrise(latitude: Latitude, east: F64, day: time.DayNumber) -> Sunrise {
+  sunrise_from(Angle.of(latitude.to_radians()), place_of_sun(east, day))
+}
+
+pub inline fn Sunrise.later_by(self, delay: F64) -> Sunrise {
+  if self is :at(seconds) { :at(seconds + delay) } else { self }
 }
 
 pub inline fn Angle.of(radians: F64) -> Angle {
@@ -46,9 +51,9 @@ pub inline fn sunrise_from(north: Angle, place: Place) -> Sunrise {
   :at((place.noon_degrees - hour_angle) * seconds_per_degree)
 }
 
-// The sun's place is taken once for each day, at 06:00 in Greenwich.
-pub inline fn place_of_sun(day: time.DayNumber) -> Place {
-  days = F64(day - day_of_epoch) - 0.25
+// The sun's place is taken once for each day, east/360 of a day before 06:00 in Greenwich.
+pub inline fn place_of_sun(east: F64, day: time.DayNumber) -> Place {
+  days = F64(day - day_of_epoch) - 0.25 - east / 360.0
   anomaly = 357.528 + 0.985_600_3 * days
   lead = 1.915 * sin_degrees(anomaly) + 0.020 * sin_degrees(2.0 * anomaly)
   longitude = 280.460 + 0.985_647_4 * days + lead

@@ -1,7 +1,7 @@
 import math { tau }
 
 fn sunrise_on(latitude: Latitude, date: Str) -> Sunrise {
-  sunrise(latitude, (time.Date.parse(date) else panic("not a date")).day_number())
+  sunrise(latitude, 0.0, (time.Date.parse(date) else panic("not a date")).day_number())
 }
 
 fn is_about(found: Sunrise, hour: Int, minute: Int) -> Bool {
@@ -26,8 +26,8 @@ test "Tromso has its polar night and its midnight sun, and the south has them re
 }
 
 // This works forward from the time to the sun's altitude, by vectors, with no equation of time.
-fn altitude_degrees(latitude: F64, day: Int, seconds: F64) -> F64 {
-  days = F64(day) - 10_957.25
+fn altitude_degrees(latitude: F64, east: F64, day: Int, seconds: F64) -> F64 {
+  days = F64(day) - 10_957.25 - east / 360.0
   mean = (280.460 + 0.985_647_4 * days).to_radians()
   anomaly = (357.528 + 0.985_600_3 * days).to_radians()
   longitude = mean + (1.915 * anomaly.sin() + 0.020 * (2.0 * anomaly).sin()).to_radians()
@@ -38,19 +38,21 @@ fn altitude_degrees(latitude: F64, day: Int, seconds: F64) -> F64 {
 }
 
 type Tenths = Int where -900 <= it <= 900
+type DegreesEast = Int where -270 <= it <= 300
 
 test "the sun is on the horizon at sunrise, and otherwise stays on one side of it" (
   tenths: Tenths,
+  degrees_east: DegreesEast,
   day: time.DayNumber,
 ) {
-  latitude = F64(tenths) / 10.0
-  match sunrise(latitude, day) {
+  (latitude, east) = (F64(tenths) / 10.0, F64(each(0, degrees_east)))
+  match sunrise(latitude, east, day) {
     :at(seconds) => {
-      expect altitude_degrees(latitude, day, seconds).is_near(-0.833, 0.005)
+      expect altitude_degrees(latitude, east, day, seconds).is_near(-0.833, 0.005)
       expect -17.0 * 60.0 < seconds < 12.0 * 3600.0 + 17.0 * 60.0
     }
     :never_rises(polar) => for hour in 0..24 {
-      is_up = altitude_degrees(latitude, day, F64(hour * 3600)) > -0.833
+      is_up = altitude_degrees(latitude, east, day, F64(hour * 3600)) > -0.833
       expect is_up == (polar == :midnight_sun)
     }
   }
