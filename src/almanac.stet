@@ -5,11 +5,13 @@ part proofs/almanac
 import parallel
 import time
 import cpu/simd512
+import ./dials { DialChange, dial_on }
 import ./engine { Engine }
 import ./order { Order, Tolerance }
 import ./plan { Action, Plan, Step, days_before }
 import ./sky { Packed, Sky }
 import ./sun { Polar, Sunrise }
+import ./town { Dial }
 
 // A core checks this many days at a time.
 const batch_days = 2048
@@ -17,18 +19,24 @@ const batch_days = 2048
 // A core cranks whole steps, until it has at least this many days.
 const part_days = 16_384
 
-pub type Entry = printed(seconds: Int) | marked(Polar)
+pub type Entry = printed(seconds: i32) | marked(Polar)
 
-// An Entry as one number: its reading, or else one of the two numbers after the largest reading.
+// An Entry as one number: its seconds, or else one of the two numbers after a day's last second.
 pub type PackedEntry = i32
 
-const midnight_sun = 50_000
-const polar_night = 50_001
+const earliest = -86_400
+const midnight_sun = 86_400
+const polar_night = 86_401
 
 // There's an entry for each day of the plan's order.
-pub type Almanac { pub readonly plan: Plan, pub readonly entries: List<PackedEntry> }
+pub type Almanac {
+  pub readonly plan: Plan,
+  pub readonly entries: List<PackedEntry>,
+  pub readonly readings: ProofOnly<List<PackedEntry>>,  // The entries before the dial is added.
+}
   claim is_true_to_model(@entries, @plan.order)
-  claim are_from_steps(@entries, @plan.steps)
+  claim are_from_steps(@readings, @plan.steps)
+  claim are_dialed(@entries, @readings, @plan.changes)
 
 // The first day on which a plan's table disagrees with the model.
 pub data WrongEntry { order: Order, date: time.Date }
@@ -41,7 +49,12 @@ spec fn is_true_to_model(entries: [PackedEntry], order: Order) -> Bool {
 spec fn agree_between(entries: [PackedEntry], start: Int, end: Int, order: Order) -> Bool {
   first = order.first.day_number()
   every at in start..end {
-    agrees(entry_of(entries[at]), order.wheel_time(first + at), order.tolerance)
+    agrees(
+      entry_of(entries[at]),
+      order.wheel_time(first + at),
+      order.dial_on(first + at),
+      order.tolerance,
+    )
   }
 }
 
@@ -66,21 +79,38 @@ pub spec fn is_entry(entry: PackedEntry, action: Action, turns: Int) -> Bool {
   }
 }
 
-// Whether it's a reading or a mark.
-spec fn is_in_range(entry: PackedEntry) -> Bool { -50_000 <= entry <= polar_night }
+// Whether each time is its day's reading plus its day's dial.
+pub spec fn are_dialed(
+  entries: [PackedEntry],
+  readings: [PackedEntry],
+  changes: [DialChange],
+) -> Bool {
+  entries.size == readings.size and every day in 0..entries.size {
+    entries[day] == dialed(readings[day], dial_on(changes, day))
+  }
+}
+
+pub spec fn dialed(reading: PackedEntry, dial: Int) -> Int {
+  if reading >= midnight_sun { reading } else { reading + dial }
+}
+
+// Whether it's a time or a mark.
+spec fn is_in_range(entry: PackedEntry) -> Bool { earliest <= entry <= polar_night }
 
 // The sky has to cover the plan's order.
 pub fn Almanac.of(take plan: Plan, sky: Sky) -> Almanac {
   claim if succeeds { identical(result.plan, old plan) }
 
   // Instructions that are right are never refused.
-  claim every table: List<PackedEntry> {
-    if are_from_steps(table, (old plan).steps) and is_true_to_model(table, (old plan).order) {
+  claim every read_off: List<PackedEntry>, table: List<PackedEntry> {
+    if are_from_steps(read_off, (old plan).steps)
+        and are_dialed(table, read_off, (old plan).changes)
+        and is_true_to_model(table, (old plan).order) {
       succeeds
     }
   }
 
-  entries = cranked(plan.steps)
+  var entries = cranked(plan.steps)
   order = plan.order
   if entries.size != order.day_count() { panic("a plan's steps cover its order") }
 
@@ -91,8 +121,10 @@ pub fn Almanac.of(take plan: Plan, sky: Sky) -> Almanac {
     steps_give_one_table(table, entries, plan.steps, plan.steps.size)
   }
 
+  spec readings = entries
+  add_dial(edit entries, plan.changes)
   check(entries, order, sky)
-  Almanac { plan, entries }
+  Almanac { plan, entries, readings: proof_only(readings) }
 }
 
 pub inline fn entry_of(packed: PackedEntry) -> Entry {
@@ -165,6 +197,19 @@ fn carry_out(steps: [Step], edit entries: [PackedEntry]) {
   }
 }
 
+// Adds to each reading the dial as the operator last set it, whether or not that's right.
+fn add_dial(edit entries: [PackedEntry], changes: [DialChange]) {
+  proved require dials.are_in_order(changes, entries.size)
+  claim are_dialed(entries, old entries, changes)
+
+  for at, change in changes {
+    end = if at + 1 < changes.size { changes[at + 1].day } else { entries.size }
+    for edit entry in entries[change.day..end] {
+      if entry < midnight_sun { entry += i32(change.dial) }
+    }
+  }
+}
+
 // Compares an order's entries with the model.
 fn check(entries: [PackedEntry], order: Order, sky: Sky) {
   require entries.size == order.day_count()
@@ -198,43 +243,48 @@ simd fn first_wrong(entries: [PackedEntry], batch: Size, order: Order, sky: Sky)
   simd512.enable()
   (start, end) = (batch * batch_days, min((batch + 1) * batch_days, entries.size))
   var sunrises = [0.0; batch_days]
-  sky.find_sunrises(order, order.first.day_number() + start, edit sunrises[..end - start])
+  first = order.first.day_number()
+  sky.find_sunrises(order, first + start, edit sunrises[..end - start])
   for at in start..end {
     invariant agree_between(entries, start, at, order)
 
-    proof packing_agrees(
-      entries[at],
-      order.wheel_time(order.first.day_number() + at),
-      order.tolerance,
-    )
-    if not agrees_packed(entries[at], sunrises[at - start], order.tolerance) { return at }
+    dial = order.dial_on(first + at)
+    proof packing_agrees(entries[at], order.wheel_time(first + at), dial, order.tolerance)
+    if not agrees_packed(entries[at], sunrises[at - start], dial, order.tolerance) { return at }
   }
 
   none
 }
 
 // This is `agrees` with no branches.
-inline fn agrees_packed(entry: PackedEntry, model: Packed, tolerance: Tolerance) -> Bool {
-  ((entry >= -50_000)
+inline fn agrees_packed(
+  entry: PackedEntry,
+  model: Packed,
+  dial: Dial,
+  tolerance: Tolerance,
+) -> Bool {
+  ((entry >= earliest)
       & (entry < midnight_sun)
       & model.is_finite()
-      & ((F64(entry) - model).abs() <= F64(tolerance)))
+      & ((F64(Int(entry) - dial) - model).abs() <= F64(tolerance)))
     | ((entry == midnight_sun) & (model == sky.packed(:never_rises(:midnight_sun))))
     | ((entry == polar_night) & (model == sky.packed(:never_rises(:polar_night))))
 }
 
-proof fn packing_agrees(entry: PackedEntry, model: Sunrise, tolerance: Tolerance) {
-  claim agrees_packed(entry, sky.packed(model), tolerance)
-    == (is_in_range(entry) and agrees(entry_of(entry), model, tolerance))
+proof fn packing_agrees(entry: PackedEntry, model: Sunrise, dial: Dial, tolerance: Tolerance) {
+  claim agrees_packed(entry, sky.packed(model), dial, tolerance)
+    == (is_in_range(entry) and agrees(entry_of(entry), model, dial, tolerance))
 }
 
-// The rule that `agrees_packed` applies.
-fn agrees(entry: Entry, model: Sunrise, tolerance: Tolerance) -> Bool {
+// The rule that `agrees_packed` applies. The model's sunrise is `model` plus `dial`. The dial is
+// taken from the entry instead, which is exact, so no rounding can set the check against the
+// planner.
+fn agrees(entry: Entry, model: Sunrise, dial: Dial, tolerance: Tolerance) -> Bool {
   // Nobody is sent out for a sunrise that doesn't come, or told that there's none when there is.
   claim if result { (entry is :printed(_)) == (model is :at(_)) }
 
   match (entry, model) {
-    (:printed(reading), :at(seconds)) => (F64(reading) - seconds).abs() <= F64(tolerance)
+    (:printed(shown), :at(seconds)) => (F64(shown - dial) - seconds).abs() <= F64(tolerance)
     (:marked(said), :never_rises(polar)) => said == polar
     else => false
   }

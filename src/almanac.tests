@@ -1,12 +1,15 @@
 import ./engine { Reading }
-import ./samples { checked, date, planned, years_from_2027 }
+import ./samples { AnyClockOrder, checked, date, planned, town_at, years_from_2027 }
+import ./summer { Summer }
+import ./town { Town }
 import ./wheels { Column }
 
 test "an entry agrees up to the tolerance, and not past it" {
-  expect agrees(:printed(100), :at(130.0), 30) and agrees(:printed(100), :at(70.0), 30)
-  expect not agrees(:printed(100), :at(130.001), 30) and not agrees(:printed(100), :at(69.999), 30)
-  expect not agrees(:printed(100), :at(F64.nan()), 30)
-  expect not agrees(:marked(:midnight_sun), :never_rises(:polar_night), 30)
+  expect agrees(:printed(100), :at(130.0), 0, 30) and agrees(:printed(100), :at(70.0), 0, 30)
+  expect not agrees(:printed(100), :at(130.001), 0, 30)
+    and not agrees(:printed(100), :at(69.999), 0, 30)
+  expect not agrees(:printed(100), :at(F64.nan()), 0, 30)
+  expect not agrees(:marked(:midnight_sun), :never_rises(:polar_night), 0, 30)
 }
 
 type Hundredths = Int where -9000 <= it <= 9000
@@ -49,19 +52,24 @@ test "a mark on a day with a sunrise is refused, and so is a time in the polar n
   ) fails WrongEntry { .. }
 }
 
-test "packed entries agree just as the plain ones do" (any: Reading, tolerance: Tolerance) {
-  entry = i32(each(any, 100, 49_999, -50_000, midnight_sun, polar_night))
+test "packed entries agree just as the plain ones do" (
+  any: Reading,
+  any_dial: Dial,
+  tolerance: Tolerance,
+) {
+  dial = each(0, any_dial)
+  entry = i32(each(any + dial, 100, 49_999 + dial, -50_000 + dial, midnight_sun, polar_night))
   model: Sunrise = each(
     :at(130.0),
-    :at(F64(entry) - F64(tolerance)),
-    :at(F64(entry) + F64(tolerance) + 0.001),
+    :at(F64(Int(entry) - dial) - F64(tolerance)),
+    :at(F64(Int(entry) - dial) + F64(tolerance) + 0.001),
     :at(F64.nan()),
     :never_rises(:midnight_sun),
     :never_rises(:polar_night),
   )
 
-  expect agrees_packed(entry, sky.packed(model), tolerance)
-    == agrees(entry_of(entry), model, tolerance)
+  expect agrees_packed(entry, sky.packed(model), dial, tolerance)
+    == agrees(entry_of(entry), model, dial, tolerance)
 }
 
 test "of several wrong days in a long table, the first is the one that's named" {
@@ -70,4 +78,60 @@ test "of several wrong days in a long table, the first is the one that's named" 
   whole = Plan { order: years_from_2027(50, 0.0, 600), steps }
   expect checked(whole) fails WrongEntry { date: wrong, .. }
     and time.days_between(whole.order.first, wrong) == steps[..10].sum(step => step.days)
+}
+
+test "a clock time is within the tolerance of mean time plus the unrounded correction" (
+  any: AnyClockOrder,
+) {
+  order = Order { ..any.order(), tolerance: 1, town: Town { ..any.place.town(), summer: none } }
+  past_meridian = F64(any.place.thousandths) / 1000.0
+  east = F64(any.place.zone.minutes) / 4.0 + past_meridian
+  for at, entry in checked(planned(order)).entries {
+    match sun.sunrise(order.latitude, east, order.first.day_number() + at) {
+      :at(mean) => expect F64(entry).is_near(mean - 240.0 * past_meridian, 1.000_001)
+      :never_rises(polar) => expect entry_of(entry) == :marked(polar)
+    }
+  }
+}
+
+test "summer time changes no wheel, and adds an hour on just its own days" (
+  any: AnyClockOrder,
+  rule: Summer,
+) {
+  place = any.place.town()
+  standard = checked(planned(Order { ..any.order(), town: Town { ..place, summer: none } }))
+  ahead = checked(planned(Order { ..any.order(), town: Town { ..place, summer: rule } }))
+  expect ahead.plan.steps == standard.plan.steps
+  for at, day in any.first.through(any.order().last) {
+    is_moved = rule.includes(day) and entry_of(standard.entries[at]) is :printed(_)
+    expect ahead.entries[at] - standard.entries[at] == if is_moved { 3600 } else { 0 }
+  }
+}
+
+test "a dial is used as it's written, and refused once it puts an entry out of tolerance" {
+  london = town_at(-0.13, "+00:00", "last-sun-mar,last-sun-oct")
+  right = planned(Order { ..years_from_2027(1, 51.5, 1), town: london })
+  var changes = copy right.changes
+  changes[1].dial += 10
+  expect checked(Plan { ..right, changes }) fails WrongEntry { date: wrong, .. }
+    and wrong == date("2027-03-28")
+
+  lenient = Plan { ..right, order: Order { ..right.order, tolerance: 11 }, changes }
+  expect checked(lenient).entries[100] == checked(right).entries[100] + 10
+}
+
+test "no sum of the wheels and the dial passes for a mark" {
+  (seconds, dial) = each((40_000, 10_000), (40_000, 10_001), (49_999, 25_200), (-50_000, -21_600))
+  day = date("2027-01-01")
+  order = Order {
+    latitude: 0.0,
+    tolerance: 100_000,
+    first: day,
+    last: day,
+    town: town_at(0.0, "+00:00"),
+  }
+
+  setting = engine.setting_of([seconds * engine.units_per_second, 0, 0, 0, 0, 0, 0, 0])
+  whole = Plan { ..one_step(order, :reset(setting)), changes: [DialChange { day: 0, dial }] }
+  expect entry_of(checked(whole).entries[0]) == :printed(i32(seconds + dial))
 }

@@ -1,7 +1,7 @@
 // What the almanac maker asks for.
 import time
 import ./sun { Latitude, Sunrise }
-import ./town { Town }
+import ./town { Dial, Town }
 
 // In seconds. The table is printed to the second, so it can't promise less than one.
 pub type Tolerance = Int where it >= 1, "has to be at least 1 second"
@@ -29,4 +29,9 @@ pub fn Order.leftover(self) -> F64 {
 // The part of the model's sunrise that the wheels carry. The rest is the dial's whole seconds.
 pub fn Order.wheel_time(self, day: time.DayNumber) -> Sunrise {
   sun.sunrise(@latitude, @east(), day).later_by(@leftover())
+}
+
+// Where the dial should stand on this day. For mean time, it stays at zero.
+pub inline fn Order.dial_on(self, day: time.DayNumber) -> Dial {
+  if @town is some(place) { place.dial_on(day) } else { 0 }
 }

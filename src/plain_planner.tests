@@ -1,4 +1,5 @@
 // The plain version of planner.stet, which has to make exactly the same plans.
+import ./dials { DialChange }
 import ./engine { Engine, Setting }
 import ./order { Order, Tolerance }
 import ./plain_fit
@@ -22,7 +23,24 @@ pub fn plan(order: Order) -> Plan {
     }
   }
 
-  Plan { order, steps }
+  Plan { order, steps, changes: dial_changes(order) }
+}
+
+fn dial_changes(order: Order) -> List<DialChange> {
+  place = order.town else return []
+  summer_days =
+    order.first.through(order.last).map(date => place.summer is some(rule) and rule.includes(date))
+  var changes = List<DialChange>()
+  for day, is_summer in summer_days {
+    if day == 0 or is_summer != summer_days[day - 1] {
+      changes.push(DialChange {
+        day,
+        dial: place.standard_dial() + if is_summer { 3600 } else { 0 },
+      })
+    }
+  }
+
+  changes
 }
 
 fn polar_kind(sunrise: Sunrise) -> sun.Polar? {

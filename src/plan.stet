@@ -1,4 +1,5 @@
 // The operator's instructions for one latitude.
+import ./dials { DialChange, are_in_order }
 import ./engine { Setting }
 import ./order { Order }
 import ./sun { Polar }
@@ -12,8 +13,9 @@ pub type Action =
 pub data Step { days: Days, action: Action }
 
 // The steps follow one another, from the order's first day.
-pub data Plan { order: Order, steps: List<Step> }
+pub data Plan { order: Order, steps: List<Step>, changes: List<DialChange> = [] }
   where steps.sum(step => step.days) == order.day_count()
+    and are_in_order(changes, order.day_count())
 
 // Whether there's a plan for each order, in turn.
 pub spec fn are_for(plans: [Plan], orders: [Order]) -> Bool {
@@ -36,9 +38,9 @@ pub fn room_for_steps(order: Order) -> List<Step> {
 }
 
 // Gives back the room that the steps didn't take, if that's nearly all of it.
-pub fn Plan.of(order: Order, take steps: List<Step>) -> Plan {
+pub fn Plan.of(order: Order, take steps: List<Step>, take changes: List<DialChange>) -> Plan {
   if steps.size < order.day_count() / 512 { steps.shrink_to_fit() }
-  Plan { order, steps }
+  Plan { order, steps, changes }
 }
 
 pub fn Plan.reset_count(self) -> Size { @steps.count(step => step.action is :reset(_)) }

@@ -1,5 +1,6 @@
 // Decides when the wheels are reset, and to what. Each setting is kept for as long as possible.
 import parallel
+import ./dials
 import ./engine { Units, column_count }
 import ./fit { Fits }
 import ./order { Order }
@@ -96,7 +97,9 @@ fn plans_in_lanes(orders: [Order], sky: Sky) -> List<Plan> {
   }
 
   var made = List<Plan>()
-  for draft in take drafts { made.push(Plan.of(draft.order, take draft.steps)) }
+  for draft in take drafts {
+    made.push(Plan.of(draft.order, take draft.steps, dials.changes_for(draft.order)))
+  }
 
   made
 }

@@ -154,7 +154,7 @@ fn OpenSheet.expected_for(self, line: Line) -> Text {
 }
 
 fn OpenSheet.into_plan(take self) -> Plan {
-  whole = Plan.of(@order, take @steps)
+  whole = Plan.of(@order, take @steps, [])
   wording = sheet.heading(whole)
   if not sheet_line.says(@heading, wording) {
     fail Unreadable { line_number: @heading_number, expected: "\"{wording}\"" }

@@ -5,7 +5,9 @@ part of almanac
 proof fn steps_give_entries(entries: [PackedEntry], steps: [Step], count: Int) {
   require are_from_steps(entries, steps), 0 <= count <= steps.size
   decreases count
-  claim every day in 0..days_before(steps, count) { is_in_range(entries[day]) }
+  claim every day in 0..days_before(steps, count) {
+    -50_000 <= entries[day] < 50_000 or midnight_sun <= entries[day] <= polar_night
+  }
 
   if count > 0 { steps_give_entries(entries, steps, count - 1) }
 }

@@ -26,7 +26,7 @@ spec fn are_in_month(first: time.Date, count: Int) -> Bool {
 }
 
 spec fn are_times(entries: [PackedEntry]) -> Bool {
-  every entry in entries { -50_000 <= entry < 50_000 }
+  every entry in entries { -seconds_per_day <= entry < seconds_per_day }
 }
 
 // Copies of a row, each with the next date in the month in place of its own.

@@ -1,0 +1,35 @@
+// When the operator sets the dial, and to what.
+import ./order { Order }
+import ./town { Dial }
+
+// `day` counts from the order's first. The dial then stays as it is until the next change.
+pub data DialChange { day: Size, dial: Dial }
+
+// Whether each change is later than those before it, and within this many days.
+pub fn are_in_order(changes: [DialChange], day_count: Int) -> Bool {
+  every at in 0..changes.size {
+    changes[at].day < day_count and (at == 0 or changes[at - 1].day < changes[at].day)
+  }
+}
+
+// Where an operator who makes these changes has the dial on this day.
+pub spec fn dial_on(changes: [DialChange], day: Int) -> Int {
+  claim -21_600 <= result <= 25_200
+
+  last = changes.last() else return 0
+  if last.day <= day { last.dial } else { dial_on(changes[..changes.size - 1], day) }
+}
+
+// A town's dial is set on the first day, and wherever summer time starts or ends.
+pub fn changes_for(order: Order) -> List<DialChange> {
+  if order.town is none { return [] }
+
+  first = order.first.day_number()
+  var changes: List<DialChange> = [DialChange { day: 0, dial: order.dial_on(first) }]
+  for day in 1..order.day_count() {
+    dial = order.dial_on(first + day)
+    if dial != changes[changes.size - 1].dial { changes.push(DialChange { day, dial }) }
+  }
+
+  changes
+}
