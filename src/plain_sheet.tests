@@ -18,9 +18,14 @@ pub fn text(book: Almanac, contents: Contents) -> Text {
       for at, column in setting { out.add("{column_line(at, column)}\n") }
     }
 
-    if contents == :instructions_and_table {
-      for at in done..done + step.days {
-        add_row(edit out, time.Date.from_day_number(first + at), almanac.entry_of(book.entries[at]))
+    for at in done..done + step.days {
+      date = time.Date.from_day_number(first + at)
+      for change in book.plan.changes {
+        if change.day == at { out.add("{dial_line(date, change.dial)}\n") }
+      }
+
+      if contents == :instructions_and_table {
+        add_row(edit out, date, almanac.entry_of(book.entries[at]))
       }
     }
 
@@ -32,7 +37,13 @@ pub fn text(book: Almanac, contents: Contents) -> Text {
 
 pub fn heading(whole: Plan) -> Text {
   order = whole.order
-  "Sunrise at latitude {order.latitude} from {order.first} to {order.last}"
+  var site = "latitude {order.latitude}"
+  if order.town is some(place) {
+    site.add(" longitude {place.longitude} zone {place.zone}")
+    if place.summer is some(rule) { site.add(" summer {rule}") }
+  }
+
+  "Sunrise at {site} from {order.first} to {order.last}"
     + " within {order.tolerance} s: {counted(whole.reset_count(), "reset")}"
 }
 
@@ -43,6 +54,10 @@ pub fn instruction(date: time.Date, step: Step) -> Text {
   }
 
   "For {counted(step.days, "day")} from {date}: {work}"
+}
+
+pub fn dial_line(date: time.Date, dial: Int) -> Text {
+  "From {date}: set the dial to {if dial >= 0 { "+" } else { "" }}{dial} s"
 }
 
 // Shows each wheel as the operator has to set it, so a negative number begins with nines.

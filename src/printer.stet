@@ -50,7 +50,13 @@ pub type Printer {
 spec fn Printer.text(self) -> [u8] { @handed_on + @out }
 
 // How far a sheet has been laid out.
-type Progress { date: time.Date, days: Size = 0, steps: Size = 0, left_in_step: Size = 0 }
+type Progress {
+  date: time.Date,
+  days: Size = 0,
+  steps: Size = 0,
+  changes: Size = 0,
+  left_in_step: Size = 0,
+}
 
 pub fn Printer.new(contents: Contents) -> Printer {
   claim result.text().is_empty() and not result.has_printed and result.contents == contents
@@ -144,7 +150,7 @@ inline fn start_step(
   progress.steps += 1
 }
 
-// Goes on to the end of the step or of the month, whichever comes first.
+// Goes on to the step's end, the month's end or the dial's next change, whichever comes first.
 inline fn go_through_month(
   edit out: List<u8>,
   book: Almanac,
@@ -158,7 +164,8 @@ inline fn go_through_month(
 
   date = progress.date
   left_in_month = time.days_in_month(date.year, date.month) - date.day + 1
-  count = min(progress.left_in_step, left_in_month)
+  next_change = add_any_change(edit out, book, date, progress.days, edit progress.changes)
+  count = min(min(progress.left_in_step, left_in_month), next_change - progress.days)
   spec (first_day, days) =
     (time.epoch_day(date), book.entries[progress.days..progress.days + count])
   proof time.date_round_trip_from_day(time.epoch_day(book.plan.order.first) + progress.days)
@@ -187,6 +194,25 @@ inline fn go_through_month(
   }
 
   prove if progress.days < book.entries.size { time.epoch_day(progress.date) == first_day + count }
+}
+
+// Adds the dial's line if it's changed on this day. `done` counts the changes that have been laid
+// out. Returns the day of the next one, or else the day after the last.
+inline fn add_any_change(
+  edit out: List<u8>,
+  book: Almanac,
+  date: time.Date,
+  day: Size,
+  edit done: Size,
+) -> Size {
+  changes = book.plan.changes
+  if done < changes.size and changes[done].day == day {
+    sheet.add_dial_line(edit out, date, changes[done].dial)
+    out.push('\n')
+    done += 1
+  }
+
+  if done < changes.size { changes[done].day } else { book.entries.size }
 }
 
 fn add_step(edit out: List<u8>, date: time.Date, step: Step) {

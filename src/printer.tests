@@ -1,6 +1,6 @@
 import ./order { Order, Tolerance }
 import ./plain_sheet
-import ./samples { checked, date, planned, printed, years_from_2027 }
+import ./samples { AnyClockOrder, checked, date, planned, printed, town_at, years_from_2027 }
 
 fn rows(readings: [PackedEntry]) -> Text {
   var out = List<u8>()
@@ -20,6 +20,7 @@ test "rows" {
   expect rows([-1]) == "2027-05-17  23:59:59 the day before\n"
   expect rows([49_999, -50_000, 61])
     == "2027-05-17  13:53:19\n2027-05-18  10:06:40 the day before\n2027-05-19  00:01:01\n"
+  expect rows([75_199, -71_600]) == "2027-05-17  20:53:19\n2027-05-18  04:06:40 the day before\n"
   expect marked_row(:midnight_sun) == "2027-05-17  no sunrise (midnight sun)\n"
   expect marked_row(:polar_night) == "2027-05-17  no sunrise (polar night)\n"
 }
@@ -43,6 +44,17 @@ test "and so are sheets that take several pages" {
   books = [90.0, 69.65].map(latitude => checked(planned(years_from_2027(30, latitude, 600))))
   expect printed(books, :instructions_and_table)
     == books.map(book => plain_sheet.text(book, :instructions_and_table)).join("\n")
+}
+
+test "a clock sheet is the plain version's" (any: AnyClockOrder, contents: Contents) {
+  book = checked(planned(any.order()))
+  expect printed([book], contents) == plain_sheet.text(book, contents)
+}
+
+test "and so is one of several pages, whose dial changes on marked days too" {
+  longyearbyen = town_at(15.63, "+01:00", "last-sun-mar,last-sun-oct")
+  book = checked(planned(Order { ..years_from_2027(60, 78.22, 600), town: longyearbyen }))
+  expect printed([book], :instructions_and_table) == plain_sheet.text(book, :instructions_and_table)
 }
 
 // The proofs stop at `hand_on`, so these tests are what tie them to the calls of `write`.

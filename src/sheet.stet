@@ -5,6 +5,7 @@ import ./engine
 import ./numerals
 import ./plan { Days, Plan }
 import ./sun { Polar }
+import ./town { Dial, Town }
 import ./wheels { Column }
 
 pub type Contents = instructions | instructions_and_table
@@ -12,8 +13,14 @@ pub type Contents = instructions | instructions_and_table
 pub fn heading(whole: Plan) -> Text {
   order = whole.order
   resets = whole.reset_count()
-  "Sunrise at latitude {order.latitude} from {order.first} to {order.last}"
+  "Sunrise at latitude {order.latitude}{town_words(order.town)} from {order.first} to {order.last}"
     + " within {order.tolerance} s: {resets} reset{if resets == 1 { "" } else { "s" }}"
+}
+
+fn town_words(wanted: Town?) -> Text {
+  place = wanted else return ""
+  " longitude {place.longitude} zone {place.zone}"
+    + if place.summer is some(rule) { " summer {rule}" } else { "" }
 }
 
 pub spec fn instruction_text(date: time.Date, days: Days, polar: Polar?) -> [u8] {
@@ -47,6 +54,26 @@ pub fn add_instruction(edit out: List<u8>, date: time.Date, days: Days, polar: P
   } else {
     out.extend(": set the wheels as below, then print and crank once a day")
   }
+}
+
+pub spec fn dial_text(date: time.Date, dial: Dial) -> [u8] {
+  "From "
+    + time.date_text(date)
+    + ": set the dial to "
+    + (if dial < 0 { "-" } else { "+" })
+    + signed_decimal(dial.abs())
+    + " s"
+}
+
+pub fn add_dial_line(edit out: List<u8>, date: time.Date, dial: Dial) {
+  claim out == old out + dial_text(date, dial)
+
+  out.extend("From ")
+  numerals.add_date(edit out, date)
+  out.extend(": set the dial to ")
+  out.push(if dial < 0 { '-' } else { '+' })
+  out.extend_number(dial.abs(), 10)
+  out.extend(" s")
 }
 
 // The bytes in "00000.00000000042", and in a whole line that ends with it.

@@ -21,7 +21,24 @@ pub spec fn text_up_to(book: Almanac, contents: Contents, step_count: Int, end: 
   date = time.date_of_epoch_day(time.epoch_day(book.plan.order.first) + start)
   text_up_to(book, contents, step_count - 1, start)
     + step_text(date, book.plan.steps[step_count - 1])
-    + table_text(book, contents, start, end)
+    + days_text(book, contents, start, end)
+}
+
+// For each of these days, any change of the dial, and then its row.
+pub spec fn days_text(book: Almanac, contents: Contents, start: Int, end: Int) -> [u8] {
+  decreases end - start
+
+  if not (0 <= start < end <= book.entries.size) { return [] }
+  days_text(book, contents, start, end - 1)
+    + change_text(book, end - 1)
+    + table_text(book, contents, end - 1, end)
+}
+
+// The line for the dial, if it's changed on this day.
+pub spec fn change_text(book: Almanac, day: Int) -> [u8] {
+  at = book.plan.changes.find_where(change => change.day == day) else return []
+  date = time.date_of_epoch_day(time.epoch_day(book.plan.order.first) + day)
+  sheet.dial_text(date, book.plan.changes[at].dial) + "\n"
 }
 
 // The rows for some of the table's days, unless the sheet has only instructions.
