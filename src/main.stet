@@ -15,7 +15,9 @@ import ./reference
 import ./sheet { Contents }
 import ./sheet_reader { SheetReader, Unreadable }
 import ./sky { Sky }
+import ./summer { Summer }
 import ./sun { Latitude }
+import ./town { Longitude, Town, Zone }
 
 // Apart from the help, only a Printer's pages reach standard output, and none is written twice.
 claim never uses Stdout except [write, cli.read, cli.report]
@@ -36,12 +38,20 @@ data Options {
   tolerance: Tolerance = 30,  // how far a printed time may be from the model
   first: time.Date?,          // the first day, as in 2027-01-01 (default: the start of the year)
   last: time.Date?,           // the last day (default: the end of the first day's year)
+  longitude: Longitude?,      // degrees east, to print clock time (needs --zone)
+  zone: Zone?,                // standard time's lead on UTC, as in +01:00 or -05:00
+  summer: Summer?,            // when clocks are an hour ahead, as in last-sun-mar,last-sun-oct
 }
 
 Command is cli.Cli
 
 Options is cli.Cli {
-  tolerance as "-t --tolerance SECONDS", first as "--from DATE", last as "--to DATE"
+  tolerance as "-t --tolerance SECONDS",
+  first as "--from DATE",
+  last as "--to DATE",
+  longitude as "--longitude DEGREES",
+  zone as "--zone OFFSET",
+  summer as "--summer START,END"
 }
 
 // The ways that `follow` can fail. Each holds the message for the user.
@@ -50,13 +60,37 @@ type Refusal = bad_input(Text) | wrong_table(Text)
 // How a sheet's check came out.
 type Checked = passed(Almanac) | refused(WrongEntry)
 
+// Returns none for mean time.
+fn Options.town(self) -> Town? {
+  match (@longitude, @zone, @summer) {
+    (none, none, none) => none
+    (some(longitude), some(zone), _) => some(
+      Town.of(longitude, zone, @summer) else fail cli.invalid(
+        "brass",
+        "the zone doesn't suit the longitude: --zone is more than six hours from mean time at --longitude",
+      )
+    )
+    (_, _, some(_)) => fail cli.invalid("brass", "--summer needs --longitude and --zone")
+    (some(_), none, none) => fail cli.invalid("brass", "--longitude needs --zone")
+    (none, some(_), none) => fail cli.invalid("brass", "--zone needs --longitude")
+  }
+}
+
 fn print_planned(latitudes: [Latitude], options: Options, contents: Contents) {
   first = options.first
     else time.Date { year: (options.last else time.date(Clock.now())).year, month: 1, day: 1 }
   last = options.last else time.Date { year: first.year, month: 12, day: 31 }
   if last.is_before(first) { fail cli.invalid("brass", "--to is before --from") }
 
-  orders = latitudes.map(latitude => Order { latitude, tolerance: options.tolerance, first, last })
+  place = options.town()
+  orders = latitudes.map(latitude => Order {
+    latitude,
+    tolerance: options.tolerance,
+    first,
+    last,
+    town: place,
+  })
+
   var printer = Printer(contents)
   print_orders(orders, Sky.over(orders[0]), edit printer)
   printer.finish(write)

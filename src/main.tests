@@ -75,6 +75,19 @@ test "a wrong command line is refused" with scenarios {
     ("table 0 -t 0", "--tolerance: has to be at least 1 second"),
     ("table 0 --from 2027-02-29", "--from must be a date"),
     ("plan 0 --from 2027-01-02 --to 2027-01-01", "--to is before --from"),
+    ("table 0 --longitude 180.1 --zone +12:00", "--longitude: has to be from -180 to 180"),
+    ("table 0 --longitude nan --zone +00:00", "--longitude has to be a number"),
+    ("table 0 --longitude 0 --zone 00:00", "--zone must be +HH:MM or -HH:MM"),
+    ("table 0 --longitude -150 --zone +14:01", "--zone must be +HH:MM or -HH:MM"),
+    ("table 0 --longitude 0", "--longitude needs --zone"),
+    ("table 0 --zone -01:00", "--zone needs --longitude"),
+    ("plan 0 --summer last-sun-mar,last-sun-oct", "--summer needs --longitude and --zone"),
+    ("plan 0 --longitude 0 --summer last-sun-mar,last-sun-oct", "--summer needs"),
+    ("plan 0 --longitude 0 --zone +00:00 --summer first-sun-mar,last-sun-mar", "--summer must be"),
+    (
+      "table 40.71 --longitude 74.01 --zone -05:00 --from 2027-01-01",
+      "the zone doesn't suit the longitude",
+    ),
   )
 
   with_tool(() => {
@@ -205,4 +218,58 @@ test "a file that ends before its size, as when it's being replaced, is refused"
   Fs.files["sheets"] = List.filled(2 * part_size, u8('\n'))
   Disk.read_at.answer_next(:ok(0))
   expect read_sheets("sheets") fails io.Error { reason: :busy, .. }
+}
+
+test "a clock sheet sets the dial above its first row, and where summer time starts"
+    with scenarios {
+  expected = """
+    Sunrise at latitude 51.5 longitude 0 zone +00:00 summer last-sun-mar,last-sun-oct from 2027-03-26 to 2027-03-29 within 30 s: 1 reset
+
+    For 4 days from 2027-03-26: set the wheels as below, then print and crank once a day
+      column 0  20985.05280911430
+      column 1  99862.95749408527
+      column 2  00000.09717888422
+      column 3  00000.03025545839
+      column 4  00000.00000000000
+      column 5  00000.00000000000
+      column 6  00000.00000000000
+      column 7  00000.00000000000
+    From 2027-03-26: set the dial to +0 s
+    2027-03-26  05:49:45
+    2027-03-27  05:47:28
+    From 2027-03-28: set the dial to +3600 s
+    2027-03-28  06:45:11
+    2027-03-29  06:42:54
+
+    """
+  clock = "--longitude 0 --zone +00:00 --summer last-sun-mar,last-sun-oct"
+  with_tool(() => {
+    expect output_of("table 51.5 {clock} --from 2027-03-26 --to 2027-03-29") == expected
+  })
+}
+
+test "a plan has the dial's changes too, even on marked days" with scenarios {
+  expected = """
+    Sunrise at latitude 78.22 longitude 15.63 zone +01:00 summer last-sun-mar,last-sun-oct from 2027-10-30 to 2027-11-01 within 30 s: 0 resets
+
+    For 3 days from 2027-10-30: leave the engine, and write "no sunrise (polar night)"
+    From 2027-10-30: set the dial to +3449 s
+    From 2027-10-31: set the dial to -151 s
+
+    """
+  clock = "--longitude 15.63 --zone +01:00 --summer last-sun-mar,last-sun-oct"
+  with_tool(() => {
+    expect output_of("plan 78.22 {clock} --from 2027-10-30 --to 2027-11-01") == expected
+  })
+}
+
+test "the heading has the longitude that was given, and every latitude gets the town's clock"
+    with scenarios {
+  with_tool(() => {
+    apia = "--longitude -171.750 --zone +13:00 --from 2027-12-31"
+    expect output_of("plan -13.83 {apia}")
+      .starts_with("Sunrise at latitude -13.83 longitude -171.75 zone +13:00 from 2027-12-31 to")
+    expect output_of("table -13.83 70 {apia}")
+      == output_of("table -13.83 {apia}") + "\n" + output_of("table 70 {apia}")
+  })
 }
