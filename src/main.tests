@@ -145,7 +145,8 @@ test "so is a mistake on any line, with the same message as if the input had end
   is_doubled: Bool,
 ) with scenarios {
   with_tool(() => {
-    var lines = output_of("plan 69.65 0 --from 2027-05-10 --to 2027-05-20")
+    clock = each("", "--longitude 18.96 --zone +01:00 --summer second-fri-may,last-sun-oct ")
+    var lines = output_of("plan 69.65 0 {clock}--from 2027-05-10 --to 2027-05-20")
       .lines()
       .filter_map(line => if line.is_blank() { none } else { some("{line}\n") })
     edit line = lines[at % lines.size]
@@ -272,4 +273,130 @@ test "the heading has the longitude that was given, and every latitude gets the 
     expect output_of("table -13.83 70 {apia}")
       == output_of("table -13.83 {apia}") + "\n" + output_of("table 70 {apia}")
   })
+}
+
+fn without_rows(sheets: Str) -> Text {
+  sheets.lines().filter(line => not is_row(line)).join("\n") + "\n"
+}
+
+fn expect_followed(sheets: Str) {
+  expect run_command("follow", input: without_rows(sheets)) == CommandResult { stdout: sheets }
+}
+
+const sydney = """
+  Sunrise at latitude -33.87 longitude 151.21 zone +10:00 summer first-sun-oct,first-sun-apr from 2027-04-02 to 2027-04-05 within 1 s: 1 reset
+
+  For 4 days from 2027-04-02: set the wheels as below, then print and crank once a day
+    column 0  22346.00000000000
+    column 1  00045.00000000000
+    column 2  99999.00000000000
+    column 3  00002.00000000000
+    column 4  00000.00000000000
+    column 5  00000.00000000000
+    column 6  00000.00000000000
+    column 7  00000.00000000000
+  From 2027-04-02: set the dial to +3310 s
+  2027-04-02  07:07:36
+  2027-04-03  07:08:21
+  From 2027-04-04: set the dial to -290 s
+  2027-04-04  06:09:05
+  2027-04-05  06:09:50
+
+  """
+
+test "a clock sheet is followed across the end of a southern summer" with scenarios {
+  with_tool(() => expect_followed(sydney))
+}
+
+test "a missing change of the dial is a wrong table, and a misdated one can't be read"
+    with scenarios {
+  with_tool(() => {
+    missing = without_rows(sydney).replace("From 2027-04-04: set the dial to -290 s\n", "")
+    wrong = run_command("follow", input: missing)
+    expect wrong.exit_code == 1 and wrong.stdout == "" and wrong.stderr.contains("2027-04-04")
+
+    unread = run_command("follow", input: missing + "From 2027-04-06: set the dial to -290 s\n")
+    expect unread.exit_code == 2 and unread.stdout == "" and unread.stderr.contains("line 13")
+  })
+}
+
+test "clock sheets and old ones for the same days each get their own sun" with scenarios {
+  sheets = """
+    Sunrise at latitude 61.22 longitude -149.9 zone -09:00 summer second-sun-mar,first-sun-nov from 2027-03-13 to 2027-03-15 within 1 s: 1 reset
+
+    For 3 days from 2027-03-13: set the wheels as below, then print and crank once a day
+      column 0  22995.00000000000
+      column 1  99811.00000000000
+      column 2  99999.00000000000
+      column 3  00000.00000000000
+      column 4  00000.00000000000
+      column 5  00000.00000000000
+      column 6  00000.00000000000
+      column 7  00000.00000000000
+    From 2027-03-13: set the dial to +3576 s
+    2027-03-13  07:22:51
+    From 2027-03-14: set the dial to +7176 s
+    2027-03-14  08:19:42
+    2027-03-15  08:16:32
+
+    Sunrise at latitude 61.22 from 2027-03-13 to 2027-03-15 within 1 s: 1 reset
+
+    For 3 days from 2027-03-13: set the wheels as below, then print and crank once a day
+      column 0  23074.46703154131
+      column 1  99810.82603008124
+      column 2  99999.74951971799
+      column 3  00000.00000000000
+      column 4  00000.00000000000
+      column 5  00000.00000000000
+      column 6  00000.00000000000
+      column 7  00000.00000000000
+    2027-03-13  06:24:34
+    2027-03-14  06:21:25
+    2027-03-15  06:18:15
+
+    Sunrise at latitude -43.95 longitude -176.56 zone +12:45 summer last-sun-sep,first-sun-apr from 2027-03-13 to 2027-03-15 within 1 s: 1 reset
+
+    For 3 days from 2027-03-13: set the wheels as below, then print and crank once a day
+      column 0  21163.00000000000
+      column 1  00075.00000000000
+      column 2  00001.00000000000
+      column 3  00000.00000000000
+      column 4  00000.00000000000
+      column 5  00000.00000000000
+      column 6  00000.00000000000
+      column 7  00000.00000000000
+    From 2027-03-13: set the dial to +5474 s
+    2027-03-13  07:23:57
+    2027-03-14  07:25:12
+    2027-03-15  07:26:28
+
+    """
+  with_tool(() => expect_followed(sheets))
+}
+
+test "a reset leaves the dial alone, and a negative sum is the day before" with scenarios {
+  vardo = """
+    Sunrise at latitude 70.37 longitude 31.11 zone +01:00 from 2027-07-29 to 2027-08-03 within 1 s: 1 reset
+
+    For 1 day from 2027-07-29: leave the engine, and write "no sunrise (midnight sun)"
+    From 2027-07-29: set the dial to -3866 s
+    2027-07-29  no sunrise (midnight sun)
+
+    For 5 days from 2027-07-30: set the wheels as below, then print and crank once a day
+      column 0  02548.00000000000
+      column 1  00955.00000000000
+      column 2  99782.00000000000
+      column 3  00110.00000000000
+      column 4  99929.00000000000
+      column 5  00000.00000000000
+      column 6  00000.00000000000
+      column 7  00000.00000000000
+    2027-07-30  23:38:02 the day before
+    2027-07-31  23:53:57 the day before
+    2027-08-01  00:06:14
+    2027-08-02  00:16:43
+    2027-08-03  00:26:03
+
+    """
+  with_tool(() => expect_followed(vardo))
 }

@@ -1,11 +1,14 @@
 // The plain version of sheet_reader.stet, which has to accept and refuse exactly the same input.
 import time
+import ./dials { DialChange }
 import ./engine { Setting, column_count }
 import ./order { Order, Tolerance }
 import ./plan { Days, Plan, Step }
 import ./plain_sheet as sheet
 import ./sheet_reader { Unreadable }
+import ./summer { Summer }
 import ./sun { Latitude, Polar }
+import ./town { Longitude, Town, Zone }
 import ./wheels { Column }
 
 data Line { number: Int, text: Text }
@@ -34,26 +37,63 @@ fn SheetReader.read_plan(edit self) -> Plan {
   heading = @next_line(expected)
   order = order_in(heading.text) else fail heading.unreadable(expected)
 
-  var steps = List<Step>(), done = 0
+  var steps = List<Step>(), changes = List<DialChange>(), done = 0
   while done < order.day_count() {
     date = time.Date.from_day_number(order.first.day_number() + done)
     step = @read_step(order, date, order.day_count() - done)
     steps.push(step)
+    start = done
     done += step.days
+    if done == order.day_count() { heading.must_say(sheet.heading(Plan { order, steps })) }
+    if order.town is none { continue }
+
+    if start == 0 {
+      dates = "for {order.first}, the first day of the sheet at line {heading.number}"
+      changes.push(@read_change(order, 0, 0, dates))
+    }
+
+    while @pending.first() is some(line) and line.text.words().first() == "From" {
+      from = max(start, changes[changes.size - 1].day + 1)
+      if from == done { break }
+      dates = "for a day from {date_of(order, from)} to {date_of(order, done - 1)}"
+      changes.push(@read_change(order, from, done - 1, dates))
+    }
   }
 
-  whole = Plan { order, steps }
-  heading.must_say(sheet.heading(whole))
-  whole
+  Plan { order, steps, changes }
+}
+
+fn date_of(order: Order, day: Int) -> time.Date {
+  time.Date.from_day_number(order.first.day_number() + day)
+}
+
+fn SheetReader.read_change(edit self, order: Order, from: Int, to: Int, dates: Str) -> DialChange {
+  expected = "\"From DATE: set the dial to N s\", with N from -21600 to +25200, {dates}"
+  line = @next_line(expected)
+  if line.text.words().get(6)?.to_int() is some(dial) and -21_600 <= dial <= 25_200 {
+    for day in from..=to {
+      if line.says(sheet.dial_line(date_of(order, day), dial)) { return DialChange { day, dial } }
+    }
+  }
+
+  fail line.unreadable(expected)
 }
 
 fn order_in(heading: Str) -> Order? {
-  ["Sunrise", _, _, degrees, _, first_day, _, last_day, _, seconds, ..] =
-    heading.words().list() else return none
+  var words = heading.words().list(), place: Town? = none
+  if words.get(4) == "longitude" {
+    var clock = List<Str>()
+    while try words.get(4) != "from" { clock.push(words.remove(4)) }
+    longitude = try Longitude.of(try (try clock.get(1)).to_float())
+    rule = if clock.size > 5 { some(try Summer.parse(clock[5])) } else { none }
+    place = some(try Town.of(longitude, try Zone.parse(try clock.get(3)), rule))
+  }
+
+  ["Sunrise", _, _, degrees, _, first_day, _, last_day, _, seconds, ..] = words else return none
   latitude = try Latitude.of(try degrees.to_float())
   tolerance = try Tolerance.of(try seconds.to_int())
   (first, last) = (try time.Date.parse(first_day), try time.Date.parse(last_day))
-  if last.is_before(first) { none } else { Order { latitude, tolerance, first, last } }
+  if last.is_before(first) { none } else { Order { latitude, tolerance, first, last, town: place } }
 }
 
 fn SheetReader.read_step(edit self, order: Order, date: time.Date, days_left: Int) -> Step {

@@ -43,4 +43,6 @@ pub fn Plan.of(order: Order, take steps: List<Step>, take changes: List<DialChan
   Plan { order, steps, changes }
 }
 
-pub fn Plan.reset_count(self) -> Size { @steps.count(step => step.action is :reset(_)) }
+pub fn Plan.reset_count(self) -> Size { resets_among(@steps) }
+
+pub fn resets_among(steps: [Step]) -> Size { steps.count(step => step.action is :reset(_)) }

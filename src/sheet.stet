@@ -3,6 +3,7 @@
 import time
 import ./engine
 import ./numerals
+import ./order { Order }
 import ./plan { Days, Plan }
 import ./sun { Polar }
 import ./town { Dial, Town }
@@ -10,9 +11,9 @@ import ./wheels { Column }
 
 pub type Contents = instructions | instructions_and_table
 
-pub fn heading(whole: Plan) -> Text {
-  order = whole.order
-  resets = whole.reset_count()
+pub fn heading(whole: Plan) -> Text { heading_for(whole.order, whole.reset_count()) }
+
+pub fn heading_for(order: Order, resets: Size) -> Text {
   "Sunrise at latitude {order.latitude}{town_words(order.town)} from {order.first} to {order.last}"
     + " within {order.tolerance} s: {resets} reset{if resets == 1 { "" } else { "s" }}"
 }

@@ -7,6 +7,7 @@ import ./engine { column_count }
 import ./plan { Days }
 import ./sheet
 import ./sun { Polar }
+import ./town { Dial }
 import ./wheels { Column }
 
 // `polar` is none for a reset.
@@ -17,6 +18,7 @@ pub spec fn Instruction.text(self) -> [u8] { sheet.instruction_text(@date, @days
 pub type Line =
   | column(at: Int, Column)
   | instruction(Instruction)
+  | dial(time.Date, Dial)
   | other(Text)  // A heading, or a mistake.
 
 // Returns none for a row or a blank line.
@@ -27,7 +29,7 @@ pub fn Line.of(bytes: [u8]) -> Line? {
   if instruction_in(line) is some(instruction) {
     :instruction(instruction)
   } else {
-    :other(line.utf8_lossy())
+    dial_in(line) else :other(line.utf8_lossy())
   }
 }
 
@@ -68,6 +70,21 @@ fn column_in(line: [u8]) -> Line? {
   } else {
     none
   }
+}
+
+fn dial_in(line: [u8]) -> Line? {
+  [day, _, _, _, _, seconds, _] = (try line.strip_prefix("From")).words().list() else return none
+  date = try time.Date.parse(try day.strip_suffix(":"))
+  dial = try Dial.of(try seconds.to_int())
+
+  var wording = List<u8>()
+  sheet.add_dial_line(edit wording, date, dial)
+  if says(line, wording) { :dial(date, dial) } else { none }
+}
+
+// Whether it's a dial's line, or a miscopied one.
+pub fn Line.is_for_dial(self) -> Bool {
+  self is :dial(_, _) or (self is :other(text) and text.words().first() == "From")
 }
 
 fn instruction_in(line: [u8]) -> Instruction? {

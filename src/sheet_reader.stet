@@ -1,13 +1,16 @@
 // Reads the instructions back from printed sheets. The table's rows are passed over, so that
 // nothing but the instructions decides what the engine prints.
 import time
+import ./dials { DialChange }
 import ./engine { Setting, column_count }
 import ./excerpt { Excerpt }
 import ./order { Order, Tolerance }
 import ./plan { Days, Plan, Step }
 import ./sheet
 import ./sheet_line { Line }
+import ./summer { Summer }
 import ./sun { Latitude }
+import ./town { Longitude, Town, Zone }
 import ./wheels { Column }
 
 const byte_order_mark: [u8; 3] = [0xEF, 0xBB, 0xBF]
@@ -22,12 +25,13 @@ pub type SheetReader {
   unfinished_line: List<u8>,
 }
 
-// A sheet whose steps don't reach its last day yet.
+// A sheet whose steps don't reach its last day yet, or whose dial may still be changed.
 type OpenSheet {
   heading: Text,
   heading_number: Int,
   order: Order,
   steps: List<Step>,
+  changes: List<DialChange> = [],
   next_day: Int,
   days_left: Size,
   reset_days: Days? = none,  // The days of the reset whose columns are being read.
@@ -51,6 +55,7 @@ pub fn SheetReader.add(edit self, part: Excerpt) {
 // Returns a plan for each sheet in the input. There has to be at least one.
 pub fn SheetReader.plans(take self) -> List<Plan> {
   @finish_line()
+  if @open is some(last) and last.is_complete() { @close_sheet() }
   if @open is some(open) {
     fail Unreadable { line_number: none, expected: open.expected() }
   }
@@ -68,14 +73,20 @@ fn SheetReader.finish_line(edit self) {
 const a_heading = "a heading that begins \"Sunrise at latitude\""
 
 fn SheetReader.read_line(edit self, number: Int, line: Line) {
+  if @open is some(last) and last.is_complete() and not last.takes_as_dial(line) { @close_sheet() }
   edit open = @open else {
     @open = OpenSheet.of(number, line)
       else fail Unreadable { line_number: number, expected: a_heading }
     return
   }
 
+  if open.takes_as_dial(line) { return open.read_dial(number, line) }
   open.read_line(number, line)
-  if open.days_left == 0 and @open.take() is some(complete) { @whole.push(complete.into_plan()) }
+  if open.days_left == 0 { open.check_heading() }
+}
+
+fn SheetReader.close_sheet(edit self) {
+  if @open.take() is some(complete) { @whole.push(complete.into_plan()) }
 }
 
 fn OpenSheet.of(number: Int, line: Line) -> OpenSheet? {
@@ -92,12 +103,59 @@ fn OpenSheet.of(number: Int, line: Line) -> OpenSheet? {
 }
 
 fn order_in(heading: Str) -> Order? {
-  ["Sunrise", _, _, degrees, _, first_day, _, last_day, _, seconds, ..] =
-    heading.words().list() else return none
+  words = heading.words().list()
+  ["Sunrise", _, _, degrees, next_word, ..] = words else return none
+  dates_at = if next_word == "longitude" { 4 + try words[4..].find("from") } else { 4 }
+  place = if dates_at == 4 { none } else { some(try town_in(words[4..dates_at])) }
+  [_, first_day, _, last_day, _, seconds, ..] = words[dates_at..] else return none
   latitude = try Latitude.of(try degrees.to_float())
   tolerance = try Tolerance.of(try seconds.to_int())
   (first, last) = (try time.Date.parse(first_day), try time.Date.parse(last_day))
-  if last.is_before(first) { none } else { Order { latitude, tolerance, first, last } }
+  if last.is_before(first) { none } else { Order { latitude, tolerance, first, last, town: place } }
+}
+
+fn town_in(words: [Str]) -> Town? {
+  [_, degrees, _, offset, ..] = words else return none
+  rule = if words.get(5) is some(days) { some(try Summer.parse(days)) } else { none }
+  Town.of(try Longitude.of(try degrees.to_float()), try Zone.parse(offset), rule)
+}
+
+fn OpenSheet.is_complete(self) -> Bool { @days_left == 0 and not @needs_first_dial() }
+
+fn OpenSheet.needs_first_dial(self) -> Bool { @changes.is_empty() and @dial_days() is not none }
+
+fn OpenSheet.takes_as_dial(self, line: Line) -> Bool {
+  @dial_days() is not none and (@changes.is_empty() or line.is_for_dial())
+}
+
+// The first and last days for which the next line could set the dial, or none if it can't.
+fn OpenSheet.dial_days(self) -> (Int, Int)? {
+  if @order.town is none or @reset_days is not none { return none }
+  step_start = @next_day - (try @steps.last()).days
+  previous = @changes.last() else return (step_start, step_start)
+  from = max(step_start, @order.first.day_number() + previous.day + 1)
+  if from < @next_day { (from, @next_day - 1) } else { none }
+}
+
+fn OpenSheet.read_dial(edit self, number: Int, line: Line) {
+  if line is :dial(date, dial)
+      and @dial_days() is some((from, to))
+      and from <= date.day_number() <= to {
+    @changes.push(DialChange { day: time.days_between(@order.first, date), dial })
+  } else {
+    fail Unreadable { line_number: number, expected: @expected_dial() }
+  }
+}
+
+fn OpenSheet.expected_dial(self) -> Text {
+  (from, to) = @dial_days() else panic("a dial can come next")
+  dates = if @changes.is_empty() {
+    "for {@order.first}, the first day of the sheet at line {@heading_number}"
+  } else {
+    "for a day from {time.Date.from_day_number(from)} to {time.Date.from_day_number(to)}"
+  }
+
+  "\"From DATE: set the dial to N s\", with N from -21600 to +25200, {dates}"
 }
 
 fn OpenSheet.read_line(edit self, number: Int, line: Line) {
@@ -131,6 +189,7 @@ fn OpenSheet.expected(self) -> Text {
     return "column {@columns_read} and its {wheels.wheel_count} wheels"
   }
 
+  if @needs_first_dial() { return @expected_dial() }
   "an instruction for 1 to {@days_left} days from {time.Date.from_day_number(@next_day)}"
 }
 
@@ -140,7 +199,7 @@ fn OpenSheet.expected_for(self, line: Line) -> Text {
   days = match line {
     :instruction(step) => some(step.days)
     :other(text) => sheet_line.days_in(text)
-    :column(_, _) => none
+    :column(_, _) | :dial(_, _) => none
   }
 
   if @reset_days is none and days is some(count) and count <= @days_left {
@@ -153,12 +212,11 @@ fn OpenSheet.expected_for(self, line: Line) -> Text {
   @expected()
 }
 
-fn OpenSheet.into_plan(take self) -> Plan {
-  whole = Plan.of(@order, take @steps, [])
-  wording = sheet.heading(whole)
+fn OpenSheet.check_heading(self) {
+  wording = sheet.heading_for(@order, plan.resets_among(@steps))
   if not sheet_line.says(@heading, wording) {
     fail Unreadable { line_number: @heading_number, expected: "\"{wording}\"" }
   }
-
-  whole
 }
+
+fn OpenSheet.into_plan(take self) -> Plan { Plan.of(@order, take @steps, take @changes) }

@@ -1,5 +1,5 @@
 import ./plain_reader
-import ./samples { checked, date, planned, printed, years_from_2027 }
+import ./samples { AnyClockOrder, checked, date, planned, printed, town_at, years_from_2027 }
 
 type Outcome = accepted(List<Plan>) | refused(Unreadable)
 
@@ -130,4 +130,89 @@ test "and so does any input at all" (text: List<u8>, at: u16) {
   intact = sample().bytes
   mixed = concat([intact[..at % intact.size], "\n", text, intact[at % intact.size..]])
   expect outcome(mixed, 100) == plain_outcome(mixed)
+}
+
+// A reset with dials on lines 12 and 13, and then the midnight sun, with a dial on line 16.
+fn clock_sample() -> Text {
+  order = Order {
+    latitude: 69.65,
+    tolerance: 900,
+    first: date("2027-05-10"),
+    last: date("2027-06-10"),
+    town: town_at(18.96, "+01:00", "second-fri-may,first-sun-jun"),
+  }
+
+  printed([checked(planned(order))], :instructions)
+}
+
+test "any clock sheet reads back as its plan" (any: AnyClockOrder, contents: sheet.Contents) {
+  whole = planned(any.order())
+  expect plans_in(printed([checked(whole)], contents)) == [whole]
+}
+
+test "a clock sheet can have any spacing, any neighbors and any dial within the limits" {
+  text = clock_sample()
+  expect plans_in(text.replace(" ", " \t").replace("\n", "\r\n\n")) == plans_in(text)
+  expect plans_in(text + sample() + text) == plans_in(text) + plans_in(sample()) + plans_in(text)
+  (words, dial) = each(("+25200", 25_200), ("-21600", -21_600), ("+0", 0), ("-950", -950))
+  expect plans_in(text.replace("+2650", words))[0].changes[1] == DialChange { day: 4, dial }
+}
+
+test "a mistake in a clock sheet is reported with its line" {
+  (right, wrong, number) = each(
+    ("18.96", "378.96", 1),
+    ("18.96", "18.960", 1),
+    ("+01:00", "+08:00", 1),
+    ("+01:00", "-00:00", 1),
+    (" zone +01:00", "", 1),
+    (" longitude 18.96", "", 1),
+    (" longitude 18.96 zone +01:00", "", 1),
+    ("sun-jun", "sun-may", 1),
+    ("summer", "winter", 1),
+    (" longitude 18.96 zone +01:00 summer second-fri-may,first-sun-jun", "", 12),
+    ("From 2027-05-10: set the dial to -950 s\n", "", 12),
+    ("From 2027-05-10", "From 2027-05-09", 12),
+    ("From 2027-05-14", "From 2027-05-10", 13),
+    ("From 2027-05-14", "From 2027-05-19", 13),
+    ("+2650", "+25201", 13),
+    ("+2650", "-21601", 13),
+    ("+2650", "2650", 13),
+    ("+2650", "-0", 13),
+    ("From 2027-06-06", "From 2027-05-18", 16),
+    ("From 2027-06-06", "From 2027-06-11", 16),
+  )
+
+  expect plans_in(clock_sample().replace(right, wrong)) fails Unreadable { line_number, .. }
+    and line_number == number
+}
+
+test "a clock sheet that ends before its first dial is named by its heading's line" {
+  expect plans_in(sample() + clock_sample().cut_text("From").0) fails Unreadable { expected, .. }
+    and expected.ends_with("for 2027-05-10, the first day of the sheet at line 14")
+}
+
+test "a dial after an old sheet isn't given to the clock sheet before it" {
+  text = clock_sample() + sample() + "From 2027-06-08: set the dial to +0 s"
+  expect plans_in(text) fails Unreadable { line_number, .. } and line_number == 30
+}
+
+test "a clock sheet with a damaged byte or a misplaced line gets the plain version's answer" {
+  intact = clock_sample()
+  for at in 0..intact.size {
+    for byte in [u8(0), '\n', ' ', '-', '+', '0', '9', 0xFF] {
+      var text = copy intact.bytes
+      text[at] = byte
+      expect outcome(text, 100) == plain_outcome(text)
+    }
+  }
+
+  lines = (intact + intact).lines().map(line => "{line}")
+  for from in 0..lines.size {
+    for to in 0..lines.size {
+      var moved = copy lines
+      line = moved.remove(from)
+      moved.insert(to, line)
+      expect outcome(moved.join("\n"), 100) == plain_outcome(moved.join("\n"))
+    }
+  }
 }
