@@ -203,10 +203,24 @@ fn add_dial(edit entries: [PackedEntry], changes: [DialChange]) {
   claim are_dialed(entries, old entries, changes)
 
   for at, change in changes {
-    end = if at + 1 < changes.size { changes[at + 1].day } else { entries.size }
-    for edit entry in entries[change.day..end] {
-      if entry < midnight_sun { entry += i32(change.dial) }
+    invariant every day in 0..dials.day_of(changes, at, entries.size) {
+      entries[day] == dialed((old entries)[day], dial_on(changes[..at], day))
     }
+
+    invariant every day in dials.day_of(changes, at, entries.size)..entries.size {
+      entries[day] == (old entries)[day]
+    }
+
+    end = dials.day_of(changes, at + 1, entries.size)
+    add_to_times(edit entries[change.day..end], change.dial)
+  }
+}
+
+fn add_to_times(edit entries: [PackedEntry], dial: Dial) {
+  claim every day in 0..entries.size { entries[day] == dialed((old entries)[day], dial) }
+
+  for edit entry in entries {
+    if entry < midnight_sun { entry += i32(dial) }
   }
 }
 

@@ -12,6 +12,19 @@ pub fn are_in_order(changes: [DialChange], day_count: Int) -> Bool {
   }
 }
 
+pub proof fn rest_are_later(changes: [DialChange], day_count: Int, at: Int) {
+  require are_in_order(changes, day_count), 0 <= at
+  decreases changes.size - at
+  claim every next in at + 1..changes.size { changes[at].day < changes[next].day }
+
+  if at + 1 < changes.size { rest_are_later(changes, day_count, at + 1) }
+}
+
+// The day of the change at this position, or the day after the last if there are no more.
+pub inline fn day_of(changes: [DialChange], at: Size, day_count: Size) -> Size {
+  if at < changes.size { changes[at].day } else { day_count }
+}
+
 // Where an operator who makes these changes has the dial on this day.
 pub spec fn dial_on(changes: [DialChange], day: Int) -> Int {
   claim -21_600 <= result <= 25_200

@@ -4,11 +4,13 @@ part proofs/printer
 import parallel
 import time
 import ./almanac { Almanac, PackedEntry, entry_of }
+import ./dials { DialChange }
 import ./numerals { bytes_of, month_text, two_digits }
 import ./plan { Plan, Step, days_before }
 import ./sheet { Contents }
 import ./sheet_text {
-  clock_text, columns_text, rows_text, step_text, table_text, text_up_to, whole_text,
+  change_text, clock_text, columns_text, days_text, rows_text, step_text, table_text, text_up_to,
+  whole_text,
 }
 import ./sun { Polar }
 
@@ -170,7 +172,7 @@ inline fn go_through_month(
     (time.epoch_day(date), book.entries[progress.days..progress.days + count])
   proof time.date_round_trip_from_day(time.epoch_day(book.plan.order.first) + progress.days)
   prove almanac.has_step(
-    book.entries,
+    book.readings,
     days_before(book.plan.steps, progress.steps - 1),
     book.plan.steps[progress.steps - 1],
   )
@@ -184,6 +186,7 @@ inline fn go_through_month(
     }
   }
 
+  proof one_dial_text(book, contents, progress.days, progress.days + count)
   proof text_goes_on(book, contents, progress.steps, progress.days, progress.days + count)
   progress.days += count
   progress.left_in_step -= count
@@ -198,21 +201,30 @@ inline fn go_through_month(
 
 // Adds the dial's line if it's changed on this day. `done` counts the changes that have been laid
 // out. Returns the day of the next one, or else the day after the last.
-inline fn add_any_change(
+fn add_any_change(
   edit out: List<u8>,
   book: Almanac,
   date: time.Date,
   day: Size,
   edit done: Size,
 ) -> Size {
+  proved require day < book.entries.size, are_done_before(book.plan.changes, done, day)
+  proved require date == time.date_of_epoch_day(time.epoch_day(book.plan.order.first) + day)
+  claim out == old out + change_text(book, day)
+  claim day < result
+  claim are_done_before(book.plan.changes, done, day + 1)
+  claim are_done_before(book.plan.changes, done, result)
+
   changes = book.plan.changes
+  proof dials.rest_are_later(changes, book.entries.size, done)
   if done < changes.size and changes[done].day == day {
     sheet.add_dial_line(edit out, date, changes[done].dial)
     out.push('\n')
     done += 1
   }
 
-  if done < changes.size { changes[done].day } else { book.entries.size }
+  proof dials.rest_are_later(changes, book.entries.size, done)
+  dials.day_of(changes, done, book.entries.size)
 }
 
 fn add_step(edit out: List<u8>, date: time.Date, step: Step) {

@@ -6,9 +6,15 @@ spec fn Progress.is_within(self, book: Almanac) -> Bool {
   steps = book.plan.steps
   @steps <= steps.size
     and @days + @left_in_step == days_before(steps, @steps) <= book.entries.size
+    and are_done_before(book.plan.changes, @changes, @days)
     and (@steps == 0 or @left_in_step <= steps[@steps - 1].days)
     and (@days == book.entries.size
       or @date == time.date_of_epoch_day(time.epoch_day(book.plan.order.first) + @days))
+}
+
+// Whether just the first `done` changes come before this day.
+spec fn are_done_before(changes: [DialChange], done: Int, day: Int) -> Bool {
+  done <= changes.size and every at, change in changes { (at < done) == (change.day < day) }
 }
 
 // What has been laid out after the heading.
@@ -74,8 +80,34 @@ proof fn text_goes_on(book: Almanac, contents: Contents, step_count: Int, from: 
   require 0 < step_count <= book.plan.steps.size
   require 0 <= days_before(book.plan.steps, step_count - 1) <= from <= to <= book.entries.size
   claim text_up_to(book, contents, step_count, to)
-    == text_up_to(book, contents, step_count, from) + table_text(book, contents, from, to)
+    == text_up_to(book, contents, step_count, from) + days_text(book, contents, from, to)
 
-  start = days_before(book.plan.steps, step_count - 1)
-  rows_join(time.epoch_day(book.plan.order.first) + start, book.entries[start..to], from - start)
+  days_join(book, contents, days_before(book.plan.steps, step_count - 1), from, to)
+}
+
+proof fn days_join(book: Almanac, contents: Contents, start: Int, cut: Int, end: Int) {
+  require 0 <= start <= cut <= end <= book.entries.size
+  decreases end - cut
+  claim days_text(book, contents, start, end)
+    == days_text(book, contents, start, cut) + days_text(book, contents, cut, end)
+
+  if cut < end { days_join(book, contents, start, cut, end - 1) }
+}
+
+// Until the dial is changed again, there are only rows.
+proof fn one_dial_text(book: Almanac, contents: Contents, start: Int, end: Int) {
+  require 0 <= start < end <= book.entries.size
+  require every change in book.plan.changes { not (start < change.day < end) }
+  decreases end - start
+  claim days_text(book, contents, start, end)
+    == change_text(book, start) + table_text(book, contents, start, end)
+
+  if start + 1 < end {
+    one_dial_text(book, contents, start, end - 1)
+    rows_join(
+      time.epoch_day(book.plan.order.first) + start,
+      book.entries[start..end],
+      end - 1 - start,
+    )
+  }
 }
