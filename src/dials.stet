@@ -35,11 +35,22 @@ pub spec fn dial_on(changes: [DialChange], day: Int) -> Int {
 
 // A town's dial is set on the first day, and wherever summer time starts or ends.
 pub fn changes_for(order: Order) -> List<DialChange> {
+  claim result.is_empty() == (order.town is none)
+  claim every day in 0..order.day_count() {
+    dial_on(result, day) == order.dial_on(order.first.day_number() + day)
+  }
+
+  // The operator is never told to set it to where it already is.
+  claim every at in 1..result.size { result[at].dial != result[at - 1].dial }
+
   if order.town is none { return [] }
 
   first = order.first.day_number()
   var changes: List<DialChange> = [DialChange { day: 0, dial: order.dial_on(first) }]
   for day in 1..order.day_count() {
+    invariant changes.size > 0 and changes[changes.size - 1].day < day
+    invariant every past in 0..day { dial_on(changes, past) == order.dial_on(first + past) }
+
     dial = order.dial_on(first + day)
     if dial != changes[changes.size - 1].dial { changes.push(DialChange { day, dial }) }
   }

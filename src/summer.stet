@@ -56,6 +56,14 @@ fn Changeover.has_come_by(self, date: time.Date) -> Bool {
 }
 
 fn Changeover.date_in(self, year: time.Year) -> time.Date {
+  claim result.year == year and result.month == Int(@month) + 1
+  claim result.weekday() == Int(@weekday) + 1
+  claim if @week == :last {
+    result.day + 7 > time.days_in_month(year, result.month)
+  } else {
+    (result.day - 1) / 7 == Int(@week)
+  }
+
   month = @month_number()
   day = if @week == :last { time.days_in_month(year, month) - 6 } else { 7 * Int(@week) + 1 }
   wait = (Int(@weekday) + 1 - time.Date { year, month, day }.weekday()).floor_mod(7)

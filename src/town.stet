@@ -74,3 +74,13 @@ pub inline fn Town.dial_on(self, day: time.DayNumber) -> Dial {
   is_summer = @summer is some(rule) and rule.includes(time.Date.from_day_number(day))
   @standard_dial() + if is_summer { hour } else { 0 }
 }
+
+// Summer time moves the dial by an hour on just its own days, and leaves the wheels' work alone.
+pub proof fn summer_only_moves_dial(plain: Town, rule: Summer, day: time.DayNumber) {
+  require plain.summer is none
+
+  spec ahead = Town { ..plain, summer: rule }
+  claim ahead.dial_on(day) - plain.dial_on(day)
+    == if rule.includes(time.Date.from_day_number(day)) { 3600 } else { 0 }
+  claim identical(ahead.east(), plain.east()) and identical(ahead.leftover(), plain.leftover())
+}
