@@ -4,6 +4,7 @@
 The operator here follows the instructions with ordinary integers, and the model is written out
 again, so nothing is shared with the program.
 """
+import calendar
 import os
 import re
 import subprocess
@@ -15,11 +16,37 @@ LATITUDES = [0, 12.5, -23.4, 35, -45, 51.5, 60, 65.7, -66.5, 69.65, 78.2, 89.9]
 FIRST, LAST = date(2000, 1, 1), date(2099, 12, 31)
 DAYS = [FIRST + timedelta(n) for n in range((LAST - FIRST).days + 1)]
 INSTRUCTION = r"^For (\d+) days? from (\S+): (.*)\n((?:  col.*\n)*)"
+DIAL = r"^From (\S+): set the dial to ([+-]\d+) s\n(?=\1)"
 
 
-def sun_on(day):
+def changeover(words, year):
+    week, weekday, name = words.split("-")
+    month = "jan feb mar apr may jun jul aug sep oct nov dec".split().index(name) + 1
+    column = "mon tue wed thu fri sat sun".split().index(weekday)
+    days = [row[column] for row in calendar.monthcalendar(year, month) if row[column]]
+    return date(year, month, days["last first second third fourth".split().index(week) - 1])
+
+
+def summer_days(summer):
+    start, end = summer.split(",")
+    for year in range(FIRST.year - 1, LAST.year + 1):
+        first = changeover(start, year)
+        after = min(day for day in (changeover(end, year), changeover(end, year + 1)) if day > first)
+        yield from (first + timedelta(n) for n in range((after - first).days))
+
+
+def clock_model(longitude=0, zone="+00:00", summer=None):
+    """Returns each day's sun, and each day's seconds from mean time to clock time."""
+    lead = int(zone[0] + "1") * (int(zone[1:3]) * 3600 + int(zone[4:]) * 60)
+    east = min((longitude + turn for turn in (-360, 0, 360)), key=lambda e: abs(lead - 240 * e))
+    ahead = set(summer_days(summer)) if summer else set()
+    suns = [sun_on(day, east) for day in DAYS]
+    return suns, [lead - 240 * east + 3600 * (day in ahead) for day in DAYS]
+
+
+def sun_on(day, east):
     """Returns the declination in radians, and the equation of time in degrees."""
-    n = (day - date(2000, 1, 1)).days - 0.25
+    n = (day - date(2000, 1, 1)).days - 0.25 - east / 360
     g = radians(357.528 + 0.9856003 * n)
     lead = 1.915 * sin(g) + 0.020 * sin(2 * g)
     longitude = radians(280.460 + 0.9856474 * n + lead)
@@ -53,6 +80,13 @@ def follow(sheet):
             columns = [a + b for a, b in zip(columns, columns[1:] + [0])]
 
 
+def add_dial(dials, entries):
+    dial = 0
+    for day, entry in zip(DAYS, entries):
+        dial = dials.get(day, dial)
+        yield entry if isinstance(entry, str) else entry + dial
+
+
 def row(day, entry):
     if isinstance(entry, str):
         return f"{day}  {entry}"
@@ -60,38 +94,50 @@ def row(day, entry):
     return f"{day}  {clock}{' the day before' if entry < 0 else ''}"
 
 
-def check(tolerance, most_resets, suns):
+def check(tolerance, most_resets, **town):
+    suns, leads = clock_model(**town)
     command = [os.environ["PROGRAM"], "table", f"-t{tolerance}", f"--from={FIRST}", f"--to={LAST}"]
+    command += [f"--{option}={value}" for option, value in town.items()]
+    site = "".join(f" {option} {value}" for option, value in town.items())
     start = time.monotonic()
     output = subprocess.check_output(command + [str(n) for n in LATITUDES], text=True)
     seconds = time.monotonic() - start
     resets = output.count("set the wheels")
-    print(f"within {tolerance} s: {resets} resets, in {seconds:.2f} s")
+    print(f"within {tolerance} s{site}: {resets} resets, in {seconds:.2f} s")
     assert seconds < 10 and resets <= most_resets
-    assert " the day before" in output, "no sunrise fell before midnight"
+    if max(leads) <= 0:
+        assert " the day before" in output, "no sunrise fell before midnight"
 
     sheets = output.split("Sunrise at latitude ")[1:]
     assert len(sheets) == len(LATITUDES)
     for latitude, sheet in zip(LATITUDES, sheets):
         count = sheet.count("set the wheels")
-        wording = f"{latitude} from {FIRST} to {LAST} within {tolerance} s: {count} reset"
+        wording = f"{latitude}{site} from {FIRST} to {LAST} within {tolerance} s: {count} reset"
         assert sheet.split("\n")[0] == wording + ("" if count == 1 else "s")
 
-        entries = list(follow(sheet))
+        dials = {date.fromisoformat(day): int(dial) for day, dial in re.findall(DIAL, sheet, re.M)}
+        changes = zip(DAYS, leads, [None] + leads) if town else []
+        assert dials == {day: round(lead) for day, lead, before in changes if lead != before}
+        assert sheet.count("From ") == len(dials)
+
+        entries = list(add_dial(dials, follow(sheet)))
         assert len(entries) == len(DAYS)
         assert re.findall(r"^\d{4}-.*", sheet, re.M) == list(map(row, DAYS, entries)), latitude
-        for day, entry, sun in zip(DAYS, entries, suns):
+        for day, entry, sun, lead in zip(DAYS, entries, suns, leads):
             wanted = model(latitude, *sun)
             if isinstance(wanted, str):
                 assert entry == wanted, (latitude, day, entry, wanted)
             else:
                 # The microsecond is for the last bits of two libraries' sines.
-                assert abs(entry - wanted) <= tolerance + 1e-6, (latitude, day, entry, wanted)
+                assert abs(entry - (wanted + lead)) <= tolerance + 1e-6, (latitude, day, entry, wanted)
 
 
-SUNS = [sun_on(day) for day in DAYS]
-check(1, 4700, SUNS)
-check(60, 2600, SUNS)
-check(2500, 900, SUNS)
-check(9000, 700, SUNS)
-check(86400, 620, SUNS)
+check(1, 4700)
+check(60, 2600)
+check(2500, 900)
+check(9000, 700)
+check(86400, 620)
+check(1, 4700, longitude=-149.9, zone="-09:00", summer="second-sun-mar,first-sun-nov")
+check(1, 4700, longitude=-176.56, zone="+12:45", summer="last-sun-sep,first-sun-apr")
+check(60, 2600, longitude=89.99, zone="+00:00")
+check(86400, 620, longitude=90.01, zone="+12:00", summer="last-thu-feb,fourth-mon-dec")
