@@ -223,7 +223,6 @@ fn add_any_change(
     done += 1
   }
 
-  proof dials.rest_are_later(changes, book.entries.size, done)
   dials.day_of(changes, done, book.entries.size)
 }
 

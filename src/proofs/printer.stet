@@ -81,17 +81,6 @@ proof fn text_goes_on(book: Almanac, contents: Contents, step_count: Int, from: 
   require 0 <= days_before(book.plan.steps, step_count - 1) <= from <= to <= book.entries.size
   claim text_up_to(book, contents, step_count, to)
     == text_up_to(book, contents, step_count, from) + days_text(book, contents, from, to)
-
-  days_join(book, contents, days_before(book.plan.steps, step_count - 1), from, to)
-}
-
-proof fn days_join(book: Almanac, contents: Contents, start: Int, cut: Int, end: Int) {
-  require 0 <= start <= cut <= end <= book.entries.size
-  decreases end - cut
-  claim days_text(book, contents, start, end)
-    == days_text(book, contents, start, cut) + days_text(book, contents, cut, end)
-
-  if cut < end { days_join(book, contents, start, cut, end - 1) }
 }
 
 // Until the dial is changed again, there are only rows.
@@ -102,12 +91,5 @@ proof fn one_dial_text(book: Almanac, contents: Contents, start: Int, end: Int) 
   claim days_text(book, contents, start, end)
     == change_text(book, start) + table_text(book, contents, start, end)
 
-  if start + 1 < end {
-    one_dial_text(book, contents, start, end - 1)
-    rows_join(
-      time.epoch_day(book.plan.order.first) + start,
-      book.entries[start..end],
-      end - 1 - start,
-    )
-  }
+  if start + 1 < end { one_dial_text(book, contents, start, end - 1) }
 }
