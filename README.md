@@ -32,6 +32,46 @@ default, and the default dates are this year's. `plan` prints the instructions w
 It exits with 1 if `follow`'s instructions would print a wrong entry, 2 for a wrong command line or
 instructions that it can't read, and 3 if output was lost.
 
+## Clock time
+
+Times are local mean time, unless you give a town's longitude and zone. This is Anchorage, as its
+clocks go forward:
+
+    $ out/brass table 61.22 --longitude -149.9 --zone -09:00 \
+        --summer second-sun-mar,first-sun-nov --from 2027-03-12 --to 2027-03-15
+    Sunrise at latitude 61.22 longitude -149.9 zone -09:00 summer second-sun-mar,first-sun-nov from 2027-03-12 to 2027-03-15 within 30 s: 1 reset
+
+    For 4 days from 2027-03-12: set the wheels as below, then print and crank once a day
+      column 0  23184.74650228484
+      column 1  99810.98243871701
+      column 2  99999.73662043770
+      column 3  00000.02202754578
+      column 4  00000.00000000000
+      column 5  00000.00000000000
+      column 6  00000.00000000000
+      column 7  00000.00000000000
+    From 2027-03-12: set the dial to +3576 s
+    2027-03-12  07:26:00
+    2027-03-13  07:22:51
+    From 2027-03-14: set the dial to +7176 s
+    2027-03-14  08:19:42
+    2027-03-15  08:16:32
+
+`table` and `plan` take these options, for all their latitudes:
+
+- `--longitude` is in degrees east, from -180 to 180.
+- `--zone` is standard time's lead on UTC, from `-12:00` to `+14:00`. These two need each other, and
+  the zone has to be within six hours of the longitude's mean time. It can be across the date line,
+  as Samoa's is.
+- `--summer START,END` needs both. Each day is `first`, `second`, `third`, `fourth` or `last`, then
+  `mon` to `sun`, then `jan` to `dec`, and the months have to differ. Rows from START until the day
+  before END are an hour ahead, across New Year if START's month is later.
+
+`follow` needs no options, and takes any mix of sheets in clock time and mean time. It uses each dial
+as it's written, and exits with 1 if that puts an entry out of tolerance. It exits with 2 unless a
+clock sheet has a dial for its first day, and each dial is from -21600 to +25200, within the days of
+the "For" above it, and later than the one before. A sheet in mean time can't have a dial.
+
 ## How it works
 
 - **The engine** has eight columns of sixteen decimal wheels, eleven of them after the point. A
@@ -41,7 +81,12 @@ instructions that it can't read, and 3 if output was lost.
 - **An addition** turns all the wheels at once, notes those that passed nine, and settles every carry
   in one motion by looking ahead through runs of nines (src/wheels.stet).
 - **The model** is the Astronomical Almanac's low-precision sun, rising at 0.833° below the horizon
-  (src/sun.stet). Times are local mean time, with no time zones or summer time.
+  (src/sun.stet). The sun's place is taken longitude/360 of a day before 06:00 in Greenwich, or at
+  06:00 if there's no longitude. That gives local mean time. Clock sunrise adds the correction, which
+  is the zone less 240 s for each degree east, and any summer hour (src/town.stet).
+- **The dial** on the engine's printer adds its whole seconds to column 0's, and a negative sum is
+  "the day before". It's set to the correction to the nearest second, plus any summer hour. The
+  wheels carry mean time and what that rounding leaves over, so summer time never costs a reset.
 - **The planner** fits the seventh-degree polynomial with the least worst error, rounds its
   differences so that their errors mostly cancel, and rehearses the setting to see how long it
   lasts. It searches for the longest stretch, and then starts the next.
@@ -52,7 +97,8 @@ Within 30 s, that takes one or two resets a year up to 65°, and up to six or so
 
 On four cores, a thousand years at a dozen latitudes (4.4 million rows, 120 MB) takes about 0.2 s
 and 19 MB for `table`, and 0.07 s and 22 MB for `follow`. slow/time_full_run.py times that.
-`STET_CORES` limits the cores, and the sheets are the same on any number of them.
+`STET_CORES` limits the cores, and the sheets are the same on any number of them. With summer time,
+`table` takes about a fifth longer, and `follow` up to twice as long.
 
 - The sun's place is found once for each day, and shared by all the latitudes (src/sky.stet). That
   takes 24 bytes a day, or 88 MB for all 10,000 years.
@@ -89,17 +135,23 @@ The proofs are about calls that return. None says that the program can't panic o
   is. A reset replaces every wheel.
 - **The entries.** Each day's entry is its step's mark, or the whole seconds that an operator with
   ordinary integers gets from its step's setting after that many turns, going round at 50,000 as the
-  five wheels do. That holds however the cores share the steps.
+  five wheels do, plus the dial as it was last set. That holds however the cores share the steps.
+- **Summer time.** A changeover falls on the right weekday, in the right week of its month. The
+  changes that are listed for an order leave the dial where the model has it on every day, and none
+  sets it to where it already is. On the days that are counted as summer, and no others, that's
+  exactly an hour more than without `--summer`. The longitude and the leftover that the wheels are
+  planned for don't depend on `--summer`.
 - **The check,** which is described below. The printer can only be given a table that has passed it,
   and it refuses just the tables that are wrong. Sharing the sun's places gives it exactly the times
   that the model does when it's computed directly.
 - **The text.** A sheet is its heading, and then each instruction above its own rows, with one row
-  for each checked entry, under the right date. A column's printed digits are its wheels. Nothing is
-  lost or repeated between pages. src/sheet_text.stet says what the bytes have to be.
+  for each checked entry, under the right date. Each change of the dial stands directly above its
+  day's row. A column's printed digits are its wheels. Nothing is lost or repeated between pages.
+  src/sheet_text.stet says what the bytes have to be.
 - **The order of the sheets.** Each latitude gets its own sheet, in turn. So does each plan that
   `follow` has read, unless the check stops it. `follow` never uses the planner.
 - **The output.** Apart from the help, only the printer writes to standard output.
-- **Reading a line back.** An instruction's line, as it was printed, reads as the same days, date
+- **Reading a line back.** A "For" line, as it was printed, reads as the same days, date
   and work, and a column's line as the same wheels.
 - **The rehearsal.** The planner's wrapping integers give just the number of days that a setting
   lasts on the wheels, for the times that it's given. That stops before column 0 overflows, so on
@@ -115,14 +167,18 @@ this check that keeps a wrong time out of print, and not a proof of the planner.
 ### Only tested
 
 - **The model itself,** against known sunrises and the sun's altitude. The proofs take it as given.
+  That includes the correction, that the dial and the leftover add up to it, and that the days
+  counted as summer are those between the changeovers.
 - **The planner:** that it always finds a plan that passes, that it keeps no setting for longer
-  than the rehearsal says, that resets are few, and that it's fast.
+  than the rehearsal says, that resets are few, and that it's fast. Also that it gives each plan the
+  listed changes of the dial, and the same wheels with and without `--summer`.
 - **The two ends of the printing proofs.** At the start, that's turning the command line into
-  latitudes and dates. At the end, it's that the printer's `hand_on` really writes the
+  latitudes, dates and a town. At the end, it's that the printer's `hand_on` really writes the
   page that it records, and that each command has the last page written.
 - **The words** of the heading and of the two marks, and which day a refusal names.
-- **Reading whole sheets:** finding the lines, reading the heading, other spacing, and putting the
-  lines together into a plan. So it's only tested that `follow` reproduces a table from end to end.
+- **Reading whole sheets:** finding the lines, reading the heading and the dials, other spacing,
+  and putting the lines together into a plan. So it's only tested that `follow` reproduces a table
+  from end to end.
 - **The error bounds** in src/division.stet and src/screen.stet. Division is compared with `/` on
   the quotients that are nearest to halfway between two floats, for every divisor up to 1,461 and
   for samples up to 2^40. The screen's rough misses are compared with the exact ones for every
@@ -133,5 +189,6 @@ this check that keeps a wrong time out of print, and not a proof of the planner.
   tolerances up to 9000 s.
 
 test/century.py checks a century at a dozen latitudes against its own copy of the model and an
-operator who uses ordinary integers, and times it. test/any_cores.sh compares the sheets from
-different numbers of cores. The figures for memory were measured by hand, and no test holds them.
+operator who uses ordinary integers, in mean time and in clock time, and times it. test/any_cores.sh
+compares the sheets from different numbers of cores. The figures for memory were measured by hand,
+and no test holds them.
