@@ -41,6 +41,7 @@ pub fn trusted_days(units: Units, times: [F64], tolerance: Tolerance) -> Size {
   for day, seconds in times {
     invariant every at in 0..column_count { columns[at] == wrapped(after_turns(setting, at, day)) }
     invariant is_right_for(day, setting, times, tolerance)
+    invariant fits_before(setting, day)  // This is what keeps the first overflow small.
 
     // The sums may wrap. But on the first day that column 0 is beyond the wheels' range, it's at
     // most 255 times that range, which an Int holds. So it's right up to that day, which is
