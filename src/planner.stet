@@ -97,7 +97,13 @@ fn plans_in_lanes(orders: [Order], sky: Sky) -> List<Plan> {
   }
 
   var made = List<Plan>()
-  for draft in take drafts {
+
+  // No draft's order has changed. Without these two steps, the proof takes a long search.
+  prove drafts.size == orders.size
+    and every at, order in orders { identical(drafts[at].order, order) }
+  for at, draft in take drafts {
+    invariant are_for(made, orders[..at])  // Each plan keeps its draft's order.
+
     made.push(Plan.of(draft.order, take draft.steps, dials.changes_for(draft.order)))
   }
 
