@@ -9,7 +9,8 @@ None.
 2. Every day that I ask for appears once, in order. A day without a sunrise is marked, and no other
    day is.
 3. The wheels always agree with ordinary integer addition, negative differences included. Columns 1
-   to 7 may keep just a sum's last sixteen digits, so long as the table is what adding on paper gives.
+   to 7 may keep just a sum's last sixteen digits, so long as the table is what adding on paper
+   gives.
 4. If I follow the printed instructions on a fresh engine, I get exactly the printed table.
 5. I seldom have to reset the wheels.
 6. A century at a dozen latitudes takes seconds.
@@ -19,8 +20,8 @@ None.
 ## Other rules
 - Tolerances are whole seconds, from 1 up.
 - Each sheet stands alone, with no closing line. So a file that's cut off between two sheets is
-  followed as far as it goes. So is a clock sheet that has lost its last changes of the dial, if every
-  entry is still within the tolerance.
+  followed as far as it goes. So is a clock sheet that has lost its last changes of the dial, if
+  every entry is still within the tolerance.
 - Memory has no limit, and nor has the length of a line that `follow` reads.
 - Dates are Gregorian, from 0000-01-01 to 9999-12-31. The model keeps the orbit of the year 2000 for
   all of them, so it drifts from the real sky over the centuries.
@@ -35,15 +36,17 @@ None.
   straight into midnight sun, and no day has a time.
 - However wide the tolerance, the wheels are reset before column 0 would overflow. `follow` still
   takes instructions that let it, if their times are within the tolerance.
-- A day's time can differ, within the tolerance, between tables that start or end on different dates.
+- A day's time can differ, within the tolerance, between tables that start or end on different
+  dates.
 - `follow` passes over blank lines, spacing and lines that begin with a digit, which are the rows.
   Every other word has to be as it was printed. It stops reading at the first mistake that it finds,
   and then prints nothing. It also stops at the first sheet with a wrong entry, having printed those
   before it.
 - A zone has two digits on each side of its colon, and summer time's words are in lower case.
-  `--zone -00:00` is taken, and printed as `+00:00`. On a sheet, `follow` refuses `-00:00` and `-0 s`.
+  `--zone -00:00` is taken, and printed as `+00:00`. On a sheet, `follow` refuses `-00:00` and `-0
+  s`.
 - A correction that's just halfway between two seconds is rounded away from zero.
-- A dial's line comes after all eight columns of a reset. `follow` prints each dial as it was written,
-  above the row of its date, even if it changes nothing.
+- A dial's line comes after all eight columns of a reset. `follow` prints each dial as it was
+  written, above the row of its date, even if it changes nothing.
 - If a clock sheet has no dial for its first day, `follow` names the line where it expected one, or
   the end of the input, and also the line of that sheet's heading.

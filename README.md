@@ -67,10 +67,11 @@ clocks go forward:
   `mon` to `sun`, then `jan` to `dec`, and the months have to differ. Rows from START until the day
   before END are an hour ahead, across New Year if START's month is later.
 
-`follow` needs no options, and takes any mix of sheets in clock time and mean time. It uses each dial
-as it's written, and exits with 1 if that puts an entry out of tolerance. It exits with 2 unless a
-clock sheet has a dial for its first day, and each dial is from -21600 to +25200, within the days of
-the "For" above it, and later than the one before. A sheet in mean time can't have a dial.
+`follow` needs no options, and takes any mix of sheets in clock time and mean time. It uses each
+dial as it's written, and exits with 1 if that puts an entry out of tolerance. It exits with 2
+unless a clock sheet has a dial for its first day, and each dial is from -21600 to +25200, within
+the days of the "For" above it, and later than the one before. A sheet in mean time can't have a
+dial.
 
 ## How it works
 
@@ -78,12 +79,12 @@ the "For" above it, and later than the one before. A sheet in mean time can't ha
   negative number is its ten's complement, so it begins with nines. For each day, print column 0's
   whole seconds as the time after midnight, and turn the crank once. That adds to each column what
   the next one held before the turn.
-- **An addition** turns all the wheels at once, notes those that passed nine, and settles every carry
-  in one motion by looking ahead through runs of nines (src/wheels.stet).
+- **An addition** turns all the wheels at once, notes those that passed nine, and settles every
+  carry in one motion by looking ahead through runs of nines (src/wheels.stet).
 - **The model** is the Astronomical Almanac's low-precision sun, rising at 0.833° below the horizon
   (src/sun.stet). The sun's place is taken longitude/360 of a day before 06:00 in Greenwich, or at
-  06:00 if there's no longitude. That gives local mean time. Clock sunrise adds the correction, which
-  is the zone less 240 s for each degree east, and any summer hour (src/town.stet).
+  06:00 if there's no longitude. That gives local mean time. Clock sunrise adds the correction,
+  which is the zone less 240 s for each degree east, and any summer hour (src/town.stet).
 - **The dial** on the engine's printer adds its whole seconds to column 0's, and a negative sum is
   "the day before". It's set to the correction to the nearest second, plus any summer hour. The
   wheels carry mean time and what that rounding leaves over, so summer time never costs a reset.

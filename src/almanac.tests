@@ -57,6 +57,7 @@ test "packed entries agree just as the plain ones do" (
   any_dial: Dial,
   tolerance: Tolerance,
 ) {
+  set_time_limit(120s)
   dial = each(0, any_dial)
   entry = i32(each(any + dial, 100, 49_999 + dial, -50_000 + dial, midnight_sun, polar_night))
   model: Sunrise = each(

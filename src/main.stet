@@ -67,7 +67,7 @@ fn Options.town(self) -> Town? {
     (some(longitude), some(zone), _) => some(
       Town.of(longitude, zone, @summer) else fail cli.invalid(
         "brass",
-        "the zone doesn't suit the longitude: --zone is more than six hours from mean time at --longitude",
+        "the zone doesn't suit the longitude: --zone and --longitude are over six hours apart",
       )
     )
     (_, _, some(_)) => fail cli.invalid("brass", "--summer needs --longitude and --zone")
