@@ -1,17 +1,25 @@
 # Notes
 
 ## Open questions
-None.
+- What should `--minutes` do with a tolerance under 30 s? The ticket takes it with any other option,
+  but a sunrise can be 30 s from the nearest minute, and then no row could keep rule 1. For now,
+  rule 1 wins on just those requests: if any day has no whole minute within the tolerance, `table`
+  and `plan` print nothing and exit with 2, naming the latitude and the date.
+- Is the tolerance meant for the rounded time? Rule 1 says so, and that's how it's taken. So within
+  the default 30 s, every row has to be the model's nearest minute. That takes more resets than a
+  sheet to the second, and `--tolerance 60` doesn't.
 
 ## Rules that must always hold
 1. Every time that's printed is within my tolerance of the model, computed directly. On a clock
-   sheet, that's clock sunrise: mean time, plus the unrounded correction, plus any summer hour.
+   sheet, that's clock sunrise: mean time, plus the unrounded correction, plus any summer hour. On a
+   sheet to the minute, it's the rounded time that has to be within the tolerance.
 2. Every day that I ask for appears once, in order. A day without a sunrise is marked, and no other
    day is.
 3. The wheels always agree with ordinary integer addition, negative differences included. Columns 1
    to 7 may keep just a sum's last sixteen digits, so long as the table is what adding on paper
    gives.
-4. If I follow the printed instructions on a fresh engine, I get exactly the printed table.
+4. If I follow the printed instructions on a fresh engine, I get exactly the printed table, to the
+   second or to the minute as its heading says.
 5. I seldom have to reset the wheels.
 6. A century at a dozen latitudes takes seconds.
 7. Summer time never costs a reset. With and without `--summer` the wheels are the same, and the
@@ -50,3 +58,8 @@ None.
   written, above the row of its date, even if it changes nothing.
 - If a clock sheet has no dial for its first day, `follow` names the line where it expected one, or
   the end of the input, and also the line of that sheet's heading.
+- To the minute, the printer rounds the sum of the dial and column 0's whole seconds. Half a minute
+  goes to the later time, before midnight too, and "the day before" goes by the rounded time.
+- A sheet to the minute is planned for its rounded times, so its wheels and resets can differ from
+  those of the same sheet to the second. `follow` checks the rounded times too, so adding ", to the
+  minute" to an old heading can make it exit with 1.
