@@ -9,6 +9,7 @@ import ./dials { DialChange, dial_on }
 import ./engine { Engine }
 import ./order { Order, Tolerance }
 import ./plan { Action, Plan, Step, days_before }
+import ./precision { Precision, rounded }
 import ./sky { Packed, Sky }
 import ./sun { Polar, Sunrise }
 import ./town { Dial }
@@ -32,11 +33,11 @@ const polar_night = 86_401
 pub type Almanac {
   pub readonly plan: Plan,
   pub readonly entries: List<PackedEntry>,
-  pub readonly readings: ProofOnly<List<PackedEntry>>,  // The entries before the dial is added.
+  pub readonly readings: ProofOnly<List<PackedEntry>>,  // Before the dial and any rounding.
 }
   claim is_true_to_model(@entries, @plan.order)
   claim are_from_steps(@readings, @plan.steps)
-  claim are_dialed(@entries, @readings, @plan.changes)
+  claim are_dialed(@entries, @readings, @plan.changes, @plan.order.precision)
 
 // The first day on which a plan's table disagrees with the model.
 pub data WrongEntry { order: Order, date: time.Date }
@@ -79,19 +80,24 @@ pub spec fn is_entry(entry: PackedEntry, action: Action, turns: Int) -> Bool {
   }
 }
 
-// Whether each time is its day's reading plus its day's dial.
+// Whether each time is its day's reading plus its day's dial, with that sum rounded.
 pub spec fn are_dialed(
   entries: [PackedEntry],
   readings: [PackedEntry],
   changes: [DialChange],
+  precision: Precision,
 ) -> Bool {
   entries.size == readings.size and every day in 0..entries.size {
-    entries[day] == dialed(readings[day], dial_on(changes, day))
+    entries[day] == rounded_entry(dialed(readings[day], dial_on(changes, day)), precision)
   }
 }
 
 pub spec fn dialed(reading: PackedEntry, dial: Int) -> Int {
   if reading >= midnight_sun { reading } else { reading + dial }
+}
+
+spec fn rounded_entry(entry: Int, precision: Precision) -> Int {
+  if entry >= midnight_sun { entry } else { rounded(entry, precision) }
 }
 
 // Whether it's a time or a mark.
@@ -104,7 +110,7 @@ pub fn Almanac.of(take plan: Plan, sky: Sky) -> Almanac {
   // Instructions that are right are never refused.
   claim every read_off: List<PackedEntry>, table: List<PackedEntry> {
     if are_from_steps(read_off, (old plan).steps)
-        and are_dialed(table, read_off, (old plan).changes)
+        and are_dialed(table, read_off, (old plan).changes, (old plan).order.precision)
         and is_true_to_model(table, (old plan).order) {
       succeeds
     }
@@ -123,6 +129,7 @@ pub fn Almanac.of(take plan: Plan, sky: Sky) -> Almanac {
 
   spec readings = entries
   add_dial(edit entries, plan.changes)
+  if order.precision == :minute { round_to_minutes(edit entries) }
   check(entries, order, sky)
   Almanac { plan, entries, readings: proof_only(readings) }
 }
@@ -200,7 +207,7 @@ fn carry_out(steps: [Step], edit entries: [PackedEntry]) {
 // Adds to each reading the dial as the operator last set it, whether or not that's right.
 fn add_dial(edit entries: [PackedEntry], changes: [DialChange]) {
   proved require dials.are_in_order(changes, entries.size)
-  claim are_dialed(entries, old entries, changes)
+  claim are_dialed(entries, old entries, changes, :second)
 
   for at, change in changes {
     invariant every day in 0..dials.day_of(changes, at, entries.size) {
@@ -221,6 +228,15 @@ fn add_to_times(edit entries: [PackedEntry], dial: Dial) {
 
   for edit entry in entries {
     if entry < midnight_sun { entry += i32(dial) }
+  }
+}
+
+// This comes before the check, since the tolerance is for the times as they're printed.
+fn round_to_minutes(edit entries: [PackedEntry]) {
+  claim every day in 0..entries.size { entries[day] == rounded_entry((old entries)[day], :minute) }
+
+  for edit entry in entries {
+    if entry < midnight_sun { entry = i32(Precision.minute.round(entry)) }
   }
 }
 

@@ -136,3 +136,36 @@ test "no sum of the wheels and the dial passes for a mark" {
   whole = Plan { ..one_step(order, :reset(setting)), changes: [DialChange { day: 0, dial }] }
   expect entry_of(checked(whole).entries[0]) == :printed(i32(seconds + dial))
 }
+
+// A plan for one day on the equator, whose sunrise is at 05:59:43.
+fn one_minute(seconds: Int, dial: Dial, tolerance: Tolerance) -> Plan {
+  day = date("2027-01-01")
+  place = town_at(0.0, "+00:00")
+  order = Order { latitude: 0.0, tolerance, first: day, last: day, town: place, precision: :minute }
+  setting = engine.setting_of([seconds * engine.units_per_second, 0, 0, 0, 0, 0, 0, 0])
+  Plan { ..one_step(order, :reset(setting)), changes: [DialChange { day: 0, dial }] }
+}
+
+test "to the minute, it's the sum of the wheels and the dial that's rounded" {
+  (seconds, dial, entry) = each(
+    (20, 9, 0),
+    (20, 10, 60),
+    (40, -70, 0),
+    (40, -71, -60),
+    (49_999, 25_200, 75_180),
+    (-50_000, -21_600, -71_580),
+  )
+
+  expect checked(one_minute(seconds, dial, 100_000)).entries == [i32(entry)]
+}
+
+test "the tolerance is for the rounded time, whether that's nearer or further" {
+  expect checked(one_minute(21_629, 0, 30)).entries == [21_600]
+  expect checked(one_minute(21_569, 0, 30)) fails WrongEntry { .. }
+}
+
+test "rounding leaves the marks alone" {
+  whole = planned(years_from_2027(1, 90.0, 1))
+  expect checked(Plan { ..whole, order: Order { ..whole.order, precision: :minute } }).entries
+    == checked(whole).entries
+}

@@ -1,9 +1,10 @@
 // What the almanac maker asks for.
 import time
+import ./precision { Precision }
 import ./sun { Latitude, Sunrise }
 import ./town { Dial, Town }
 
-// In seconds. The table is printed to the second, so it can't promise less than one.
+// In seconds. No table is printed more finely than that, so none can promise less than one.
 pub type Tolerance = Int where it >= 1, "has to be at least 1 second"
 
 // Both of the dates are included. With no town, the table is in mean time.
@@ -13,6 +14,7 @@ pub data Order {
   first: time.Date,
   last: time.Date,
   town: Town? = none,
+  precision: Precision = :second,
 } where first.day_number() <= last.day_number()
 
 pub fn Order.day_count(self) -> Size { @last.day_number() - @first.day_number() + 1 }
