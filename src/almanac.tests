@@ -1,5 +1,5 @@
 import ./engine { Reading }
-import ./samples { AnyClockOrder, checked, date, planned, town_at, years_from_2027 }
+import ./samples { AnyClockOrder, checked, date, in_minutes, planned, town_at, years_from_2027 }
 import ./summer { Summer }
 import ./town { Town }
 import ./wheels { Column }
@@ -100,8 +100,9 @@ test "summer time changes no wheel, and adds an hour on just its own days" (
   rule: Summer,
 ) {
   place = any.place.town()
-  standard = checked(planned(Order { ..any.order(), town: Town { ..place, summer: none } }))
-  ahead = checked(planned(Order { ..any.order(), town: Town { ..place, summer: rule } }))
+  order = each(any.order(), in_minutes(Order { ..any.order(), tolerance: 30 }))
+  standard = checked(planned(Order { ..order, town: Town { ..place, summer: none } }))
+  ahead = checked(planned(Order { ..order, town: Town { ..place, summer: rule } }))
   expect ahead.plan.steps == standard.plan.steps
   for at, day in any.first.through(any.order().last) {
     is_moved = rule.includes(day) and entry_of(standard.entries[at]) is :printed(_)

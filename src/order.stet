@@ -33,6 +33,11 @@ pub fn Order.wheel_time(self, day: time.DayNumber) -> Sunrise {
   sun.sunrise(@latitude, @east(), day).later_by(@leftover())
 }
 
+// The dial outside summer time.
+pub fn Order.standard_dial(self) -> Dial {
+  if @town is some(place) { place.standard_dial() } else { 0 }
+}
+
 // Where the dial should stand on this day. For mean time, it stays at zero.
 pub inline fn Order.dial_on(self, day: time.DayNumber) -> Dial {
   if @town is some(place) { place.dial_on(day) } else { 0 }

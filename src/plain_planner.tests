@@ -1,9 +1,10 @@
 // The plain version of planner.stet, which has to make exactly the same plans.
 import ./dials { DialChange }
 import ./engine { Engine, Setting }
-import ./order { Order, Tolerance }
+import ./order { Order }
 import ./plain_fit
 import ./plan { Plan, Step }
+import ./rehearsal { Goal }
 import ./sun { Sunrise }
 
 // A setting, and how many days it can be trusted for.
@@ -11,6 +12,8 @@ data Trial { setting: Setting, days: Size }
 
 pub fn plan(order: Order) -> Plan {
   var steps = List<Step>()
+  dial = if order.town is some(place) { place.standard_dial() } else { 0 }
+  goal = Goal { tolerance: order.tolerance, precision: order.precision, dial }
   first = order.first.day_number()
   sunrises =
     List.filled_by(order.day_count(), at => sun.sunrise(order.latitude, order.east(), first + at))
@@ -19,7 +22,7 @@ pub fn plan(order: Order) -> Plan {
       steps.push(Step { days: season.size, action: :mark(polar) })
     } else {
       times = season.filter_map(sunrise => time_of(sunrise))
-      steps.append(resets(times.map(seconds => seconds + order.leftover()), order.tolerance))
+      steps.append(resets(times.map(seconds => seconds + order.leftover()), goal))
     }
   }
 
@@ -52,10 +55,10 @@ fn time_of(sunrise: Sunrise) -> F64? {
 }
 
 // Covers an unbroken run of sunrises.
-fn resets(times: [F64], tolerance: Tolerance) -> List<Step> {
+fn resets(times: [F64], goal: Goal) -> List<Step> {
   var steps = List<Step>(), done = 0
   while done < times.size {
-    best = longest_trial(times[done..], tolerance)
+    best = longest_trial(times[done..], goal)
     steps.push(Step { days: best.days, action: :reset(best.setting) })
     done += best.days
   }
@@ -64,14 +67,14 @@ fn resets(times: [F64], tolerance: Tolerance) -> List<Step> {
 }
 
 // Doubles the stretch that's fitted until a setting fails to last through it, and then bisects.
-fn longest_trial(times: [F64], tolerance: Tolerance) -> Trial {
-  var best = trial(times, min(engine.column_count, times.size), tolerance)
+fn longest_trial(times: [F64], goal: Goal) -> Trial {
+  var best = trial(times, min(engine.column_count, times.size), goal)
   if best.days == 0 { panic("eight columns can hold any eight days") }
 
   var too_long = times.size + 1
   while best.days + 1 < too_long {
     aim = min(2 * best.days, (best.days + too_long) / 2)
-    tried = trial(times, aim, tolerance)
+    tried = trial(times, aim, goal)
     if tried.days < aim { too_long = aim }
     if tried.days > best.days { best = tried }
   }
@@ -80,19 +83,35 @@ fn longest_trial(times: [F64], tolerance: Tolerance) -> Trial {
 }
 
 // Fits a setting to the first `aim` days. It may turn out to last for fewer, or for more.
-fn trial(times: [F64], aim: Size, tolerance: Tolerance) -> Trial {
-  // The printer rounds down, so half a second more makes it round to the nearest.
-  setting = plain_fit.closest(times[..aim].map(seconds => seconds + 0.5)).setting(aim)
-  Trial { setting, days: trusted_days(setting, times, tolerance) }
+fn trial(times: [F64], aim: Size, goal: Goal) -> Trial {
+  lift = match goal.precision {
+    // The printer rounds down, so half a second more makes it round to the nearest.
+    :second => 0.5
+    // The first day is moved a little toward its own minute.
+    :minute => {
+      whole = times[0].floor().to_int() else panic("not a time")
+      if F64(printed(whole, goal) - goal.dial) > times[0] { 1e-6 } else { -1e-6 }
+    }
+  }
+
+  setting = plain_fit.closest(times[..aim].map(seconds => seconds + lift)).setting(aim)
+  Trial { setting, days: trusted_days(setting, times, goal) }
+}
+
+fn printed(reading: Int, goal: Goal) -> Int {
+  sum = reading + goal.dial
+  past = if goal.precision == :minute { sum.floor_mod(60) } else { 0 }
+  if past < 30 { sum - past } else { sum - past + 60 }
 }
 
 // Rehearses the setting on an engine, which takes in the fit's error, the rounding of the
 // differences and the printer's rounding all at once. It has to print what adding on paper gives.
-pub fn trusted_days(setting: Setting, times: [F64], tolerance: Tolerance) -> Size {
+pub fn trusted_days(setting: Setting, times: [F64], goal: Goal) -> Size {
   var machine = Engine(), on_paper = setting.map(column => i128(column.value()))
   machine.reset(setting)
   for day, seconds in times {
-    if (F64(machine.reading()) - seconds).abs() > F64(tolerance) { return day }
+    shown = printed(machine.reading(), goal)
+    if (F64(shown - goal.dial) - seconds).abs() > F64(goal.tolerance) { return day }
     if on_paper[0].floor_div(engine.units_per_second) != machine.reading() { return day }
     machine.crank()
     for at in 0..engine.column_count - 1 { on_paper[at] += on_paper[at + 1] }

@@ -8,11 +8,14 @@ import ./outlook { Outlook }
 import ./plan { Plan, Step, are_for }
 import ./polynomial { Polynomial }
 import ./reference { Lane }
-import ./rehearsal
+import ./rehearsal { Goal }
 import ./sky { Sky }
 
 // The printer rounds down, so half a second more makes it round to the nearest.
 const half_second = 0.5
+
+// This is far more than is lost in setting the wheels, and far too little to cost a reset.
+const nudge = 1e-6
 
 // A setting, and how many days it can be trusted for.
 data Trial { units: Units, days: Size }
@@ -23,6 +26,7 @@ const no_trial = Trial { units: [0; column_count], days: 0 }
 // fails to last through it, and then bisects.
 type Draft {
   order: Order,
+  goal: Goal,
   outlook: Outlook,
   steps: List<Step>,
   best: Trial = no_trial,             // The best setting so far for the outlook's day.
@@ -80,6 +84,7 @@ fn plans_in_lanes(orders: [Order], sky: Sky) -> List<Plan> {
 
   var drafts = orders.map(order => Draft {
     order,
+    goal: Goal.of(order),
     outlook: Outlook(order, sky),
     steps: plan.room_for_steps(order),
   })
@@ -124,12 +129,20 @@ fn Draft.start_fit(edit self, sky: Sky, edit fits: Fits, lane: Lane) {
       continue
     }
 
-    if @aim >= reference.size {
-      return fits.start(lane, @outlook.season()[..@aim], half_second)
-    }
+    if @aim >= reference.size { return fits.start(lane, @outlook.season()[..@aim], @lift()) }
 
-    @rehearse(sky, Polynomial.through(@outlook.season()[..@aim], half_second))
+    @rehearse(sky, Polynomial.through(@outlook.season()[..@aim], @lift()))
   }
+}
+
+// What's added to the sunrises before they're fitted.
+fn Draft.lift(self) -> F64 {
+  if @goal.precision == :second { return half_second }
+
+  // A minute is already rounded to the nearest. But a sunrise on the half minute could be tipped
+  // into the wrong one, and a setting has to last for its first day.
+  first = @outlook.season()[0]
+  if F64(@goal.nearest(first)) > first { nudge } else { -nudge }
 }
 
 // Returns none if no setting is left to try.
@@ -146,11 +159,11 @@ fn Draft.next_aim(edit self, sky: Sky) -> Size? {
 // Tries the polynomial that was fitted to the aim. It may last for fewer days, or for more.
 fn Draft.rehearse(edit self, sky: Sky, fitted: Polynomial) {
   units = fitted.rounded(@aim)
-  var days = rehearsal.trusted_days(units, @outlook.season(), @order.tolerance)
+  var days = rehearsal.trusted_days(units, @outlook.season(), @goal)
   while days == @outlook.season().size {
     @outlook.look_ahead(sky, 2 * days)
     if days == @outlook.season().size { break }
-    days = rehearsal.trusted_days(units, @outlook.season(), @order.tolerance)
+    days = rehearsal.trusted_days(units, @outlook.season(), @goal)
   }
 
   is_first = @best.days == 0

@@ -1,7 +1,7 @@
 import time
 import ./order { Tolerance }
 import ./plain_planner
-import ./samples { AnyClockOrder, checked, date, planned, town_at, years_from_2027 }
+import ./samples { AnyClockOrder, checked, date, in_minutes, planned, town_at, years_from_2027 }
 import ./sun { Latitude }
 
 fn resets_in_ten_years(latitude: Latitude, tolerance: Tolerance) -> Int {
@@ -102,4 +102,39 @@ test "at longitude 0 the wheels are those for mean time, in any zone" {
   mean = years_from_2027(2, each(51.5, -69.65), 1)
   place = town_at(0.0, each("+00:00", "-06:00", "+05:45"), "last-sun-mar,last-sun-oct")
   expect planned(Order { ..mean, town: place }).steps == planned(mean).steps
+}
+
+test "a plan to the minute is the plain planner's, and passes the check" (any: AnyClockOrder) {
+  place = each(none, some(any.place.town()))
+  order = in_minutes(Order { ..any.order(), tolerance: each(30, any.tolerance), town: place })
+  expect checked(planned(order)).plan == plain_planner.plan(order)
+}
+
+test "resets are few to the minute too" {
+  (latitude, tolerance, most) = each(
+    (0.0, 30, 23),
+    (51.5, 30, 27),
+    (51.5, 60, 16),
+    (65.5, 30, 46),
+    (69.65, 30, 70),
+    (69.65, 60, 60),
+  )
+
+  expect planned(in_minutes(years_from_2027(10, latitude, tolerance))).reset_count() <= most
+}
+
+test "a first sunrise that's a hair to either side of the half minute can be planned" {
+  first = date("2027-01-01").plus_days(each(0..40)) else panic("not a date")
+  order = in_minutes(Order { latitude: 45.0, tolerance: 30, first, last: date("2027-02-20") })
+
+  // These close in on the latitude where the sun rises at 07:00:30.
+  var south = 0.0, north = 60.0
+  for _ in 0..60 {
+    middle = (south + north) / 2.0
+    :at(seconds) = sun.sunrise(middle, 0.0, first.day_number()) else panic("the sun rises")
+    if seconds < 25_230.0 { south = middle } else { north = middle }
+  }
+
+  expect checked(planned(Order { ..order, latitude: south })).entries[0] == 25_200
+  expect checked(planned(Order { ..order, latitude: north })).entries[0] == 25_260
 }

@@ -5,30 +5,49 @@
 // overflows, and a setting is never trusted past that. Only the planner does this. A table always
 // comes from the engine.
 import ./engine { Reading, Setting, Units, after_turns, column_count }
-import ./order { Tolerance }
+import ./order { Order, Tolerance }
+import ./precision { Precision, rounded }
+import ./town { Dial }
 import ./wheels { Value }
 
+// What each printed time has to meet. The printer adds the dial before it rounds, so the dial
+// decides where one minute turns into the next.
+pub data Goal { tolerance: Tolerance, precision: Precision = :second, dial: Dial = 0 }
+
+// Summer's hour is whole minutes, so the standard dial does for every day.
+pub fn Goal.of(order: Order) -> Goal {
+  Goal { tolerance: order.tolerance, precision: order.precision, dial: order.standard_dial() }
+}
+
+// The time that's printed for these whole seconds, less the dial, as the model's times are here.
+inline fn Goal.printed(self, seconds: Int) -> Int { @precision.round(seconds + @dial) - @dial }
+
+// What's printed if the wheels hold just this time. To the minute, nothing nearer can be.
+pub fn Goal.nearest(self, seconds: F64) -> Int {
+  @printed(seconds.floor().to_int() else panic("a sunrise is within a day of midnight"))
+}
+
 // Whether an engine with this setting prints the first `days` times rightly.
-spec fn is_right_for(days: Int, setting: Setting, times: [F64], tolerance: Tolerance) -> Bool {
-  days <= times.size
-    and every day in 0..days { not prints_wrongly(setting, day, times[day], tolerance) }
+spec fn is_right_for(days: Int, setting: Setting, times: [F64], goal: Goal) -> Bool {
+  days <= times.size and every day in 0..days { not prints_wrongly(setting, day, times[day], goal) }
 }
 
 // Whether it does so, and then gets any next time wrong.
-spec fn lasts_just(days: Size, setting: Setting, times: [F64], tolerance: Tolerance) -> Bool {
-  is_right_for(days, setting, times, tolerance)
-    and (days == times.size or prints_wrongly(setting, days, times[days], tolerance))
+spec fn lasts_just(days: Size, setting: Setting, times: [F64], goal: Goal) -> Bool {
+  is_right_for(days, setting, times, goal)
+    and (days == times.size or prints_wrongly(setting, days, times[days], goal))
 }
 
 // A column 0 that has overflowed is wrong, even if it goes round to a time that's close enough.
-spec fn prints_wrongly(setting: Setting, day: Int, seconds: F64, tolerance: Tolerance) -> Bool {
+spec fn prints_wrongly(setting: Setting, day: Int, seconds: F64, goal: Goal) -> Bool {
+  shown = rounded(engine.reading_after(setting, day) + goal.dial, goal.precision) - goal.dial
   Value.of(after_turns(setting, 0, day)) is none
-    or (F64(engine.reading_after(setting, day)) - seconds).abs() > F64(tolerance)
+    or (F64(shown) - seconds).abs() > F64(goal.tolerance)
 }
 
 // Returns how many of the days come before the first that would be printed wrongly.
-pub fn trusted_days(units: Units, times: [F64], tolerance: Tolerance) -> Size {
-  claim lasts_just(result, engine.setting_of(units), times, tolerance)
+pub fn trusted_days(units: Units, times: [F64], goal: Goal) -> Size {
+  claim lasts_just(result, engine.setting_of(units), times, goal)
 
   // On each of those days, the engine prints what an operator gets by adding on paper.
   claim every day in 0..result {
@@ -40,7 +59,7 @@ pub fn trusted_days(units: Units, times: [F64], tolerance: Tolerance) -> Size {
   var columns = if units.all(number => Value.of(number) is not none) { units } else { shown(units) }
   for day, seconds in times {
     invariant every at in 0..column_count { columns[at] == wrapped(after_turns(setting, at, day)) }
-    invariant is_right_for(day, setting, times, tolerance)
+    invariant is_right_for(day, setting, times, goal)
     invariant fits_before(setting, day)  // This is what keeps the first overflow small.
 
     // The sums may wrap. But on the first day that column 0 is beyond the wheels' range, it's at
@@ -50,7 +69,7 @@ pub fn trusted_days(units: Units, times: [F64], tolerance: Tolerance) -> Size {
     prove columns[0] == after_turns(setting, 0, day)
 
     value = Value.of(columns[0]) else return day
-    if is_wrong(reading_of(value), seconds, tolerance) { return day }
+    if is_wrong(reading_of(value), seconds, goal) { return day }
     columns = [
       columns[0] +% columns[1],
       columns[1] +% columns[2],
@@ -116,6 +135,6 @@ fn reading_of(value: Value) -> Reading {
   (value + wheels.modulus / 2) / engine.units_per_second - 50_000
 }
 
-fn is_wrong(reading: Reading, seconds: F64, tolerance: Tolerance) -> Bool {
-  (F64(reading) - seconds).abs() > F64(tolerance)
+fn is_wrong(reading: Reading, seconds: F64, goal: Goal) -> Bool {
+  (F64(goal.printed(reading)) - seconds).abs() > F64(goal.tolerance)
 }

@@ -67,3 +67,8 @@ pub fn printed(books: [Almanac], contents: Contents) -> Text {
   printer.finish(page => out.extend(page))
   out.into_text() else panic("a sheet is text")
 }
+
+// The same order to the minute, with a tolerance of at least 30 s, which any day can meet.
+pub fn in_minutes(order: Order) -> Order {
+  Order { ..order, tolerance: max(order.tolerance, 30), precision: :minute }
+}
