@@ -3,6 +3,7 @@ import time
 import ./almanac { Almanac, Entry }
 import ./engine
 import ./plan { Plan, Step }
+import ./precision { Precision }
 import ./sheet { Contents }
 import ./sun { Polar }
 import ./wheels { Column }
@@ -25,7 +26,7 @@ pub fn text(book: Almanac, contents: Contents) -> Text {
       }
 
       if contents == :instructions_and_table {
-        add_row(edit out, date, almanac.entry_of(book.entries[at]))
+        add_row(edit out, date, almanac.entry_of(book.entries[at]), book.plan.order.precision)
       }
     }
 
@@ -43,8 +44,11 @@ pub fn heading(whole: Plan) -> Text {
     if place.summer is some(rule) { site.add(" summer {rule}") }
   }
 
+  var promise = "within {order.tolerance} s"
+  if order.precision == :minute { promise.add(", to the minute") }
+
   "Sunrise at {site} from {order.first} to {order.last}"
-    + " within {order.tolerance} s: {counted(whole.reset_count(), "reset")}"
+    + " {promise}: {counted(whole.reset_count(), "reset")}"
 }
 
 pub fn instruction(date: time.Date, step: Step) -> Text {
@@ -68,13 +72,14 @@ pub fn column_line(at: Int, column: Column) -> Text {
     + ".{fraction.zero_pad(engine.fraction_wheels)}"
 }
 
-fn add_row(edit out: Text, date: time.Date, entry: Entry) {
+fn add_row(edit out: Text, date: time.Date, entry: Entry, precision: Precision) {
   match entry {
     :marked(polar) => out.add("{date}  {mark(polar)}\n")
     :printed(reading) => {
       seconds = reading.floor_mod(seconds_per_day)
       out.add("{date}  {(seconds / 3600).zero_pad(2)}:{(seconds / 60 % 60).zero_pad(2)}")
-      out.add(":{(seconds % 60).zero_pad(2)}{if reading < 0 { " the day before" } else { "" }}\n")
+      if precision == :second { out.add(":{(seconds % 60).zero_pad(2)}") }
+      out.add(if reading < 0 { " the day before\n" } else { "\n" })
     }
   }
 }

@@ -7,6 +7,7 @@ import ./almanac { Almanac, PackedEntry, entry_of }
 import ./dials { DialChange }
 import ./numerals { bytes_of, month_text, two_digits }
 import ./plan { Plan, Step, days_before }
+import ./precision { Precision }
 import ./sheet { Contents }
 import ./sheet_text {
   change_text, clock_text, columns_text, days_text, rows_text, step_text, table_text, text_up_to,
@@ -21,6 +22,9 @@ const seconds_per_day = 86_400
 
 // A row with a time, such as "2027-05-17  00:32:19", and its line feed.
 const row_size = 21
+
+// The start of such a row, as in "2027-05-17  00:32".
+const size_to_minute = 17
 
 // "00:00:" to "23:59:"
 const minutes: List<u64> = List.filled_by(24 * 60, minute => {
@@ -177,12 +181,19 @@ inline fn go_through_month(
     book.plan.steps[progress.steps - 1],
   )
   if contents == :instructions_and_table {
+    precision = book.plan.order.precision
     match book.plan.steps[progress.steps - 1].action {
       :mark(polar) => {
         add_marks(edit out, date, count, polar)
-        proof marks_are_rows(date, days, polar)
+        proof marks_are_rows(date, days, polar, precision)
       }
-      :reset(_) => add_times(edit out, date, book.entries[progress.days..progress.days + count])
+      :reset(_) => {
+        times = book.entries[progress.days..progress.days + count]
+        match precision {
+          :second => add_times(edit out, date, times)
+          :minute => add_any_times(edit out, date, times, precision)
+        }
+      }
     }
   }
 
@@ -257,50 +268,56 @@ fn next_month(date: time.Date) -> time.Date {
   time.Date.of(date.year + 1, 1, 1) else date
 }
 
-// Adds rows from this date on, all within its month.
+// Adds rows to the second from this date on, all within its month.
 fn add_times(edit out: List<u8>, first: time.Date, readings: [PackedEntry]) {
   proved require are_in_month(first, readings.size), are_times(readings)
-  claim out == old out + rows_text(time.epoch_day(first), readings)
+  claim out == old out + rows_text(time.epoch_day(first), readings, :second)
 
   month = numerals.year_and_month(first.year, first.month)
   start = out.size
   out.grow_by(readings.size * row_size, '\n')
   edit rows = out[start..]
   for at, reading in readings {
-    invariant rows[..at * row_size] == rows_text(time.epoch_day(first), readings[..at])
+    invariant rows[..at * row_size] == rows_text(time.epoch_day(first), readings[..at], :second)
     invariant every later in at..readings.size { rows[later * row_size + row_size - 1] == '\n' }
 
     proof date_in_month(first, at)
     if reading < 0 {
       proof rows_join(time.epoch_day(first), readings, at)
       out.truncate(start + at * row_size)
-      return add_any_times(edit out, first.with_day(first.day + at), readings[at..])
+      return add_any_times(edit out, first.with_day(first.day + at), readings[at..], :second)
     }
 
     write_row(edit rows[at * row_size..(at + 1) * row_size], month, first.day + at, reading)
   }
 }
 
-// This is slower, but can add the words that follow a time before midnight.
-fn add_any_times(edit out: List<u8>, first: time.Date, readings: [PackedEntry]) {
+// This is slower, but can leave out the seconds, and add the words that follow a time before
+// midnight.
+fn add_any_times(
+  edit out: List<u8>,
+  first: time.Date,
+  readings: [PackedEntry],
+  precision: Precision,
+) {
   proved require are_in_month(first, readings.size), are_times(readings)
-  claim out == old out + rows_text(time.epoch_day(first), readings)
+  claim out == old out + rows_text(time.epoch_day(first), readings, precision)
 
   month = numerals.year_and_month(first.year, first.month)
   for at, reading in readings {
-    invariant out == old out + rows_text(time.epoch_day(first), readings[..at])
+    invariant out == old out + rows_text(time.epoch_day(first), readings[..at], precision)
 
     proof date_in_month(first, at)
     var row = [u8(0); row_size - 1]
     write_row(edit row, month, first.day + at, Int(reading).floor_mod(seconds_per_day))
-    out.extend(row)
+    if precision == :minute { out.extend(row[..size_to_minute]) } else { out.extend(row) }
     out.extend(if reading < 0 { " the day before\n" } else { "\n" })
   }
 }
 
 inline fn write_row(edit row: [u8], month: u64, day: Int, seconds: Int) {
   proved require row.size >= 20, 0 <= seconds < seconds_per_day
-  claim row[..20] == bytes_of(month, 8) + zero_padded(day, 2) + "  " + clock_text(seconds)
+  claim row[..20] == bytes_of(month, 8) + zero_padded(day, 2) + "  " + clock_text(seconds, :second)
   claim row[20..] == (old row)[20..]
 
   row.store_le64(0, month)

@@ -1,6 +1,8 @@
 import ./order { Order, Tolerance }
 import ./plain_sheet
-import ./samples { AnyClockOrder, checked, date, planned, printed, town_at, years_from_2027 }
+import ./samples {
+  AnyClockOrder, checked, date, in_minutes, planned, printed, town_at, years_from_2027,
+}
 
 fn rows(readings: [PackedEntry]) -> Text {
   var out = List<u8>()
@@ -23,6 +25,17 @@ test "rows" {
   expect rows([75_199, -71_600]) == "2027-05-17  20:53:19\n2027-05-18  04:06:40 the day before\n"
   expect marked_row(:midnight_sun) == "2027-05-17  no sunrise (midnight sun)\n"
   expect marked_row(:polar_night) == "2027-05-17  no sunrise (polar night)\n"
+}
+
+test "rows to the minute" {
+  var out = List<u8>()
+  add_any_times(edit out, date("2027-05-17"), [28_740, 0, -60, 75_180], :minute)
+  expect out.utf8_lossy().lines() == [
+    "2027-05-17  07:59",
+    "2027-05-18  00:00",
+    "2027-05-19  23:59 the day before",
+    "2027-05-20  20:53",
+  ]
 }
 
 type Tenths = Int where -900 <= it <= 900
@@ -55,6 +68,19 @@ test "and so is one of several pages, whose dial changes on marked days too" {
   longyearbyen = town_at(15.63, "+01:00", "last-sun-mar,last-sun-oct")
   book = checked(planned(Order { ..years_from_2027(60, 78.22, 600), town: longyearbyen }))
   expect printed([book], :instructions_and_table) == plain_sheet.text(book, :instructions_and_table)
+}
+
+test "a sheet to the minute is the plain version's" (any: AnyClockOrder, contents: Contents) {
+  place = each(none, some(any.place.town()))
+  book = checked(planned(in_minutes(Order { ..any.order(), town: place })))
+  expect printed([book], contents) == plain_sheet.text(book, contents)
+}
+
+test "each sheet keeps its own precision, over several pages" {
+  order = Order { ..years_from_2027(50, 70.37, 60), town: town_at(31.11, "+01:00") }
+  books = [in_minutes(order), order, in_minutes(order)].map(wanted => checked(planned(wanted)))
+  expect printed(books, :instructions_and_table)
+    == books.map(book => plain_sheet.text(book, :instructions_and_table)).join("\n")
 }
 
 // The proofs stop at `hand_on`, so these tests are what tie them to the calls of `write`.

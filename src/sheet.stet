@@ -15,7 +15,8 @@ pub fn heading(whole: Plan) -> Text { heading_for(whole.order, whole.reset_count
 
 pub fn heading_for(order: Order, resets: Size) -> Text {
   "Sunrise at latitude {order.latitude}{town_words(order.town)} from {order.first} to {order.last}"
-    + " within {order.tolerance} s: {resets} reset{if resets == 1 { "" } else { "s" }}"
+    + " within {order.tolerance} s{if order.precision == :minute { ", to the minute" } else { "" }}"
+    + ": {resets} reset{if resets == 1 { "" } else { "s" }}"
 }
 
 fn town_words(wanted: Town?) -> Text {

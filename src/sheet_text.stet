@@ -4,6 +4,7 @@ import time
 import ./almanac { Almanac, Entry, PackedEntry }
 import ./engine { Setting, column_count }
 import ./plan { Step, days_before }
+import ./precision { Precision }
 import ./sheet { Contents }
 
 pub spec fn whole_text(book: Almanac, contents: Contents) -> [u8] {
@@ -44,29 +45,33 @@ pub spec fn change_text(book: Almanac, day: Int) -> [u8] {
 // The rows for some of the table's days, unless the sheet has only instructions.
 pub spec fn table_text(book: Almanac, contents: Contents, start: Int, end: Int) -> [u8] {
   if contents == :instructions or not (0 <= start <= end <= book.entries.size) { return [] }
-  rows_text(time.epoch_day(book.plan.order.first) + start, book.entries[start..end])
+  order = book.plan.order
+  rows_text(time.epoch_day(order.first) + start, book.entries[start..end], order.precision)
 }
 
-pub spec fn row_text(date: time.Date, entry: Entry) -> [u8] {
+pub spec fn row_text(date: time.Date, entry: Entry, precision: Precision) -> [u8] {
   said = match entry {
     :marked(polar) => sheet.mark(polar).bytes
-    :printed(reading) if reading < 0 => clock_text(reading + 86_400) + " the day before"
-    :printed(reading) => clock_text(reading)
+    :printed(reading) if reading < 0 => clock_text(reading + 86_400, precision) + " the day before"
+    :printed(reading) => clock_text(reading, precision)
   }
 
   time.date_text(date) + "  " + said + "\n"
 }
 
-pub spec fn clock_text(seconds: Int) -> [u8] {
+// An Almanac's entries are already rounded.
+pub spec fn clock_text(seconds: Int, precision: Precision) -> [u8] {
   (hour, minute, second) = (seconds / 3600, seconds / 60 % 60, seconds % 60)
-  zero_padded(hour, 2) + ":" + zero_padded(minute, 2) + ":" + zero_padded(second, 2)
+  short = zero_padded(hour, 2) + ":" + zero_padded(minute, 2)
+  if precision == :minute { short } else { short + ":" + zero_padded(second, 2) }
 }
 
 // A row for each entry, on one day after another from the day with this number.
-pub spec fn rows_text(first_day: Int, entries: [PackedEntry]) -> [u8] {
+pub spec fn rows_text(first_day: Int, entries: [PackedEntry], precision: Precision) -> [u8] {
   last = entries.last() else return []
   date = time.date_of_epoch_day(first_day + entries.size - 1)
-  rows_text(first_day, entries[..entries.size - 1]) + row_text(date, almanac.entry_of(last))
+  rows_text(first_day, entries[..entries.size - 1], precision)
+    + row_text(date, almanac.entry_of(last), precision)
 }
 
 // What stands above a step's rows.

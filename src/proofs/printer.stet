@@ -57,21 +57,27 @@ proof fn date_in_month(first: time.Date, days: Int) {
 proof fn rows_join(first_day: Int, entries: [PackedEntry], cut: Int) {
   require 0 <= cut <= entries.size
   decreases entries.size
-  claim rows_text(first_day, entries)
-    == rows_text(first_day, entries[..cut]) + rows_text(first_day + cut, entries[cut..])
+  claim rows_text(first_day, entries, :second)
+    == rows_text(first_day, entries[..cut], :second)
+      + rows_text(first_day + cut, entries[cut..], :second)
 
   if cut < entries.size { rows_join(first_day, entries[..entries.size - 1], cut) }
 }
 
-proof fn marks_are_rows(first: time.Date, entries: [PackedEntry], polar: Polar) {
+proof fn marks_are_rows(
+  first: time.Date,
+  entries: [PackedEntry],
+  polar: Polar,
+  precision: Precision,
+) {
   require are_in_month(first, entries.size)
   require every entry in entries { almanac.is_entry(entry, :mark(polar), 0) }
   decreases entries.size
   claim rows_like(first, entries.size, "0000-00-00  " + sheet.mark(polar).bytes + "\n")
-    == rows_text(time.epoch_day(first), entries)
+    == rows_text(time.epoch_day(first), entries, precision)
 
   if entries.size > 0 {
-    marks_are_rows(first, entries[..entries.size - 1], polar)
+    marks_are_rows(first, entries[..entries.size - 1], polar, precision)
     date_in_month(first, entries.size - 1)
   }
 }
