@@ -400,3 +400,143 @@ test "a reset leaves the dial alone, and a negative sum is the day before" with 
     """
   with_tool(() => expect_followed(vardo))
 }
+
+const minute_sheet = """
+  Sunrise at latitude 51.5 from 2027-01-12 to 2027-01-15 within 120 s, to the minute: 1 reset
+
+  For 4 days from 2027-01-12: set the wheels as below, then print and crank once a day
+    column 0  28889.99999999999
+    column 1  99940.00000000001
+    column 2  00028.99999999999
+    column 3  99972.00000000001
+    column 4  00000.00000000000
+    column 5  00000.00000000000
+    column 6  00000.00000000000
+    column 7  00000.00000000000
+  2027-01-12  08:01
+  2027-01-13  08:01
+  2027-01-14  08:00
+  2027-01-15  07:59
+
+  """
+
+test "a sheet to the minute is followed, and half a minute goes to the later time" with scenarios {
+  with_tool(() => expect_followed(minute_sheet))
+}
+
+test "the dial is added before the time is rounded" with scenarios {
+  london = """
+    Sunrise at latitude 51.5 longitude -0.13 zone +00:00 summer last-sun-mar,last-sun-oct from 2027-03-26 to 2027-03-29 within 90 s, to the minute: 1 reset
+
+    For 4 days from 2027-03-26: set the wheels as below, then print and crank once a day
+      column 0  20999.00000000000
+      column 1  99859.00000000000
+      column 2  99981.00000000000
+      column 3  00060.00000000000
+      column 4  00000.00000000000
+      column 5  00000.00000000000
+      column 6  00000.00000000000
+      column 7  00000.00000000000
+    From 2027-03-26: set the dial to +31 s
+    2027-03-26  05:51
+    2027-03-27  05:48
+    From 2027-03-28: set the dial to +3631 s
+    2027-03-28  06:45
+    2027-03-29  06:44
+
+    """
+  with_tool(() => expect_followed(london))
+}
+
+test "the day before goes by the rounded time" with scenarios {
+  sheets = """
+    Sunrise at latitude 65.03 longitude 30 zone +01:00 from 2027-06-18 to 2027-06-23 within 120 s, to the minute: 1 reset
+
+    For 6 days from 2027-06-18: set the wheels as below, then print and crank once a day
+      column 0  03629.00000000000
+      column 1  99970.00000000000
+      column 2  00001.00000000000
+      column 3  00027.00000000000
+      column 4  99917.00000000000
+      column 5  00286.00000000000
+      column 6  00000.00000000000
+      column 7  00000.00000000000
+    From 2027-06-18: set the dial to -3600 s
+    2027-06-18  00:00
+    2027-06-19  00:00
+    2027-06-20  00:00
+    2027-06-21  23:59 the day before
+    2027-06-22  23:59 the day before
+    2027-06-23  00:01
+
+    """
+  with_tool(() => expect_followed(sheets))
+}
+
+test "one file can mix sheets to the minute with sheets to the second" with scenarios {
+  tromso = """
+    Sunrise at latitude 69.65 longitude 18.96 zone +01:00 from 2027-11-26 to 2027-11-29 within 60 s, to the minute: 1 reset
+
+    For 2 days from 2027-11-26: set the wheels as below, then print and crank once a day
+      column 0  39975.00000000000
+      column 1  00992.00000000000
+      column 2  00000.00000000000
+      column 3  00000.00000000000
+      column 4  00000.00000000000
+      column 5  00000.00000000000
+      column 6  00000.00000000000
+      column 7  00000.00000000000
+    From 2027-11-26: set the dial to -950 s
+    2027-11-26  10:50
+    2027-11-27  11:07
+
+    For 2 days from 2027-11-28: leave the engine, and write "no sunrise (polar night)"
+    2027-11-28  no sunrise (polar night)
+    2027-11-29  no sunrise (polar night)
+
+    Sunrise at latitude 69.65 longitude 18.96 zone +01:00 from 2027-11-26 to 2027-11-29 within 60 s: 1 reset
+
+    For 2 days from 2027-11-26: set the wheels as below, then print and crank once a day
+      column 0  39975.00000000000
+      column 1  00992.00000000000
+      column 2  00000.00000000000
+      column 3  00000.00000000000
+      column 4  00000.00000000000
+      column 5  00000.00000000000
+      column 6  00000.00000000000
+      column 7  00000.00000000000
+    From 2027-11-26: set the dial to -950 s
+    2027-11-26  10:50:25
+    2027-11-27  11:06:57
+
+    For 2 days from 2027-11-28: leave the engine, and write "no sunrise (polar night)"
+    2027-11-28  no sunrise (polar night)
+    2027-11-29  no sunrise (polar night)
+
+    """
+  with_tool(() => {
+    write_file("sheets", tromso + "\n" + minute_sheet)
+    expect output_of("follow sheets") == tromso + "\n" + minute_sheet
+  })
+}
+
+test "a sheet to the minute is refused for a wrong entry, or for other words in its heading"
+    with scenarios {
+  (right, wrong, code, message) = each(
+    ("column 0  28889", "column 0  27889", 1, "2027-01-12"),
+    ("to the minute", "to the hour", 2, "line 1:"),
+  )
+
+  with_tool(() => {
+    ran = run_command("follow", input: without_rows(minute_sheet).replace(right, wrong))
+    expect ran.exit_code == code and ran.stdout == "" and ran.stderr.contains(message)
+  })
+}
+
+test "times that are right to the second are refused if rounding puts them out of tolerance"
+    with scenarios {
+  with_tool(() => {
+    ran = run_command("follow", input: sydney.replace("1 s:", "1 s, to the minute:"))
+    expect ran.exit_code == 1 and ran.stdout == "" and ran.stderr.contains("2027-04-02")
+  })
+}

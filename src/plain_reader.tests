@@ -93,7 +93,9 @@ fn order_in(heading: Str) -> Order? {
   latitude = try Latitude.of(try degrees.to_float())
   tolerance = try Tolerance.of(try seconds.to_int())
   (first, last) = (try time.Date.parse(first_day), try time.Date.parse(last_day))
-  if last.is_before(first) { none } else { Order { latitude, tolerance, first, last, town: place } }
+  if last.is_before(first) { return none }
+  order = Order { latitude, tolerance, first, last, town: place }
+  if words[10..] is [_, "to", ..] { Order { ..order, precision: :minute } } else { order }
 }
 
 fn SheetReader.read_step(edit self, order: Order, date: time.Date, days_left: Int) -> Step {

@@ -6,6 +6,7 @@ import ./engine { Setting, column_count }
 import ./excerpt { Excerpt }
 import ./order { Order, Tolerance }
 import ./plan { Days, Plan, Step }
+import ./precision { Precision }
 import ./sheet
 import ./sheet_line { Line }
 import ./summer { Summer }
@@ -111,7 +112,11 @@ fn order_in(heading: Str) -> Order? {
   latitude = try Latitude.of(try degrees.to_float())
   tolerance = try Tolerance.of(try seconds.to_int())
   (first, last) = (try time.Date.parse(first_day), try time.Date.parse(last_day))
-  if last.is_before(first) { none } else { Order { latitude, tolerance, first, last, town: place } }
+  if last.is_before(first) { return none }
+
+  // The rest of ", to the minute" is checked with the heading's other words.
+  precision: Precision = if words.get(dates_at + 7) == "to" { :minute } else { :second }
+  Order { latitude, tolerance, first, last, town: place, precision }
 }
 
 fn town_in(words: [Str]) -> Town? {

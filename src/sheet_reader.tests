@@ -1,5 +1,7 @@
 import ./plain_reader
-import ./samples { AnyClockOrder, checked, date, planned, printed, town_at, years_from_2027 }
+import ./samples {
+  AnyClockOrder, checked, date, in_minutes, planned, printed, town_at, years_from_2027,
+}
 
 type Outcome = accepted(List<Plan>) | refused(Unreadable)
 
@@ -215,4 +217,33 @@ test "a clock sheet with a damaged byte or a misplaced line gets the plain versi
       expect outcome(moved.join("\n"), 100) == plain_outcome(moved.join("\n"))
     }
   }
+}
+
+test "any sheet to the minute reads back as its plan" (
+  any: AnyClockOrder,
+  contents: sheet.Contents,
+) {
+  whole = planned(in_minutes(Order { ..any.order(), town: each(none, some(any.place.town())) }))
+  expect plans_in(printed([checked(whole)], contents)) == [whole]
+}
+
+test "after the tolerance, a heading can only say that it's to the minute" {
+  text = each(sample(), clock_sample())
+  expect plans_in(text.replace(" s: ", " s,  to\tthe minute: "))[0].order.precision == :minute
+
+  wrong = each(
+    " s, to the hour: ",
+    " s, to the second: ",
+    " s, to the minutes: ",
+    " s, to the Minute: ",
+    " s, to the minute ",
+    " s, to the minute, to the minute: ",
+    " s to the minute: ",
+    " s: to the minute: ",
+    " s, in minutes: ",
+    " s, ",
+  )
+
+  expect plans_in(sample() + text.replace(" s: ", wrong)) fails Unreadable { line_number, .. }
+    and line_number == 14
 }
