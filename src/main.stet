@@ -41,6 +41,7 @@ data Options {
   longitude: Longitude?,      // degrees east, to print clock time (needs --zone)
   zone: Zone?,                // standard time's lead on UTC, as in +01:00 or -05:00
   summer: Summer?,            // when clocks are an hour ahead, as in last-sun-mar,last-sun-oct
+  minutes: Bool,              // round the times to the nearest minute
 }
 
 Command is cli.Cli
@@ -54,7 +55,7 @@ Options is cli.Cli {
   summer as "--summer START,END"
 }
 
-// The ways that `follow` can fail. Each holds the message for the user.
+// The ways that a request can be refused. Each holds the message for the user.
 type Refusal = bad_input(Text) | wrong_table(Text)
 
 // How a sheet's check came out.
@@ -89,11 +90,22 @@ fn print_planned(latitudes: [Latitude], options: Options, contents: Contents) {
     first,
     last,
     town: place,
+    precision: if options.minutes { :minute } else { :second },
   })
+
+  for order in orders { refuse_if_impossible(order) }
 
   var printer = Printer(contents)
   print_orders(orders, Sky.over(orders[0]), edit printer)
   printer.finish(write)
+}
+
+fn refuse_if_impossible(order: Order) {
+  date = planner.first_impossible_day(order) else return
+  fail Refusal.bad_input(
+    "at latitude {order.latitude}, no whole minute is within {order.tolerance} s of the sunrise"
+      + " on {date}: use a --tolerance of 30 or more, or leave out --minutes"
+  )
 }
 
 fn print_orders(orders: [Order], sky: Sky, edit printer: Printer) {

@@ -540,3 +540,79 @@ test "times that are right to the second are refused if rounding puts them out o
     expect ran.exit_code == 1 and ran.stdout == "" and ran.stderr.contains("2027-04-02")
   })
 }
+
+test "--minutes is in each heading, and leaves the marks as they are" with scenarios {
+  expected = """
+    Sunrise at latitude 78.2 from 2027-06-20 to 2027-06-21 within 60 s, to the minute: 0 resets
+
+    For 2 days from 2027-06-20: leave the engine, and write "no sunrise (midnight sun)"
+    2027-06-20  no sunrise (midnight sun)
+    2027-06-21  no sunrise (midnight sun)
+
+    Sunrise at latitude -78.2 from 2027-06-20 to 2027-06-21 within 60 s, to the minute: 0 resets
+
+    For 2 days from 2027-06-20: leave the engine, and write "no sunrise (polar night)"
+    2027-06-20  no sunrise (polar night)
+    2027-06-21  no sunrise (polar night)
+
+    """
+  with_tool(() => {
+    expect output_of("table 78.2 -78.2 --minutes -t 60 --from 2027-06-20 --to 2027-06-21")
+      == expected
+  })
+}
+
+test "a plan to the minute still has its dial in seconds" with scenarios {
+  expected = """
+    Sunrise at latitude 78.22 longitude 15.63 zone +01:00 summer last-sun-mar,last-sun-oct from 2027-10-30 to 2027-11-01 within 60 s, to the minute: 0 resets
+
+    For 3 days from 2027-10-30: leave the engine, and write "no sunrise (polar night)"
+    From 2027-10-30: set the dial to +3449 s
+    From 2027-10-31: set the dial to -151 s
+
+    """
+  clock = "--longitude 15.63 --zone +01:00 --summer last-sun-mar,last-sun-oct"
+  with_tool(() => {
+    expect output_of("plan 78.22 {clock} -t 60 --from 2027-10-30 --to 2027-11-01 --minutes")
+      == expected
+  })
+}
+
+test "a plan to the minute is its table without the rows, and following it gives them back"
+    with scenarios {
+  clock = each("", " --longitude 31.11 --zone +01:00 --summer last-sun-mar,last-sun-oct")
+  wanted = "0 51.5 -66 70.37 90 --minutes --from 2027-03-01 --to 2028-08-01{clock}"
+  with_tool(() => {
+    printed = output_of("table {wanted}")
+    expect output_of("plan {wanted}") == without_rows(printed)
+    expect_followed(printed)
+  })
+}
+
+test "a tolerance that no minute can meet is refused, before any sheet is printed" with scenarios {
+  with_tool(() => {
+    ran = run_command("{each("table", "plan")} 90 51.5 --minutes -t 10 --from 2027-01-01")
+    expect ran.exit_code == 2 and ran.stdout == ""
+    expect ran.stderr.contains(
+      "at latitude 51.5, no whole minute is within 10 s of the sunrise on 2027-01-01"
+    )
+  })
+}
+
+test "a tolerance under half a minute is taken if every day can meet it" with scenarios {
+  with_tool(() => {
+    // The first of these sunrises is between 17 and 18 s before six.
+    wanted = "table 0 --minutes --from 2027-01-01 --to 2027-01-02"
+    expect output_of("{wanted} -t 18").ends_with("2027-01-01  06:00\n2027-01-02  06:00\n")
+    expect run_command("{wanted} -t 17").exit_code == 2
+    expect output_of("table 90 --minutes -t 1 --from 2027-01-01")
+      .contains("to the minute: 0 resets")
+  })
+}
+
+test "follow doesn't take --minutes" with scenarios {
+  with_tool(() => {
+    ran = run_command("follow --minutes", input: minute_sheet)
+    expect ran.exit_code == 2 and ran.stdout == ""
+  })
+}

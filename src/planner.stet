@@ -1,5 +1,6 @@
 // Decides when the wheels are reset, and to what. Each setting is kept for as long as possible.
 import parallel
+import time
 import ./dials
 import ./engine { Units, column_count }
 import ./fit { Fits }
@@ -34,8 +35,24 @@ type Draft {
   aim: Size = 0,                      // The stretch that's being fitted.
 }
 
+// The first day whose sunrise is too far from any time that can be printed.
+pub fn first_impossible_day(order: Order) -> time.Date? {
+  // No sunrise is further than half a minute from a whole one.
+  if order.precision == :second or order.tolerance >= 30 { return none }
+
+  goal = Goal.of(order)
+  for day in order.first.day_number()..=order.last.day_number() {
+    if order.wheel_time(day) is :at(seconds)
+        and (F64(goal.nearest(seconds)) - seconds).abs() > F64(order.tolerance) {
+      return time.Date.from_day_number(day)
+    }
+  }
+
+  none
+}
+
 // Plans the orders on this many cores, or more if they haven't the lanes. The sky has to cover
-// them.
+// them, and none may have an impossible day.
 pub fn plans(orders: [Order], sky: Sky, core_count: Int) -> List<Plan> {
   claim are_for(result, orders)
 

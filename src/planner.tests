@@ -138,3 +138,22 @@ test "a first sunrise that's a hair to either side of the half minute can be pla
   expect checked(planned(Order { ..order, latitude: south })).entries[0] == 25_200
   expect checked(planned(Order { ..order, latitude: north })).entries[0] == 25_260
 }
+
+type Tight = Int where 1 <= it <= 30
+
+test "an order is planned up to the first day that no minute could meet" (
+  any: AnyClockOrder,
+  tight: Tight,
+) {
+  var order = Order { ..any.order(), tolerance: each(tight, 29), precision: :minute }
+  impossible = order.first.through(order.last).first_where(day => {
+    :at(seconds) = order.wheel_time(day.day_number()) else return false
+    clock = seconds + F64(order.dial_on(day.day_number()))
+    (clock - 60.0 * (clock / 60.0).round()).abs() > F64(order.tolerance)
+  })
+
+  expect first_impossible_day(order) == impossible
+  if impossible == order.first { return }
+  if impossible is some(day) { order.last = day.plus_days(-1) else panic("not a date") }
+  expect checked(planned(order)).entries.size == order.day_count()
+}
