@@ -87,23 +87,32 @@ def add_dial(dials, entries):
         yield entry if isinstance(entry, str) else entry + dial
 
 
-def row(day, entry):
+def to_minute(entry):
+    if isinstance(entry, str):
+        return entry
+    minute, second = divmod(entry, 60)
+    return 60 * (minute + (second >= 30))
+
+
+def row(day, entry, minutes):
     if isinstance(entry, str):
         return f"{day}  {entry}"
-    clock = f"{entry // 3600 % 24:02}:{entry // 60 % 60:02}:{entry % 60:02}"
+    clock = f"{entry // 3600 % 24:02}:{entry // 60 % 60:02}" + ("" if minutes else f":{entry % 60:02}")
     return f"{day}  {clock}{' the day before' if entry < 0 else ''}"
 
 
-def check(tolerance, most_resets, **town):
+def check(tolerance, most_resets, minutes=False, **town):
     suns, leads = clock_model(**town)
     command = [os.environ["PROGRAM"], "table", f"-t{tolerance}", f"--from={FIRST}", f"--to={LAST}"]
     command += [f"--{option}={value}" for option, value in town.items()]
+    command += ["--minutes"] if minutes else []
+    promise = f"within {tolerance} s" + (", to the minute" if minutes else "")
     site = "".join(f" {option} {value}" for option, value in town.items())
     start = time.monotonic()
     output = subprocess.check_output(command + [str(n) for n in LATITUDES], text=True)
     seconds = time.monotonic() - start
     resets = output.count("set the wheels")
-    print(f"within {tolerance} s{site}: {resets} resets, in {seconds:.2f} s")
+    print(f"{promise}{site}: {resets} resets, in {seconds:.2f} s")
     assert seconds < 10 and resets <= most_resets
     if max(leads) <= 0:
         assert " the day before" in output, "no sunrise fell before midnight"
@@ -112,7 +121,7 @@ def check(tolerance, most_resets, **town):
     assert len(sheets) == len(LATITUDES)
     for latitude, sheet in zip(LATITUDES, sheets):
         count = sheet.count("set the wheels")
-        wording = f"{latitude}{site} from {FIRST} to {LAST} within {tolerance} s: {count} reset"
+        wording = f"{latitude}{site} from {FIRST} to {LAST} {promise}: {count} reset"
         assert sheet.split("\n")[0] == wording + ("" if count == 1 else "s")
 
         dials = {date.fromisoformat(day): int(dial) for day, dial in re.findall(DIAL, sheet, re.M)}
@@ -121,8 +130,11 @@ def check(tolerance, most_resets, **town):
         assert sheet.count("From ") == len(dials)
 
         entries = list(add_dial(dials, follow(sheet)))
+        if minutes:
+            entries = list(map(to_minute, entries))
         assert len(entries) == len(DAYS)
-        assert re.findall(r"^\d{4}-.*", sheet, re.M) == list(map(row, DAYS, entries)), latitude
+        rows = [row(day, entry, minutes) for day, entry in zip(DAYS, entries)]
+        assert re.findall(r"^\d{4}-.*", sheet, re.M) == rows, latitude
         for day, entry, sun, lead in zip(DAYS, entries, suns, leads):
             wanted = model(latitude, *sun)
             if isinstance(wanted, str):
@@ -141,3 +153,6 @@ check(1, 4700, longitude=-149.9, zone="-09:00", summer="second-sun-mar,first-sun
 check(1, 4700, longitude=-176.56, zone="+12:45", summer="last-sun-sep,first-sun-apr")
 check(60, 2600, longitude=89.99, zone="+00:00")
 check(86400, 620, longitude=90.01, zone="+12:00", summer="last-thu-feb,fourth-mon-dec")
+check(30, 4700, minutes=True)
+check(30, 4700, minutes=True, longitude=-149.9, zone="-09:00", summer="second-sun-mar,first-sun-nov")
+check(60, 3000, minutes=True, longitude=89.99, zone="+00:00")

@@ -20,3 +20,10 @@ grep -v '^[0-9]' table | "$PROGRAM" follow > followed
 cmp table followed
 "$PROGRAM" follow table > followed
 cmp table followed
+
+# To the minute, the default tolerance leaves each day only its nearest minute.
+"$PROGRAM" table 66.6 --longitude 25.73 --zone +02:00 --summer last-sun-mar,last-sun-oct \
+  --minutes --from 0000-01-01 --to 9999-12-31 > table
+test "$(grep -c '^[0-9]' table)" = 3652425
+grep -v '^[0-9]' table | "$PROGRAM" follow > followed
+cmp table followed
