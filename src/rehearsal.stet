@@ -4,6 +4,7 @@
 // The wheels agree with integer addition, so integers can stand in for them until column 0
 // overflows, and a setting is never trusted past that. Only the planner does this. A table always
 // comes from the engine.
+import time
 import ./engine { Reading, Setting, Units, after_turns, column_count }
 import ./order { Order, Tolerance }
 import ./precision { Precision, rounded }
@@ -14,8 +15,15 @@ import ./wheels { Value }
 // decides where one minute turns into the next.
 pub data Goal { tolerance: Tolerance, precision: Precision = :second, dial: Dial = 0 }
 
-// Summer's hour is whole minutes, so the standard dial does for every day.
 pub fn Goal.of(order: Order) -> Goal {
+  claim result.tolerance == order.tolerance
+
+  // Summer's hour is whole minutes, so the standard dial rounds a reading as any day's dial does.
+  claim every day: time.DayNumber, reading: Reading {
+    rounded(reading + result.dial, result.precision) - result.dial
+      == rounded(reading + order.dial_on(day), order.precision) - order.dial_on(day)
+  }
+
   Goal { tolerance: order.tolerance, precision: order.precision, dial: order.standard_dial() }
 }
 
