@@ -7,7 +7,7 @@
   and `plan` print nothing and exit with 2, naming the latitude and the date.
 - Is the tolerance meant for the rounded time? Rule 1 says so, and that's how it's taken. So within
   the default 30 s, every row has to be the model's nearest minute. That takes more resets than a
-  sheet to the second, and `--tolerance 60` doesn't.
+  sheet to the second, and `--tolerance 60` takes about as many as 30 s does to the second.
 
 ## Rules that must always hold
 1. Every time that's printed is within my tolerance of the model, computed directly. On a clock

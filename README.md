@@ -73,6 +73,40 @@ unless a clock sheet has a dial for its first day, and each dial is from -21600 
 the days of the "For" above it, and later than the one before. A sheet in mean time can't have a
 dial.
 
+## To the minute
+
+With `--minutes`, `table` and `plan` make sheets whose rows are in hours and minutes, in mean time
+or clock time:
+
+    $ out/brass table 51.5 --minutes --from 2027-01-12 --to 2027-01-15
+    Sunrise at latitude 51.5 from 2027-01-12 to 2027-01-15 within 30 s, to the minute: 1 reset
+
+    For 4 days from 2027-01-12: set the wheels as below, then print and crank once a day
+      column 0  28886.14294941090
+      column 1  99957.94561000524
+      column 2  99996.97864936677
+      column 3  00000.04498894230
+      column 4  00000.00000000000
+      column 5  00000.00000000000
+      column 6  00000.00000000000
+      column 7  00000.00000000000
+    2027-01-12  08:01
+    2027-01-13  08:01
+    2027-01-14  08:00
+    2027-01-15  07:59
+
+The wheels and the dial are still set in seconds. The printer rounds their sum to the nearest
+minute, and half a minute goes to the later time. So 30 s before midnight is `00:00`, and 31 s
+before is `23:59 the day before`. `follow` goes by each sheet's heading.
+
+The tolerance is for the rounded time, and rounding can use up 30 s of it:
+
+- Within the default 30 s, every row is the model's nearest minute. That takes about as many resets
+  as a sheet to the second does within 1 s: 27 in ten years at 51.5°.
+- Within 60 s, a row can be the minute on either side of the model, and those years take 16.
+- Under 30 s, most tables have a day with no whole minute that's close enough. If so, `table` and
+  `plan` print nothing and exit with 2, naming the latitude and the day.
+
 ## How it works
 
 - **The engine** has eight columns of sixteen decimal wheels, eleven of them after the point. A
@@ -99,7 +133,8 @@ Within 30 s, that takes one or two resets a year up to 65°, and up to six or so
 On four cores, a thousand years at a dozen latitudes (4.4 million rows, 120 MB) takes about 0.2 s
 and 19 MB for `table`, and 0.07 s and 22 MB for `follow`. slow/time_full_run.py times that.
 `STET_CORES` limits the cores, and the sheets are the same on any number of them. With summer time,
-`table` takes about a fifth longer, and `follow` up to twice as long.
+`table` takes about a fifth longer, and `follow` up to twice as long. `--minutes` costs about as
+much.
 
 - The sun's place is found once for each day, and shared by all the latitudes (src/sky.stet). That
   takes 24 bytes a day, or 88 MB for all 10,000 years.
@@ -136,7 +171,8 @@ The proofs are about calls that return. None says that the program can't panic o
   is. A reset replaces every wheel.
 - **The entries.** Each day's entry is its step's mark, or the whole seconds that an operator with
   ordinary integers gets from its step's setting after that many turns, going round at 50,000 as the
-  five wheels do, plus the dial as it was last set. That holds however the cores share the steps.
+  five wheels do, plus the dial as it was last set. To the minute, it's that sum rounded to the
+  nearest, with half a minute going to the later time. That holds however the cores share the steps.
 - **Summer time.** A changeover falls on the right weekday, in the right week of its month. The
   changes that are listed for an order leave the dial where the model has it on every day, and none
   sets it to where it already is. On the days that are counted as summer, and no others, that's
@@ -146,9 +182,10 @@ The proofs are about calls that return. None says that the program can't panic o
   and it refuses just the tables that are wrong. Sharing the sun's places gives it exactly the times
   that the model does when it's computed directly.
 - **The text.** A sheet is its heading, and then each instruction above its own rows, with one row
-  for each checked entry, under the right date. Each change of the dial stands directly above its
-  day's row. A column's printed digits are its wheels. Nothing is lost or repeated between pages.
-  src/sheet_text.stet says what the bytes have to be.
+  for each checked entry, under the right date. A row to the minute leaves out only seconds that are
+  zero. Each change of the dial stands directly above its day's row. A column's printed digits are
+  its wheels. Nothing is lost or repeated between pages. src/sheet_text.stet says what the bytes
+  have to be.
 - **The order of the sheets.** Each latitude gets its own sheet, in turn. So does each plan that
   `follow` has read, unless the check stops it. `follow` never uses the planner.
 - **The output.** Apart from the help, only the printer writes to standard output.
@@ -156,14 +193,16 @@ The proofs are about calls that return. None says that the program can't panic o
   and work, and a column's line as the same wheels.
 - **The rehearsal.** The planner's wrapping integers give just the number of days that a setting
   lasts on the wheels, for the times that it's given. That stops before column 0 overflows, so on
-  each of those days the engine prints what adding on paper gives.
+  each of those days the engine prints what adding on paper gives. To the minute, it rounds each
+  reading as the printer will with that day's planned dial, in summer time too.
 
 ### Checked on every run
 
 Before a latitude's sheet is printed, its table is cranked out from the instructions and each entry
-is compared with the model. There has to be one for each day, with a time within the tolerance or
-the right mark for no sunrise. If not, `follow` exits with 1, and `table` or `plan` panics. So it's
-this check that keeps a wrong time out of print, and not a proof of the planner.
+is compared with the model, after any rounding to the minute. There has to be one for each day, with
+a time within the tolerance or the right mark for no sunrise. If not, `follow` exits with 1, and
+`table` or `plan` panics. So it's this check that keeps a wrong time out of print, and not a proof
+of the planner.
 
 ### Only tested
 
@@ -173,9 +212,11 @@ this check that keeps a wrong time out of print, and not a proof of the planner.
 - **The planner:** that it always finds a plan that passes, that it keeps no setting for longer
   than the rehearsal says, that resets are few, and that it's fast. Also that it gives each plan the
   listed changes of the dial, and the same wheels with and without `--summer`.
+- **The refusal of `--minutes`:** that it comes just when some day has no minute within the
+  tolerance.
 - **The two ends of the printing proofs.** At the start, that's turning the command line into
-  latitudes, dates and a town. At the end, it's that the printer's `hand_on` really writes the
-  page that it records, and that each command has the last page written.
+  latitudes, dates, a town and a precision. At the end, it's that the printer's `hand_on` really
+  writes the page that it records, and that each command has the last page written.
 - **The words** of the heading and of the two marks, and which day a refusal names.
 - **Reading whole sheets:** finding the lines, reading the heading and the dials, other spacing,
   and putting the lines together into a plan. So it's only tested that `follow` reproduces a table
@@ -190,6 +231,6 @@ this check that keeps a wrong time out of print, and not a proof of the planner.
   tolerances up to 9000 s.
 
 test/century.py checks a century at a dozen latitudes against its own copy of the model and an
-operator who uses ordinary integers, in mean time and in clock time, and times it. test/any_cores.sh
-compares the sheets from different numbers of cores. The figures for memory were measured by hand,
-and no test holds them.
+operator who uses ordinary integers, in mean time and in clock time, to the second and to the minute,
+and times it. test/any_cores.sh compares the sheets from different numbers of cores. The figures for
+memory were measured by hand, and no test holds them.
