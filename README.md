@@ -126,7 +126,8 @@ The tolerance is for the rounded time, and rounding can use up 30 s of it:
   differences so that their errors mostly cancel, and rehearses the setting to see how long it
   lasts. It searches for the longest stretch, and then starts the next.
 
-Within 30 s, that takes one or two resets a year up to 65°, and up to six or so in the polar regions.
+To the second and within 30 s, that takes one or two resets a year up to 65°, and up to six or so in
+the polar regions.
 
 ## Speed
 
