@@ -227,6 +227,8 @@ fn add_any_change(
   claim are_done_before(book.plan.changes, done, result)
 
   changes = book.plan.changes
+
+  // The changes are in order, so only the next one can fall on this day.
   proof dials.rest_are_later(changes, book.entries.size, done)
   if done < changes.size and changes[done].day == day {
     sheet.add_dial_line(edit out, date, changes[done].dial)
