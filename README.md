@@ -166,36 +166,36 @@ century at the dozen takes about 10 MB or less.
 
 The proofs are about calls that return. None says that the program can't panic or that it finishes.
 
-- **The wheels.** No wheel is ever past nine, and a column reads as the number that it was set to. A
-  turn of the crank adds to each column the next one, which gives the integers' sum, negative or
-  not, if that fits on the wheels, and in any case the sum modulo 10^16. The last column stays as it
-  is. A reset replaces every wheel.
-- **The entries.** Each day's entry is its step's mark, or the whole seconds that an operator with
-  ordinary integers gets from its step's setting after that many turns, going round at 50,000 as the
-  five wheels do, plus the dial as it was last set. To the minute, it's that sum rounded to the
-  nearest, with half a minute going to the later time. That holds however the cores share the steps.
-- **Summer time.** A changeover falls on the right weekday, in the right week of its month. The
-  changes that are listed for an order leave the dial where the model has it on every day, and none
-  sets it to where it already is. On the days that are counted as summer, and no others, that's
-  exactly an hour more than without `--summer`. The longitude and the leftover that the wheels are
-  planned for don't depend on `--summer`.
-- **The check,** which is described below. The printer can only be given a table that has passed it,
-  and it refuses just the tables that are wrong. Sharing the sun's places gives it exactly the times
-  that the model does when it's computed directly.
-- **The text.** A sheet is its heading, and then each instruction above its own rows, with one row
-  for each checked entry, under the right date. A row to the minute leaves out only seconds that are
-  zero. Each change of the dial stands directly above its day's row. A column's printed digits are
-  its wheels. Nothing is lost or repeated between pages. src/sheet_text.stet says what the bytes
-  have to be.
+- **The wheels.** No wheel is ever past nine, and a reset replaces every wheel. A column reads as the
+  number that it was set to, and a turn of the crank adds the next column to it as ordinary integers
+  add, negative or not. A number that doesn't fit keeps its last sixteen digits. The last column
+  stays as it is.
+- **The entries.** Each day's entry is what its instructions give, on any number of cores. That's
+  the mark for no sunrise, or else column 0's whole seconds after that many turns, plus the dial as
+  it was last set. To the minute, that sum is rounded to the nearest, and half a minute goes to the
+  later time. It's what adding on paper gives, so long as column 0 doesn't overflow, which it does
+  at 50,000 s either way.
+- **How long a setting lasts.** The planner's rehearsal counts just the days before a setting would
+  miss the times that it's given by more than the tolerance, or overflow column 0. To the minute, it
+  rounds as the printer will, in summer time too. That the planner then resets in time is only
+  tested.
+- **Summer time.** The date that's worked out for a changeover is the right weekday, in the right
+  week of its month. The dial's changes that are worked out for a table put it where the model has
+  it on every day, and none is needless. On the days that are counted as summer, and no others,
+  that's exactly an hour more than without `--summer`. The times that the wheels are planned for
+  don't depend on `--summer`. Counting the days between the changeovers as summer is only tested.
+- **The check,** which is described below. Only a table that has passed it can be printed, and it
+  refuses just the tables that disagree with the model, computed directly.
+- **The text.** A sheet is its heading, and then each instruction above its own rows. A table has
+  one row for each checked entry, under the right date. A row to the minute leaves out only seconds
+  that are zero. Each change of the dial stands directly above its day's row. A column's printed
+  digits are its wheels. Nothing is lost or repeated in laying out a long sheet. src/sheet_text.stet
+  says what the bytes have to be.
 - **The order of the sheets.** Each latitude gets its own sheet, in turn. So does each plan that
   `follow` has read, unless the check stops it. `follow` never uses the planner.
 - **The output.** Apart from the help, only the printer writes to standard output.
-- **Reading a line back.** A "For" line, as it was printed, reads as the same days, date
-  and work, and a column's line as the same wheels.
-- **The rehearsal.** The planner's wrapping integers give just the number of days that a setting
-  lasts on the wheels, for the times that it's given. That stops before column 0 overflows, so on
-  each of those days the engine prints what adding on paper gives. To the minute, it rounds each
-  reading as the printer will with that day's planned dial, in summer time too.
+- **Reading a line back.** A "For" line, as it was printed, reads as the same days, date and work,
+  and a column's line as the same wheels.
 
 ### Checked on every run
 
@@ -205,20 +205,23 @@ a time within the tolerance or the right mark for no sunrise. If not, `follow` e
 `table` or `plan` panics. So it's this check that keeps a wrong time out of print, and not a proof
 of the planner.
 
+`follow` checks the table that it cranks out. It passes over any rows in its input, so a miscopied
+row there isn't reported.
+
 ### Only tested
 
 - **The model itself,** against known sunrises and the sun's altitude. The proofs take it as given.
-  That includes the correction, that the dial and the leftover add up to it, and that the days
-  counted as summer are those between the changeovers.
-- **The planner:** that it always finds a plan that passes, that it keeps no setting for longer
-  than the rehearsal says, that resets are few, and that it's fast. Also that it gives each plan the
-  listed changes of the dial, and the same wheels with and without `--summer`.
+  That includes the correction to clock time, and its split between the dial and the wheels.
+- **The planner:** that it always finds a plan that passes, that resets are few, and that it's fast.
+  Also that it resets before column 0 overflows, which the check doesn't look for, that it puts the
+  dial's changes into each plan, and that the wheels are the same with and without `--summer`.
 - **The refusal of `--minutes`:** that it comes just when some day has no minute within the
   tolerance.
-- **The two ends of the printing proofs.** At the start, that's turning the command line into
-  latitudes, dates, a town and a precision. At the end, it's that the printer's `hand_on` really
-  writes the page that it records, and that each command has the last page written.
-- **The words** of the heading and of the two marks, and which day a refusal names.
+- **Reading the command line:** that the sheets are made and checked for the latitudes, dates,
+  tolerance and other options that you gave.
+- **Writing the sheets out:** that all the text that's laid out is written, down to the last page.
+- **The heading,** both its words and its figures, such as the tolerance and the count of resets.
+  Also the words of the two marks, which day a refusal names, and the exit codes.
 - **Reading whole sheets:** finding the lines, reading the heading and the dials, other spacing,
   and putting the lines together into a plan. So it's only tested that `follow` reproduces a table
   from end to end.
