@@ -45,3 +45,43 @@ None of these breaks a rule as it's written, but each could catch a user out.
 5. **A miscopied heading to the minute can get misleading advice.** With `,to the minute` or `, To
    the minute`, `follow` rightly exits with 2 and names the line. But the heading that it says it
    expected has no ", to the minute", so copying that makes a sheet to the second.
+
+## 2027-01-07, at db361cf
+
+No bug found. The code is the same as at the review above, so I looked where that one didn't.
+
+### What I tried
+
+- 29,000 plans of 10 to 10,000 years, within 600 to 200,000 s, where the fits are longest. None
+  panicked, and the slowest request took 4.3 s for four latitudes on one core.
+- The count of resets for a century, at 18 latitudes and 26 tolerances, to the second and, from 30 s
+  up, to the minute. A wider tolerance never took more. README.md's counts hold at every twentieth
+  of a degree, and so do its figures for `table`'s speed and its table of memory.
+- The ticket's "my sheets and their speed stay as they are", against a build of 27917b5. 1,500 random
+  requests gave the same bytes, and `table`, `plan` and `follow` were within 3% of their old times.
+- The release build against the plain one, and under valgrind, which has no AVX-512. The sheets were
+  the same.
+- Ten years of clock times for 14 real places, against a different model of the sun and the time
+  zone database. They included both sides of the date line, and zones of 30 and 45 minutes. Eleven
+  were within 32 s on every day. The other three are below.
+- 3,000 sheets with wheels and dials set by hand, with runs of nines and overflows of column 0.
+  `follow` printed just what ordinary integers give.
+- 1,500 mistakes in a large file, half of them at the joins between the parts that the cores read.
+  Each was named by its right line, from a file and from a pipe. Also 200,000 sheets in one file.
+- Sheets as an editor might save them. CRLF, tabs, indents, form feeds and a byte order mark are
+  taken. UTF-16, bare CRs, curly quotes, no-break spaces and a second byte order mark exit with 2.
+- Pipes that stall for over five minutes or don't block, a terminal, a connection that's reset
+  between sheets, a limit on the file's size, and signals. No run that lost anything exited with 0.
+
+### For the owner to decide
+
+The five points above still stand. This one breaks no rule either.
+
+6. **`--summer` can't describe every town's clocks, and the nearest rule is wrong without a
+   warning.** Jerusalem goes forward on the Friday before March's last Sunday, which is
+   `fourth-fri-mar` in nine of the ten years from 2027. But `table 31.78 --longitude 35.22 --zone
+   +02:00 --summer fourth-fri-mar,last-sun-oct --from 2030-03-22 --to 2030-03-22` gives 06:40:37,
+   when the clocks there will say 05:40, and it's an hour out for that whole week. Santiago, with
+   `first-sun-sep,first-sun-apr`, is an hour out on 21 days of those years, first on 2029-04-01. Lord
+   Howe Island's summer is only half an hour ahead, so all its summer rows are 30 minutes late. If
+   you print for such places, do you want more kinds of rule, or a warning in README.md?
