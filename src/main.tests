@@ -374,30 +374,31 @@ test "clock sheets and old ones for the same days each get their own sun" with s
   with_tool(() => expect_followed(sheets))
 }
 
+const vardo = """
+  Sunrise at latitude 70.37 longitude 31.11 zone +01:00 from 2027-07-29 to 2027-08-03 within 1 s: 1 reset
+
+  For 1 day from 2027-07-29: leave the engine, and write "no sunrise (midnight sun)"
+  From 2027-07-29: set the dial to -3866 s
+  2027-07-29  no sunrise (midnight sun)
+
+  For 5 days from 2027-07-30: set the wheels as below, then print and crank once a day
+    column 0  02548.00000000000
+    column 1  00955.00000000000
+    column 2  99782.00000000000
+    column 3  00110.00000000000
+    column 4  99929.00000000000
+    column 5  00000.00000000000
+    column 6  00000.00000000000
+    column 7  00000.00000000000
+  2027-07-30  23:38:02 the day before
+  2027-07-31  23:53:57 the day before
+  2027-08-01  00:06:14
+  2027-08-02  00:16:43
+  2027-08-03  00:26:03
+
+  """
+
 test "a reset leaves the dial alone, and a negative sum is the day before" with scenarios {
-  vardo = """
-    Sunrise at latitude 70.37 longitude 31.11 zone +01:00 from 2027-07-29 to 2027-08-03 within 1 s: 1 reset
-
-    For 1 day from 2027-07-29: leave the engine, and write "no sunrise (midnight sun)"
-    From 2027-07-29: set the dial to -3866 s
-    2027-07-29  no sunrise (midnight sun)
-
-    For 5 days from 2027-07-30: set the wheels as below, then print and crank once a day
-      column 0  02548.00000000000
-      column 1  00955.00000000000
-      column 2  99782.00000000000
-      column 3  00110.00000000000
-      column 4  99929.00000000000
-      column 5  00000.00000000000
-      column 6  00000.00000000000
-      column 7  00000.00000000000
-    2027-07-30  23:38:02 the day before
-    2027-07-31  23:53:57 the day before
-    2027-08-01  00:06:14
-    2027-08-02  00:16:43
-    2027-08-03  00:26:03
-
-    """
   with_tool(() => expect_followed(vardo))
 }
 
@@ -614,5 +615,93 @@ test "follow doesn't take --minutes" with scenarios {
   with_tool(() => {
     ran = run_command("follow --minutes", input: minute_sheet)
     expect ran.exit_code == 2 and ran.stdout == ""
+  })
+}
+
+const january = "table 51.5 --minutes --from 2027-01-12 --to 2027-01-15"
+
+test "a miscopied row is named by its line, with the row that was due" with scenarios {
+  with_tool(() => {
+    miscopied = output_of(january).replace("08:00", "09:00")
+    expect run_command("follow", input: miscopied) == CommandResult {
+      exit_code: 1,
+      stderr: "brass: line 14: expected the row \"2027-01-14  08:00\"\n",
+    }
+  })
+}
+
+const march = """
+  Sunrise at latitude 35 from 2027-03-01 to 2027-03-03 within 30 s: 1 reset
+
+  For 3 days from 2027-03-01: set the wheels as below, then print and crank once a day
+    column 0  23394.00000000000
+    column 1  99922.00000000000
+    column 2  00000.00000000000
+    column 3  00000.00000000000
+    column 4  00000.00000000000
+    column 5  00000.00000000000
+    column 6  00000.00000000000
+    column 7  00000.00000000000
+  2027-03-01  06:29:54
+  2027-03-02  06:28:36
+  2027-03-03  06:27:18
+
+  """
+
+test "rows that end early or go on too long are refused, after the sheets before them"
+    with scenarios {
+  last_row = "2027-03-03  06:27:18\n"
+  (ending, message) = each(
+    ("", "after line 29: the rows ended early, and \"2027-03-03  06:27:18\" was due"),
+    (last_row + "2027-03-04  06:26:00\n", "line 31: expected no more rows in this sheet"),
+  )
+
+  with_tool(() => {
+    right = output_of(january)
+    write_file("copy", right + "\n" + march.replace(last_row, ending) + right)
+    expect run_command("follow copy")
+      == CommandResult { exit_code: 1, stdout: right, stderr: "brass: {message}\n" }
+  })
+}
+
+test "a row before the first heading can't be read" with scenarios {
+  with_tool(() => {
+    expect run_command("follow", input: "\n2027-03-01  06:29:54\n" + march) == CommandResult {
+      exit_code: 2,
+      stderr: "brass: line 2: expected a heading that begins \"Sunrise at latitude\"\n",
+    }
+  })
+}
+
+test "instructions that can't be read print nothing, even after a miscopied row" with scenarios {
+  with_tool(() => {
+    miscopied = march.replace("06:28", "07:28")
+    ran = run_command("follow", input: march + miscopied + march.replace("column 7", "column 8"))
+    expect ran.exit_code == 2 and ran.stdout == "" and ran.stderr.contains("line 39:")
+  })
+}
+
+test "a wrong entry is named before any row, so no time that's out of tolerance is given as due"
+    with scenarios {
+  with_tool(() => {
+    miscopied = march.replace("06:29", "07:29").replace("99922", "99822")
+    expect run_command("follow", input: miscopied) == CommandResult {
+      exit_code: 1,
+      stderr: "brass: at latitude 35, the entry for 2027-03-02 would not be within 30 s of the model\n",
+    }
+  })
+}
+
+test "rows can have any spacing, and a sheet without rows can follow one with them" with scenarios {
+  respaced = vardo.lines()
+    .map(line => if is_row(line) {
+      "\t{line.replace("  ", " ").replace(" day", "   day")} \r\n"
+    } else {
+      "{line}\r\n"
+    })
+    .join("")
+  with_tool(() => {
+    expect run_command("follow", input: respaced + "\n" + without_rows(march))
+      == CommandResult { stdout: vardo + "\n" + march }
   })
 }
