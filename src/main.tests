@@ -705,3 +705,100 @@ test "rows can have any spacing, and a sheet without rows can follow one with th
       == CommandResult { stdout: vardo + "\n" + march }
   })
 }
+
+// What a copyist can do to a row. Each number is taken modulo the choices that there are.
+type Slip =
+  | change(row: u8, at: u8, letter: u8)
+  | insert(row: u8, at: u8, letter: u8)
+  | erase(row: u8, at: u8)
+  | cut_short(row: u8, at: u8)
+  | add_words(row: u8, choice: u8)
+  | drop(row: u8, count: u8)
+  | repeat(row: u8, to: u8)
+  | move(row: u8, to: u8)
+
+// A row's first digit is left alone, so that it stays a row.
+fn Slip.make(self, edit lines: List<Text>) {
+  rows = List.filled_by(lines.size, at => at).filter(at => is_row(lines[at]))
+  if rows.is_empty() { return }
+
+  (:change(row, _, _)
+    | :insert(row, _, _)
+    | :erase(row, _)
+    | :cut_short(row, _)
+    | :add_words(row, _)
+    | :drop(row, _)
+    | :repeat(row, _)
+    | :move(row, _)) = self
+  number = rows[row % rows.size]
+  line = copy lines[number]
+  match self {
+    :change(_, at, letter) => lines[number] = spliced(line, at, 1, stroke(letter))
+    :insert(_, at, letter) => lines[number] = spliced(line, at, 0, stroke(letter))
+    :erase(_, at) => lines[number] = spliced(line, at, 1, "")
+    :cut_short(_, at) => lines[number] = spliced(line, at, line.size, "")
+    :add_words(_, choice) => lines[number].add([":00", " the day before", " *", " \r"][choice % 4])
+    :drop(_, count) => for at in rows[row % rows.size..].first_items(1 + count % 8) {
+      lines[at] = ""
+    }
+    :repeat(_, to) => lines.insert(to % (lines.size + 1), line)
+    :move(_, to) => {
+      _ = lines.remove(number)
+      lines.insert(to % (lines.size + 1), line)
+    }
+  }
+}
+
+fn stroke(letter: u8) -> Text { "{Char("0123456789:- \t+)n"[letter % 17])}" }
+
+fn spliced(line: Str, at: u8, lost: Size, added: Str) -> Text {
+  start = 1 + at % line.size
+  "{line[..start]}{added}{line[min(start + lost, line.size)..]}"
+}
+
+// The rule for rows, on the text alone. The copy has the same instructions as the sheets.
+fn proofread_by_eye(copied: [Text], sheets: [Text]) -> CommandResult {
+  var given = List<List<Int>>()
+  for at, line in copied {
+    if line.starts_with("Sunrise") { given.push([]) }
+    if not is_row(line) { continue }
+    edit rows = given.last() else return CommandResult {
+      exit_code: 2,
+      stderr: "brass: line {at + 1}: expected a heading that begins \"Sunrise at latitude\"\n",
+    }
+
+    rows.push(at)
+  }
+
+  for count, rows in given {
+    fault =
+      first_fault(copied, rows, sheets[count].lines().filter(line => is_row(line))) else continue
+    stdout = sheets[..count].join("\n")
+    return CommandResult { exit_code: 1, stdout, stderr: "brass: {fault}\n" }
+  }
+
+  CommandResult { stdout: sheets.join("\n") }
+}
+
+fn first_fault(copied: [Text], rows: [Int], due: [Str]) -> Text? {
+  for day, at in rows {
+    row = due.get(day) else return "line {at + 1}: expected no more rows in this sheet"
+    if copied[at].words().list() != row.words().list() {
+      return "line {at + 1}: expected the row \"{row}\""
+    }
+  }
+
+  "after line {try rows.last() + 1}: the rows ended early, and \"{try due.get(rows.size)}\" was due"
+}
+
+test "a copy passes just if each sheet has no rows or its own, whatever slips were made" (
+  slips: List<Slip>,
+  count: u8,
+) with scenarios {
+  sheets: List<Text> = [minute_sheet, vardo, sydney, march]
+  var lines = sheets.join("\n").lines().map(line => "{line}")
+  for slip in slips.first_items(1 + count % 3) { slip.make(edit lines) }
+  with_tool(() => {
+    expect run_command("follow", input: lines.join("\n")) == proofread_by_eye(lines, sheets)
+  })
+}
