@@ -24,6 +24,10 @@
 6. A century at a dozen latitudes takes seconds.
 7. Summer time never costs a reset. With and without `--summer` the wheels are the same, and the
    times differ by exactly an hour on just the summer days.
+8. If `follow` exits with 0, every row that I gave it, and every row that it printed, is what the
+   instructions give on paper.
+9. Whatever `table` or `plan` prints, `follow` takes, and a century at a dozen latitudes takes it
+   under a second.
 
 ## Other rules
 - Tolerances are whole seconds, from 1 up.
@@ -46,10 +50,11 @@
   takes instructions that let it, if their times are within the tolerance.
 - A day's time can differ, within the tolerance, between tables that start or end on different
   dates.
-- `follow` passes over blank lines, spacing and lines that begin with a digit, which are the rows.
-  Every other word has to be as it was printed. It stops reading at the first mistake that it finds,
-  and then prints nothing. It also stops at the first sheet with a wrong entry, having printed those
-  before it.
+- `follow` passes over blank lines and spacing, which is the white space around words. Every word
+  has to be as it was printed. It stops reading at the first mistake in the instructions.
+- A row can be indented, and can stand anywhere among its sheet's instructions.
+- If a sheet has both a wrong entry and a miscopied row, `follow` names the entry, even if the row
+  comes first. So a row that it gives as due is always within the tolerance.
 - A zone has two digits on each side of its colon, and summer time's words are in lower case.
   `--zone -00:00` is taken, and printed as `+00:00`. On a sheet, `follow` refuses `-00:00` and `-0
   s`.

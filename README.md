@@ -29,8 +29,19 @@ default, and the default dates are this year's. `plan` prints the instructions w
 
     out/brass plan 69.65 -33.9 | out/brass follow
 
-It exits with 1 if `follow`'s instructions would print a wrong entry, 2 for a wrong command line or
-instructions that it can't read, and 3 if output was lost.
+`follow` also proofreads a fair copy. A sheet's rows are all the lines that begin with a digit, from
+its heading to the next. It has to have either none, or exactly those that its instructions give, in
+order, apart from spacing:
+
+    $ out/brass table 51.5 --minutes --from 2027-01-12 --to 2027-01-15 > right
+    $ sed s/08:00/09:00/ right | out/brass follow
+    brass: line 14: expected the row "2027-01-14  08:00"
+
+| Exit code | Why |
+|-|-|
+| 1 | A sheet's instructions would print a wrong entry, or its rows aren't the ones that they give. `follow` has printed only the sheets before it. |
+| 2 | The command line is wrong, the instructions can't be read, or a row comes before the first heading. Nothing is printed, whatever the rows say. |
+| 3 | Output was lost. |
 
 ## Clock time
 
@@ -205,8 +216,7 @@ a time within the tolerance or the right mark for no sunrise. If not, `follow` e
 `table` or `plan` panics. So it's this check that keeps a wrong time out of print, and not a proof
 of the planner.
 
-`follow` checks the table that it cranks out. It passes over any rows in its input, so a miscopied
-row there isn't reported.
+`follow` then compares any rows that it was given with that table.
 
 ### Only tested
 

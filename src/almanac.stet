@@ -141,6 +141,14 @@ pub inline fn entry_of(packed: PackedEntry) -> Entry {
   if packed == polar_night { :marked(:polar_night) } else { :printed(packed) }
 }
 
+pub inline fn packed(entry: Entry) -> PackedEntry {
+  match entry {
+    :printed(seconds) => seconds
+    :marked(:midnight_sun) => midnight_sun
+    :marked(:polar_night) => polar_night
+  }
+}
+
 // Does what the operator does, knowing nothing of the sun. A reset leaves nothing of the work
 // before it, so each core can take some of the steps to an engine of its own.
 fn cranked(steps: [Step]) -> List<PackedEntry> {

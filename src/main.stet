@@ -7,13 +7,14 @@ import system
 import time
 import ./almanac { Almanac, WrongEntry }
 import ./excerpt { Excerpt }
+import ./fair_copy { FairCopy, Miscopy }
 import ./order { Order, Tolerance }
 import ./plan { Plan, are_for }
 import ./planner
 import ./printer { Printer }
 import ./reference
 import ./sheet { Contents }
-import ./sheet_reader { SheetReader, Unreadable }
+import ./sheet_reader { Sheet, SheetReader, Unreadable }
 import ./sky { Sky }
 import ./summer { Summer }
 import ./sun { Latitude }
@@ -59,7 +60,10 @@ Options is cli.Cli {
 type Refusal = bad_input(Text) | wrong_table(Text)
 
 // How a sheet's check came out.
-type Checked = passed(Almanac) | refused(WrongEntry)
+type Checked = passed(Almanac) | refused(Fault)
+type Fault = wrong_entry(WrongEntry) | miscopied(Miscopy)
+
+spec fn plans_of(sheets: [Sheet]) -> [Plan] { sheets.map(each_sheet => each_sheet.plan) }
 
 // Returns none for mean time.
 fn Options.town(self) -> Town? {
@@ -118,21 +122,38 @@ fn print_orders(orders: [Order], sky: Sky, edit printer: Printer) {
     invariant 0 <= done <= orders.size and are_for(printer.plans, orders[..done])
     invariant identical(_rest.remaining().flat_map(part => part), orders[done..])
 
-    var waiting = planner.plans(batch, sky, cores.count())
+    var waiting = as_sheets(planner.plans(batch, sky, cores.count()))
     waiting.reverse()
-    if print_checked(edit waiting, sky, edit printer) is some(wrong) {
-      panic("the planner trusted a setting that's wrong on {wrong.date}")
+    prove are_for(plans_of(waiting).reversed(), batch)
+    if print_checked(edit waiting, sky, edit printer) is some(fault) {
+      panic("the planner trusted a wrong setting: {describe_fault(fault)}")
     }
 
+    prove if waiting.size > 0 { sky.covers(plans_of(waiting)[waiting.size - 1].order) }
+    prove waiting.is_empty()
     spec done += batch.size
   }
+}
+
+// The planner's sheets come with no rows to compare.
+fn as_sheets(take plans: List<Plan>) -> List<Sheet> {
+  claim identical(plans_of(result), old plans)
+
+  var sheets = List<Sheet>()
+  for at, made in take plans {
+    invariant identical(plans_of(sheets), (old plans)[..at])
+
+    sheets.push(Sheet { rows: FairCopy(made.order), plan: made })
+  }
+
+  sheets
 }
 
 fn print_followed(path: Path?) {
   // The table comes from the instructions that were read, and isn't planned again.
   claim never uses planner.plans
 
-  plans = read_sheets(path).plans() catch failure {
+  sheets = read_sheets(path).sheets() catch failure {
     fail Refusal.bad_input(match failure {
       io.Error(e) => "{e}"
       Unreadable(problem) => describe(problem)
@@ -140,46 +161,41 @@ fn print_followed(path: Path?) {
   }
 
   var printer = Printer(:instructions_and_table)
-  refused = print_plans(plans, edit printer)
+  refused = print_sheets(sheets, edit printer)
   printer.finish(write)
-  if refused is some(wrong) {
-    fail Refusal.wrong_table(
-      "at latitude {wrong.order.latitude}, the entry for {wrong.date}"
-        + " would not be within {wrong.order.tolerance} s of the model"
-    )
-  }
+  if refused is some(fault) { fail Refusal.wrong_table(describe_fault(fault)) }
 }
 
-// It stops before a sheet with a wrong entry, and returns that.
-fn print_plans(take plans: List<Plan>, edit printer: Printer) -> WrongEntry? {
+// It stops before a sheet with a fault, and returns that.
+fn print_sheets(take sheets: List<Sheet>, edit printer: Printer) -> Fault? {
   proved require printer.plans.is_empty()
+  spec all = plans_of(old sheets)
   claim if succeeds {
-    printer.plans.size <= (old plans).size
-      and identical(printer.plans, (old plans)[..printer.plans.size])
+    printer.plans.size <= all.size and identical(printer.plans, all[..printer.plans.size])
   }
 
-  claim if succeeds { (result is none) == (printer.plans.size == (old plans).size) }
+  claim if succeeds { (result is none) == (printer.plans.size == all.size) }
 
-  var waiting = take plans
+  var waiting = take sheets
   waiting.reverse()
   while waiting.last() is some(next) {
-    invariant identical(printer.plans + waiting.reversed(), old plans)
+    invariant identical(printer.plans + plans_of(waiting).reversed(), all)
 
-    sky = Sky.over(next.order)
-    if print_checked(edit waiting, sky, edit printer) is some(wrong) { return wrong }
+    sky = Sky.over(next.plan.order)
+    if print_checked(edit waiting, sky, edit printer) is some(fault) { return fault }
   }
 
   none
 }
 
-// Takes plans from the end of the list while the sky covers them, and prints each one's sheet as
-// other cores crank and check the next. It stops before a sheet with a wrong entry, and returns
-// that.
-fn print_checked(edit waiting: List<Plan>, sky: Sky, edit printer: Printer) -> WrongEntry? {
-  spec all = (old printer).plans + (old waiting).reversed()
+// Takes sheets from the end of the list while the sky covers them, and prints each one as
+// other cores crank and check the next. It stops before a sheet with a fault, and returns that.
+fn print_checked(edit waiting: List<Sheet>, sky: Sky, edit printer: Printer) -> Fault? {
+  spec all = (old printer).plans + plans_of(old waiting).reversed()
   claim if succeeds and result is none {
-    identical(printer.plans + waiting.reversed(), all)
-      and (waiting.last() is none or waiting.last() is some(next) and not sky.covers(next.order))
+    identical(printer.plans + plans_of(waiting).reversed(), all)
+      and (waiting.last() is none
+        or waiting.last() is some(next) and not sky.covers(next.plan.order))
   }
 
   claim if succeeds and result is not none {
@@ -188,15 +204,18 @@ fn print_checked(edit waiting: List<Plan>, sky: Sky, edit printer: Printer) -> W
 
   var ready = check_last(edit waiting, sky)
   loop {
-    invariant identical(printer.plans + [all[printer.plans.size]] + waiting.reversed(), all)
+    invariant identical(
+      printer.plans + [all[printer.plans.size]] + plans_of(waiting).reversed(),
+      all,
+    )
     invariant if ready is :passed(book) { identical(book.plan, all[printer.plans.size]) }
 
     book = match take ready {
       :passed(book) => book
-      :refused(wrong) => return wrong
+      :refused(fault) => return fault
     }
 
-    if not waiting.last_items(1).any(next => sky.covers(next.order)) {
+    if not waiting.last_items(1).any(next => sky.covers(next.plan.order)) {
       printer.print(book, write)
       return none
     }
@@ -206,11 +225,16 @@ fn print_checked(edit waiting: List<Plan>, sky: Sky, edit printer: Printer) -> W
   }
 }
 
-fn check_last(edit waiting: List<Plan>, sky: Sky) -> Checked {
+// The entries are checked before the rows, so that no wrong time is given as the row that was due.
+fn check_last(edit waiting: List<Sheet>, sky: Sky) -> Checked {
   claim identical(waiting, (old waiting)[..old waiting.size - 1])
-  claim if result is :passed(book) { identical(book.plan, (old waiting)[waiting.size]) }
+  claim if result is :passed(book) { identical(book.plan, (old waiting)[waiting.size].plan) }
+  claim if result is :passed(book) { (old waiting)[waiting.size].rows.agrees_with(book) }
 
-  :passed(Almanac.of(waiting.remove(waiting.size - 1), sky) catch wrong { return :refused(wrong) })
+  last = waiting.remove(waiting.size - 1)
+  book = Almanac.of(take last.plan, sky) catch wrong { return :refused(:wrong_entry(wrong)) }
+  last.rows.proofread(book) catch miscopy { return :refused(:miscopied(miscopy)) }
+  :passed(book)
 }
 
 // Reads standard input if there's no path.
@@ -243,6 +267,17 @@ fn read_in_order(take input: io.Reader) -> SheetReader {
 fn describe(problem: Unreadable) -> Text {
   place = if problem.line_number is some(number) { "line {number}" } else { "at the end" }
   "{place}: expected {problem.expected}"
+}
+
+fn describe_fault(fault: Fault) -> Text {
+  match fault {
+    :wrong_entry(wrong) => "at latitude {wrong.order.latitude}, the entry for {wrong.date}"
+      + " would not be within {wrong.order.tolerance} s of the model"
+    :miscopied(:differs(number, due)) => "line {number}: expected the row \"{due}\""
+    :miscopied(:extra(number)) => "line {number}: expected no more rows in this sheet"
+    :miscopied(:ends_early(last, due)) =>
+      "after line {last}: the rows ended early, and \"{due}\" was due"
+  }
 }
 
 fn write(text: [u8]) {

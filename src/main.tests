@@ -105,7 +105,8 @@ test "following the instructions reproduces the table, with or without its rows"
     expect run_command("follow", input: printed) == CommandResult { stdout: printed }
 
     // The rows come from the engine, and aren't copied from the input.
-    expect run_command("follow -", input: printed.replace("  06:", "  07:")).stdout == printed
+    expect run_command("follow -", input: printed.replace("  06:", " 06:")).stdout == printed
+    expect run_command("follow -", input: printed.replace("  06:", "  07:")).exit_code == 1
   })
 }
 

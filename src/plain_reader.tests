@@ -20,7 +20,9 @@ pub fn SheetReader.new() -> SheetReader { SheetReader { pending: Deque(), line_c
 pub fn SheetReader.add_line(edit self, bytes: [u8]) {
   @line_count += 1
   first = bytes.trim().first() else return
-  if not first.is_digit() {
+
+  // Rows make no difference to the plans, but one can't stand in the place of the first heading.
+  if not first.is_digit() or @pending.is_empty() {
     @pending.push_back(Line { number: @line_count, text: bytes.utf8_lossy() })
   }
 }

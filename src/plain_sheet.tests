@@ -72,7 +72,7 @@ pub fn column_line(at: Int, column: Column) -> Text {
     + ".{fraction.zero_pad(engine.fraction_wheels)}"
 }
 
-fn add_row(edit out: Text, date: time.Date, entry: Entry, precision: Precision) {
+pub fn add_row(edit out: Text, date: time.Date, entry: Entry, precision: Precision) {
   match entry {
     :marked(polar) => out.add("{date}  {mark(polar)}\n")
     :printed(reading) => {

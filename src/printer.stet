@@ -10,8 +10,8 @@ import ./plan { Plan, Step, days_before }
 import ./precision { Precision }
 import ./sheet { Contents }
 import ./sheet_text {
-  change_text, clock_text, columns_text, days_text, rows_text, step_text, table_text, text_up_to,
-  whole_text,
+  change_text, clock_text, columns_text, days_text, row_text, rows_text, step_text, table_text,
+  text_up_to, whole_text,
 }
 import ./sun { Polar }
 
@@ -268,6 +268,18 @@ fn next_month(date: time.Date) -> time.Date {
   }
 
   time.Date.of(date.year + 1, 1, 1) else date
+}
+
+// Adds one row by itself.
+pub fn add_row(edit out: List<u8>, date: time.Date, entry: PackedEntry, precision: Precision) {
+  require -seconds_per_day <= entry <= seconds_per_day + 1
+  claim out == old out + row_text(date, entry_of(entry), precision)
+
+  if entry_of(entry) is :marked(polar) {
+    add_marks(edit out, date, 1, polar)
+  } else {
+    add_any_times(edit out, date, [entry], precision)
+  }
 }
 
 // Adds rows to the second from this date on, all within its month.

@@ -5,6 +5,7 @@
 import time
 import ./engine { column_count }
 import ./plan { Days }
+import ./row { Row }
 import ./sheet
 import ./sun { Polar }
 import ./town { Dial }
@@ -19,12 +20,13 @@ pub type Line =
   | column(at: Int, Column)
   | instruction(Instruction)
   | dial(time.Date, Dial)
+  | row(Row?)    // It begins with a digit, and is none if no sheet could have it.
   | other(Text)  // A heading, or a mistake.
 
-// Returns none for a row or a blank line.
+// Returns none for a blank line.
 pub fn Line.of(bytes: [u8]) -> Line? {
   line = bytes.trim()
-  if (try line.first()).is_digit() { return none }
+  if (try line.first()).is_digit() { return :row(Row.of(line)) }
   if column_in(line) is some(column) { return column }
   if instruction_in(line) is some(instruction) {
     :instruction(instruction)

@@ -1,9 +1,10 @@
-// Reads the instructions back from printed sheets. The table's rows are passed over, so that
-// nothing but the instructions decides what the engine prints.
+// Reads printed sheets back. A sheet's rows are kept apart from its plan, so that nothing but the
+// instructions decides what the engine prints.
 import time
 import ./dials { DialChange }
 import ./engine { Setting, column_count }
 import ./excerpt { Excerpt }
+import ./fair_copy { FairCopy }
 import ./order { Order, Tolerance }
 import ./plan { Days, Plan, Step }
 import ./precision { Precision }
@@ -19,20 +20,23 @@ const byte_order_mark: [u8; 3] = [0xEF, 0xBB, 0xBF]
 // The line's number is none if the input ended too soon.
 pub data Unreadable { line_number: Int?, expected: Text }
 
+pub data Sheet { plan: Plan, rows: FairCopy }
+
 pub type SheetReader {
-  whole: List<Plan>,
+  whole: List<Sheet>,
   open: OpenSheet? = none,
   line_feeds: Int = 0,
   unfinished_line: List<u8>,
 }
 
-// A sheet whose steps don't reach its last day yet, or whose dial may still be changed.
+// The sheet of the last heading, which can still have lines to come.
 type OpenSheet {
   heading: Text,
   heading_number: Int,
   order: Order,
   steps: List<Step>,
   changes: List<DialChange> = [],
+  rows: FairCopy,
   next_day: Int,
   days_left: Size,
   reset_days: Days? = none,  // The days of the reset whose columns are being read.
@@ -53,8 +57,8 @@ pub fn SheetReader.add(edit self, part: Excerpt) {
   @unfinished_line = part.tail
 }
 
-// Returns a plan for each sheet in the input. There has to be at least one.
-pub fn SheetReader.plans(take self) -> List<Plan> {
+// There has to be at least one.
+pub fn SheetReader.sheets(take self) -> List<Sheet> {
   @finish_line()
   if @open is some(last) and last.is_complete() { @close_sheet() }
   if @open is some(open) {
@@ -74,6 +78,8 @@ fn SheetReader.finish_line(edit self) {
 const a_heading = "a heading that begins \"Sunrise at latitude\""
 
 fn SheetReader.read_line(edit self, number: Int, line: Line) {
+  if line is :row(row) and edit @open is some(open) { return open.rows.add(number, row) }
+
   if @open is some(last) and last.is_complete() and not last.takes_as_dial(line) { @close_sheet() }
   edit open = @open else {
     @open = OpenSheet.of(number, line)
@@ -87,7 +93,7 @@ fn SheetReader.read_line(edit self, number: Int, line: Line) {
 }
 
 fn SheetReader.close_sheet(edit self) {
-  if @open.take() is some(complete) { @whole.push(complete.into_plan()) }
+  if @open.take() is some(complete) { @whole.push(complete.into_sheet()) }
 }
 
 fn OpenSheet.of(number: Int, line: Line) -> OpenSheet? {
@@ -98,6 +104,7 @@ fn OpenSheet.of(number: Int, line: Line) -> OpenSheet? {
     heading_number: number,
     order,
     steps: plan.room_for_steps(order),
+    rows: FairCopy(order),
     next_day: order.first.day_number(),
     days_left: order.day_count(),
   }
@@ -204,7 +211,7 @@ fn OpenSheet.expected_for(self, line: Line) -> Text {
   days = match line {
     :instruction(step) => some(step.days)
     :other(text) => sheet_line.days_in(text)
-    :column(_, _) | :dial(_, _) => none
+    :column(_, _) | :dial(_, _) | :row(_) => none
   }
 
   if @reset_days is none and days is some(count) and count <= @days_left {
@@ -224,4 +231,6 @@ fn OpenSheet.check_heading(self) {
   }
 }
 
-fn OpenSheet.into_plan(take self) -> Plan { Plan.of(@order, take @steps, take @changes) }
+fn OpenSheet.into_sheet(take self) -> Sheet {
+  Sheet { plan: Plan.of(@order, take @steps, take @changes), rows: take @rows }
+}

@@ -14,7 +14,7 @@ fn plain_outcome(text: [u8]) -> Outcome {
 fn plans_in_parts(text: [u8], part_size: Size) -> List<Plan> {
   var reader = SheetReader()
   for part in text.chunks(part_size) { reader.add(Excerpt.of(part)) }
-  reader.plans()
+  reader.sheets().map(found => found.plan)
 }
 
 fn outcome(text: [u8], part_size: Size) -> Outcome {

@@ -16,3 +16,14 @@ for tolerance in 1 2500; do
     cmp printed from_pipe
   done
 done
+
+# A miscopied row is named by its line, whichever core reads it.
+for line in 20 6000 $(($(wc -l < printed) / 2)) $(wc -l < printed); do
+  due=$(sed -n "${line}p" printed)
+  sed "${line}s/\$/ */" printed > miscopied
+  for cores in 1 3; do
+    code=0
+    STET_CORES=$cores "$PROGRAM" follow miscopied > from_file 2> err || code=$?
+    test "$code $(cat err)" = "1 brass: line $line: expected the row \"$due\""
+  done
+done

@@ -101,6 +101,11 @@ def row(day, entry, minutes):
     return f"{day}  {clock}{' the day before' if entry < 0 else ''}"
 
 
+def cpu_seconds():
+    used = os.times()
+    return used.children_user + used.children_system
+
+
 def check(tolerance, most_resets, minutes=False, **town):
     suns, leads = clock_model(**town)
     command = [os.environ["PROGRAM"], "table", f"-t{tolerance}", f"--from={FIRST}", f"--to={LAST}"]
@@ -116,6 +121,13 @@ def check(tolerance, most_resets, minutes=False, **town):
     assert seconds < 10 and resets <= most_resets
     if max(leads) <= 0:
         assert " the day before" in output, "no sunrise fell before midnight"
+
+    # This is all the cores' time together, which the other scripts' load doesn't add to.
+    start = cpu_seconds()
+    followed = subprocess.check_output([os.environ["PROGRAM"], "follow"], input=output.encode())
+    seconds = cpu_seconds() - start
+    print(f"  and followed in {seconds:.2f} s of CPU")
+    assert seconds < 1 and followed.decode() == output
 
     sheets = output.split("Sunrise at latitude ")[1:]
     assert len(sheets) == len(LATITUDES)
