@@ -803,3 +803,56 @@ test "a copy passes just if each sheet has no rows or its own, whatever slips we
     expect run_command("follow", input: lines.join("\n")) == proofread_by_eye(lines, sheets)
   })
 }
+
+// A sheet for the equator, whose tolerance is so wide that any time is close enough.
+fn set_by_hand(days: Int, columns: [Str]) -> Text {
+  var text = "Sunrise at latitude 0 from 2027-01-01 to 2027-01-0{days} within 80000 s: 1 reset\n\n"
+    + "For {days.with_noun("day", "days")} from 2027-01-01: set the wheels as below,"
+    + " then print and crank once a day\n"
+  for at in 0..8 {
+    text.add("  column {at}  {columns.get(at) else "00000.00000000000"}\n")
+  }
+
+  text
+}
+
+test "an overflow of column 0 is a wrong entry, whatever time it goes round to" with scenarios {
+  (days, sheet) = each(
+    (2, set_by_hand(2, ["49999.00000000000", "00002.00000000000"])),
+    (2, set_by_hand(4, ["49999.99999999999", "00000.00000000001"])),
+    (2, set_by_hand(2, ["50000.00000000000", "99999.99999999999"])),
+    // Here column 1 overflows first, so column 0's own wheels never go round.
+    (3, set_by_hand(3, ["70000.00000000000", "49000.00000000000", "11000.00000000000"])),
+  )
+
+  with_tool(() => {
+    expect run_command("follow", input: march + sheet + march) == CommandResult {
+      exit_code: 1,
+      stdout: march,
+      stderr: "brass: at latitude 0, column 0 overflows on 2027-01-0{days}\n",
+    }
+  })
+}
+
+test "column 0 may reach its limits, and the other columns and the last crank may overflow"
+    with scenarios {
+  sheet = set_by_hand(3, ["50000.00000000000", "40000.00000000000", "19999.99999999999"])
+    + "2027-01-01  10:06:40 the day before\n"
+    + "2027-01-02  21:13:20 the day before\n"
+    + "2027-01-03  13:53:19\n"
+  with_tool(() => expect_followed(sheet))
+}
+
+test "an entry that's out of tolerance is named before a later overflow, but not on its day"
+    with scenarios {
+  (first, message) = each(
+    ("49999", "the entry for 2027-01-01 would not be within 30 s of the model"),
+    ("21583", "column 0 overflows on 2027-01-02"),
+  )
+
+  sheet = set_by_hand(2, ["{first}.00000000000", "40000.00000000000"]).replace("80000 s", "30 s")
+  with_tool(() => {
+    expect run_command("follow", input: sheet)
+      == CommandResult { exit_code: 1, stderr: "brass: at latitude 0, {message}\n" }
+  })
+}
