@@ -37,6 +37,7 @@ pub type Almanac {
 }
   claim is_true_to_model(@entries, @plan.order)
   claim are_from_steps(@readings, @plan.steps)
+  claim every step in @plan.steps { is_as_on_paper(step) }
   claim are_dialed(@entries, @readings, @plan.changes, @plan.order.precision)
 
 // The first day on which a plan's table disagrees with the model.
@@ -77,6 +78,15 @@ pub spec fn is_entry(entry: PackedEntry, action: Action, turns: Int) -> Bool {
     :mark(:midnight_sun) => entry == midnight_sun
     :mark(:polar_night) => entry == polar_night
     :reset(setting) => entry == engine.reading_after(setting, turns)
+  }
+}
+
+// Whether the wheels' reading on each of a step's days is what ordinary integers give.
+spec fn is_as_on_paper(step: Step) -> Bool {
+  :reset(setting) = step.action else return true
+  every turns in 0..step.days {
+    engine.reading_after(setting, turns)
+      == engine.after_turns(setting, 0, turns).floor_div(engine.units_per_second)
   }
 }
 
