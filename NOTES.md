@@ -46,8 +46,9 @@
   sunrises there too.
 - The model holds the sun's place fixed for each day. So at the poles themselves polar night turns
   straight into midnight sun, and no day has a time.
-- However wide the tolerance, the wheels are reset before column 0 would overflow. `follow` still
-  takes instructions that let it, if their times are within the tolerance.
+- However wide the tolerance, the wheels are reset before column 0 would overflow.
+- `follow` names a sheet's first wrong entry. If column 0 overflows on that day, it says so, and
+  not that the time is out of tolerance.
 - A day's time can differ, within the tolerance, between tables that start or end on different
   dates.
 - `follow` passes over blank lines and spacing, which is the white space around words. Every word

@@ -37,6 +37,10 @@ order, apart from spacing:
     $ sed s/08:00/09:00/ right | out/brass follow
     brass: line 14: expected the row "2027-01-14  08:00"
 
+An entry is wrong if it's out of tolerance, or if column 0 overflows. That's when adding on paper
+puts it below -50000, or at 50000 or more, on a day that's printed. The crank after a setting's last
+day doesn't count, and columns 1 to 7 may overflow.
+
 | Exit code | Why |
 |-|-|
 | 1 | A sheet's instructions would print a wrong entry, or its rows aren't the ones that they give. `follow` has printed only the sheets before it. |

@@ -8,6 +8,7 @@ import cpu/simd512
 import ./dials { DialChange, dial_on }
 import ./engine { Engine }
 import ./order { Order, Tolerance }
+import ./paper
 import ./plan { Action, Plan, Step, days_before }
 import ./precision { Precision, rounded }
 import ./sky { Packed, Sky }
@@ -40,8 +41,9 @@ pub type Almanac {
   claim every step in @plan.steps { is_as_on_paper(step) }
   claim are_dialed(@entries, @readings, @plan.changes, @plan.order.precision)
 
-// The first day on which a plan's table disagrees with the model.
-pub data WrongEntry { order: Order, date: time.Date }
+// The first day on which a plan's table is wrong.
+pub data WrongEntry { order: Order, date: time.Date, reason: Reason }
+pub type Reason = far_from_model | overflow
 
 spec fn is_true_to_model(entries: [PackedEntry], order: Order) -> Bool {
   entries.size == order.last.day_number() - order.first.day_number() + 1
@@ -120,6 +122,7 @@ pub fn Almanac.of(take plan: Plan, sky: Sky) -> Almanac {
   // Instructions that are right are never refused.
   claim every read_off: List<PackedEntry>, table: List<PackedEntry> {
     if are_from_steps(read_off, (old plan).steps)
+        and (every step in (old plan).steps { is_as_on_paper(step) })
         and are_dialed(table, read_off, (old plan).changes, (old plan).order.precision)
         and is_true_to_model(table, (old plan).order) {
       succeeds
@@ -140,7 +143,12 @@ pub fn Almanac.of(take plan: Plan, sky: Sky) -> Almanac {
   spec readings = entries
   add_dial(edit entries, plan.changes)
   if order.precision == :minute { round_to_minutes(edit entries) }
-  check(entries, order, sky)
+
+  // A time that has gone round isn't compared with the model, but any before it is.
+  overflow = first_overflow(plan.steps)
+  check(entries[..overflow else entries.size], order, sky)
+  if overflow is some(day) { fail wrong_entry(order, day, :overflow) }
+
   Almanac { plan, entries, readings: proof_only(readings) }
 }
 
@@ -222,6 +230,30 @@ fn carry_out(steps: [Step], edit entries: [PackedEntry]) {
   }
 }
 
+// The first day on which adding on paper puts column 0 beyond its wheels.
+fn first_overflow(steps: [Step]) -> Size? {
+  claim (result is none) == every step in steps { is_as_on_paper(step) }
+  claim if result is some(day) { day < days_before(steps, steps.size) }
+
+  lasting = parallel.filled_by(steps.size, at => days_as_on_paper(steps[at]))
+  var start = 0
+  for at, step in steps {
+    invariant start == days_before(steps, at)
+    invariant every past in 0..at { is_as_on_paper(steps[past]) }
+
+    if lasting[at] < step.days { return start + lasting[at] }
+    start += step.days
+  }
+
+  none
+}
+
+fn days_as_on_paper(step: Step) -> Size {
+  claim result <= step.days and (result == step.days) == is_as_on_paper(step)
+
+  if step.action is :reset(setting) { paper.days_in_range(setting, step.days) } else { step.days }
+}
+
 // Adds to each reading the dial as the operator last set it, whether or not that's right.
 fn add_dial(edit entries: [PackedEntry], changes: [DialChange]) {
   proved require dials.are_in_order(changes, entries.size)
@@ -258,9 +290,9 @@ fn round_to_minutes(edit entries: [PackedEntry]) {
   }
 }
 
-// Compares an order's entries with the model.
+// Compares the entries with the model, from the order's first day.
 fn check(entries: [PackedEntry], order: Order, sky: Sky) {
-  require entries.size == order.day_count()
+  require entries.size <= order.day_count()
   proved require every entry in entries { is_in_range(entry) }
   claim succeeds == agree_between(entries, 0, entries.size, order)
 
@@ -271,14 +303,16 @@ fn check(entries: [PackedEntry], order: Order, sky: Sky) {
   for batch, wrong in findings {
     invariant agree_between(entries, 0, min(batch * batch_days, entries.size), order)
 
-    if wrong is some(at) {
-      fail WrongEntry { order, date: time.Date.from_day_number(order.first.day_number() + at) }
-    }
+    if wrong is some(at) { fail wrong_entry(order, at, :far_from_model) }
   }
 }
 
+fn wrong_entry(order: Order, day: Size, reason: Reason) -> WrongEntry {
+  WrongEntry { order, date: time.Date.from_day_number(order.first.day_number() + day), reason }
+}
+
 simd fn first_wrong(entries: [PackedEntry], batch: Size, order: Order, sky: Sky) -> Size? {
-  require entries.size == order.day_count(), batch * batch_days < entries.size
+  require entries.size <= order.day_count(), batch * batch_days < entries.size
   claim if result is none {
     agree_between(entries, batch * batch_days, min((batch + 1) * batch_days, entries.size), order)
   }

@@ -170,3 +170,28 @@ test "rounding leaves the marks alone" {
   expect checked(Plan { ..whole, order: Order { ..whole.order, precision: :minute } }).entries
     == checked(whole).entries
 }
+
+test "a table is refused from the first day that column 0 overflows on paper, in any step" (
+  seconds: [Reading; 8],
+  in_use: u8,
+) {
+  var units = [0; 8]
+  for at in 0..1 + in_use % 8 { units[at] = seconds[at] * engine.units_per_second }
+  order = Order { ..years_from_2027(1, 0.0, 100_000), last: date("2027-01-30") }
+  still = Step { days: 10, action: :reset([Column.zero(); 8]) }
+  moving = Step { days: 10, action: :reset(engine.setting_of(units)) }
+  whole = Plan { order, steps: [still, moving, moving] }
+
+  var on_paper = units.map(number => i128(number / engine.units_per_second))
+  for day in 10..20 {
+    if not (-50_000 <= on_paper[0] < 50_000) {
+      expect checked(whole) fails WrongEntry { date: wrong, reason: :overflow, .. }
+        and time.days_between(order.first, wrong) == day
+      return
+    }
+
+    for at in 0..7 { on_paper[at] += on_paper[at + 1] }
+  }
+
+  expect checked(whole).entries.size == 30
+}

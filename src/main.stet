@@ -271,8 +271,11 @@ fn describe(problem: Unreadable) -> Text {
 
 fn describe_fault(fault: Fault) -> Text {
   match fault {
-    :wrong_entry(wrong) => "at latitude {wrong.order.latitude}, the entry for {wrong.date}"
-      + " would not be within {wrong.order.tolerance} s of the model"
+    :wrong_entry(WrongEntry { order, date, reason: :far_from_model }) =>
+      "at latitude {order.latitude}, the entry for {date}"
+        + " would not be within {order.tolerance} s of the model"
+    :wrong_entry(WrongEntry { order, date, reason: :overflow }) =>
+      "at latitude {order.latitude}, column 0 overflows on {date}"
     :miscopied(:differs(number, due)) => "line {number}: expected the row \"{due}\""
     :miscopied(:extra(number)) => "line {number}: expected no more rows in this sheet"
     :miscopied(:ends_early(last, due)) =>

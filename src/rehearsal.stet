@@ -7,6 +7,7 @@
 import time
 import ./engine { Reading, Setting, Units, after_turns, column_count }
 import ./order { Order, Tolerance }
+import ./paper { fits_before, overflow_is_small, wrapped }
 import ./precision { Precision, rounded }
 import ./town { Dial }
 import ./wheels { Value }
@@ -70,71 +71,19 @@ pub fn trusted_days(units: Units, times: [F64], goal: Goal) -> Size {
     invariant is_right_for(day, setting, times, goal)
     invariant fits_before(setting, day)  // This is what keeps the first overflow small.
 
-    // The sums may wrap. But on the first day that column 0 is beyond the wheels' range, it's at
-    // most 255 times that range, which an Int holds. So it's right up to that day, which is
-    // noticed.
     proof overflow_is_small(setting, day, 0)
     prove columns[0] == after_turns(setting, 0, day)
 
     value = Value.of(columns[0]) else return day
     if is_wrong(reading_of(value), seconds, goal) { return day }
-    columns = [
-      columns[0] +% columns[1],
-      columns[1] +% columns[2],
-      columns[2] +% columns[3],
-      columns[3] +% columns[4],
-      columns[4] +% columns[5],
-      columns[5] +% columns[6],
-      columns[6] +% columns[7],
-      columns[7],
-    ]
+    columns = paper.turned(columns)
   }
 
   times.size
 }
 
 // The numbers that the wheels stand for once they're set, which differ from any that don't fit.
-fn shown(units: Units) -> Units {
-  claim every at in 0..column_count { result[at] == engine.setting_of(units)[at].value() }
-
-  var numbers = [0; column_count]
-  for at, column in engine.setting_of(units) { numbers[at] = column.value() }
-  numbers
-}
-
-// What's left of a number in an Int whose sums wrap.
-spec fn wrapped(number: Int) -> Int { (number + (1 << 63)).floor_mod(1 << 64) - (1 << 63) }
-
-const wheel_range = wheels.modulus / 2
-
-// Whether column 0 has stayed within the wheels' range before this day.
-spec fn fits_before(setting: Setting, day: Int) -> Bool {
-  every past in 0..day { after_turns(setting, 0, past).abs() <= wheel_range }
-}
-
-// Each column is the change in the one before, so it's at most twice as large.
-proof fn differences_are_small(setting: Setting, day: Int, at: Int, turns: Int) {
-  require fits_before(setting, day), 0 <= at < column_count, 0 <= turns, at + turns < day
-  decreases at
-  claim after_turns(setting, at, turns).abs() <= (1 << at) * wheel_range
-
-  if at > 0 {
-    differences_are_small(setting, day, at - 1, turns)
-    differences_are_small(setting, day, at - 1, turns + 1)
-  }
-}
-
-// Column 0's next number is a sum of one such difference from each column.
-proof fn overflow_is_small(setting: Setting, day: Int, at: Int) {
-  require fits_before(setting, day), 0 <= at <= column_count, at <= day
-  decreases column_count - at
-  claim after_turns(setting, at, day - at).abs() <= (256 - (1 << at)) * wheel_range
-
-  if at < column_count and at < day {
-    differences_are_small(setting, day, at, day - at - 1)
-    overflow_is_small(setting, day, at + 1)
-  }
-}
+fn shown(units: Units) -> Units { paper.numbers_of(engine.setting_of(units)) }
 
 // Rounds down, as the printer does.
 fn reading_of(value: Value) -> Reading {
