@@ -856,3 +856,38 @@ test "an entry that's out of tolerance is named before a later overflow, but not
       == CommandResult { exit_code: 1, stderr: "brass: at latitude 0, {message}\n" }
   })
 }
+
+const london_heading = "Sunrise at latitude 51.5 longitude 0 zone +00:00"
+  + " summer last-sun-mar,last-sun-oct from 2027-01-12 to 2027-01-15"
+  + " within 120 s, to the minute: 1 reset"
+
+// What follow says of the second of two sheets, which is right but for this heading.
+fn advice_on(heading: Str) -> Text {
+  steps = without_rows(minute_sheet).cut('\n').1 else panic("a sheet has several lines")
+  ran = run_command(
+    "follow",
+    input: "{march}{heading}\n{steps}From 2027-01-12: set the dial to +0 s",
+  )
+  expect ran.exit_code == 2 and ran.stdout == "" and ran.stderr.starts_with("brass: line 15: ")
+  ran.stderr.trim_prefix("brass: line 15: ").trim()
+}
+
+test "the advice on a heading says which part is wrong" with scenarios {
+  (right, wrong, advice) = each(
+    ("+00:00", "+07:00", "the zone doesn't suit the longitude"),
+    ("51.5", "151.5", "expected the latitude, from -90 to 90"),
+    ("2027-01-15", "2027-01-35", "expected the dates"),
+  )
+
+  with_tool(() => {
+    expect advice_on(london_heading.replace(right, wrong)).contains(advice)
+  })
+}
+
+test "a heading is quoted both ways if it's unclear whether it's to the minute" with scenarios {
+  wrong = london_heading.replace("s, to", each("s,to", "s, To"))
+  to_second = london_heading.replace(", to the minute", "")
+  with_tool(() => {
+    expect advice_on(wrong) == "expected \"{to_second}\" or \"{london_heading}\""
+  })
+}
