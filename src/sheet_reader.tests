@@ -247,3 +247,61 @@ test "after the tolerance, a heading can only say that it's to the minute" {
   expect plans_in(sample() + text.replace(" s: ", wrong)) fails Unreadable { line_number, .. }
     and line_number == 14
 }
+
+// The advice on a sheet whose heading is miscopied so, or none if it can still be read.
+fn advice_on(text: Str, heading: Str) -> Text? {
+  _ = plans_in(text.replace(text.cut('\n').0, heading)) catch problem {
+    expect problem.line_number == 1
+    return problem.expected
+  }
+
+  none
+}
+
+fn parts_named(advice: Str) -> List<Text> {
+  parts: List<Text> = ["latitude", "longitude", "zone", "summer time", "dates", "tolerance"]
+  parts.filter(part => advice.contains("the {part}"))
+}
+
+test "whichever word of a heading is lost or spoiled, the advice names just its part" {
+  (part, right) = each(
+    ("latitude", "69.65"),
+    ("longitude", "longitude 18.96"),
+    ("zone", "zone +01:00"),
+    ("summer time", "summer second-fri-may,first-sun-jun"),
+    ("dates", "from 2027-05-10 to 2027-06-10"),
+    ("tolerance", "within 900"),
+  )
+
+  // A heading needn't have summer time, so that alone can be lost whole.
+  var slips: List<Text> = if part == "summer time" { [] } else { [""] }
+  for word in right.words() {
+    for wrong in ["", "{word}x", "x{word}", "0{word}", "{word},"] {
+      slips.push(right.replace(word, wrong))
+    }
+  }
+
+  if part != "tolerance" { slips.push("{right} N") }
+
+  text = clock_sample()
+  heading = text.cut('\n').0.replace(" s: ", each(" s: ", " s, to the minute: "))
+  for slip in slips {
+    advice = advice_on(text, heading.replace(right, slip)) else panic("{slip} was taken")
+    expect (slip, parts_named(advice)) == (slip, [part])
+  }
+}
+
+test "however a heading's end is miscopied, the one that was printed is among those quoted" {
+  text = each(sample(), clock_sample())
+  printed_heading = text.cut('\n').0
+  heading = printed_heading.replace(" s: ", each(" s: ", " s, to the minute: "))
+  start = printed_heading.find_bytes(" s: ") else panic("a heading has a tolerance")
+  for from in start + 1..heading.size {
+    for to in from..=min(from + 2, heading.size) {
+      for added in ["", " ", ",", ":", ": ", "T", "2"] {
+        advice = advice_on(text, "{heading[..from]}{added}{heading[to..]}") else continue
+        expect advice.contains("\"{heading}\"")
+      }
+    }
+  }
+}
