@@ -53,6 +53,11 @@
   dates.
 - `follow` passes over blank lines and spacing, which is the white space around words. Every word
   has to be as it was printed. It stops reading at the first mistake in the instructions.
+- `follow` names only the first wrong part of a heading, and stray words count against the part
+  before them. A value that's readable but not as it's printed, such as `51.50`, is answered with the
+  whole heading. That has the count of resets, so it's only quoted once the sheet's steps are read.
+- A heading is also quoted both ways if `s:` has more than two words after it, since they could be a
+  misplaced ", to the minute".
 - A row can be indented, and can stand anywhere among its sheet's instructions.
 - If a sheet has both a wrong entry and a miscopied row, `follow` names the entry, even if the row
   comes first. So a row that it gives as due is always within the tolerance.

@@ -41,6 +41,9 @@ An entry is wrong if it's out of tolerance, or if column 0 overflows. That's whe
 puts it below -50000, or at 50000 or more, on a day that's printed. The crank after a setting's last
 day doesn't count, and columns 1 to 7 may overflow.
 
+If a heading is miscopied, `follow` says which part is wrong or missing. If it can't tell whether
+the sheet is to the minute, it quotes the heading both ways.
+
 | Exit code | Why |
 |-|-|
 | 1 | A sheet's instructions would print a wrong entry, or its rows aren't the ones that they give. `follow` has printed only the sheets before it. |

@@ -2,9 +2,11 @@
 import time
 import ./dials { DialChange }
 import ./engine { Setting, column_count }
+import ./heading { Flaw, Part }
 import ./order { Order, Tolerance }
 import ./plan { Days, Plan, Step }
 import ./plain_sheet as sheet
+import ./precision { Precision }
 import ./sheet_reader { Unreadable }
 import ./summer { Summer }
 import ./sun { Latitude, Polar }
@@ -37,7 +39,10 @@ pub fn SheetReader.plans(edit self) -> List<Plan> {
 fn SheetReader.read_plan(edit self) -> Plan {
   expected = "a heading that begins \"Sunrise at latitude\""
   heading = @next_line(expected)
-  order = order_in(heading.text) else fail heading.unreadable(expected)
+  order = order_in(heading.text) catch flaw {
+    begins_so = heading.text.words().list().join(" ").starts_with("Sunrise at latitude")
+    fail heading.unreadable(if begins_so { flaw.expected() } else { expected })
+  }
 
   var steps = List<Step>(), changes = List<DialChange>(), done = 0
   while done < order.day_count() {
@@ -46,7 +51,7 @@ fn SheetReader.read_plan(edit self) -> Plan {
     steps.push(step)
     start = done
     done += step.days
-    if done == order.day_count() { heading.must_say(sheet.heading(Plan { order, steps })) }
+    if done == order.day_count() { heading.must_head(Plan { order, steps }) }
     if order.town is none { continue }
 
     if start == 0 {
@@ -62,7 +67,8 @@ fn SheetReader.read_plan(edit self) -> Plan {
     }
   }
 
-  Plan { order, steps, changes }
+  precision: Precision = if heading.text.contains("minute") { :minute } else { :second }
+  Plan { order: Order { ..order, precision }, steps, changes }
 }
 
 fn date_of(order: Order, day: Int) -> time.Date {
@@ -81,23 +87,45 @@ fn SheetReader.read_change(edit self, order: Order, from: Int, to: Int, dates: S
   fail line.unreadable(expected)
 }
 
-fn order_in(heading: Str) -> Order? {
-  var words = heading.words().list(), place: Town? = none
-  if words.get(4) == "longitude" {
-    var clock = List<Str>()
-    while try words.get(4) != "from" { clock.push(words.remove(4)) }
-    longitude = try Longitude.of(try (try clock.get(1)).to_float())
-    rule = if clock.size > 5 { some(try Summer.parse(clock[5])) } else { none }
-    place = some(try Town.of(longitude, try Zone.parse(try clock.get(3)), rule))
+fn order_in(text: Str) -> Order {
+  words = text.words().list()
+  if words.size < 3 or words[0] != "Sunrise" { fail Flaw.not_a_heading }
+
+  latitude = Latitude.of(number_in(words.get(3) else "")) else fail Flaw.wrong(:latitude)
+  var at = 4, place: Town? = none, previous = Part.latitude
+  if ["longitude", "zone", "summer"].any(word => words[at..].has(word)) {
+    degrees = word_after("longitude", words[4..], :latitude, :longitude)
+    longitude = Longitude.of(number_in(degrees)) else fail Flaw.wrong(:longitude)
+    zone = Zone.parse(word_after("zone", words[6..], :longitude, :zone)) else fail Flaw.wrong(:zone)
+    place = some(Town.of(longitude, zone, none) else fail Flaw.unsuited_zone)
+    (at, previous) = (8, :zone)
+    if words[8..].has("summer") or (words[8..].has("from") and words[8] != "from") {
+      rule =
+        Summer.parse(word_after("summer", words[8..], :zone, :summer)) else fail Flaw.wrong(:summer)
+      (at, previous, place) = (10, :summer, Town.of(longitude, zone, rule))
+    }
   }
 
-  ["Sunrise", _, _, degrees, _, first_day, _, last_day, _, seconds, ..] = words else return none
-  latitude = try Latitude.of(try degrees.to_float())
-  tolerance = try Tolerance.of(try seconds.to_int())
-  (first, last) = (try time.Date.parse(first_day), try time.Date.parse(last_day))
-  if last.is_before(first) { return none }
-  order = Order { latitude, tolerance, first, last, town: place }
-  if words[10..] is [_, "to", ..] { Order { ..order, precision: :minute } } else { order }
+  first =
+    time.Date.parse(word_after("from", words[at..], previous, :dates)) else fail Flaw.wrong(:dates)
+  last = time.Date.parse(bare(word_after("to", words[at + 2..], :dates, :dates)))
+    else fail Flaw.wrong(:dates)
+  if last.is_before(first) { fail Flaw.wrong(:dates) }
+
+  seconds = bare(word_after("within", words[at + 4..], :dates, :tolerance)).to_int()
+  tolerance = Tolerance.of(seconds else 0) else fail Flaw.wrong(:tolerance)
+  Order { latitude, tolerance, first, last, town: place }
+}
+
+fn number_in(word: Str) -> F64 { word.to_float() else F64.nan() }
+
+fn bare(word: Str) -> Str { word.trim_chars(ascii_set("s,:")) }
+
+// The words have to begin with the keyword. Any strays before it belong to the previous part.
+fn word_after(keyword: Str, words: [Str], previous: Part, part: Part) -> Text {
+  at = words.find(keyword) else fail Flaw.wrong(part)
+  if at == 0 { return words.get(1) else "" }
+  fail Flaw.wrong(if Part.all.any(other => other.keyword == words[0]) { part } else { previous })
 }
 
 fn SheetReader.read_step(edit self, order: Order, date: time.Date, days_left: Int) -> Step {
@@ -151,8 +179,25 @@ fn SheetReader.next_line(edit self, expected: Str) -> Line {
 
 fn Line.says(self, text: Str) -> Bool { @text.words().list() == text.words().list() }
 
-fn Line.must_say(self, text: Str) {
-  if not @says(text) { fail @unreadable("\"{text}\"") }
+fn Line.must_head(self, whole: Plan) {
+  to_second = sheet.heading(whole)
+  to_minute = sheet.heading(Plan { ..whole, order: Order { ..whole.order, precision: :minute } })
+  if @says(to_second) or @says(to_minute) { return }
+
+  (written, right) = (@text.words().list(), to_second.words().list())
+  end = right.size - 3
+  var advice = match written[end..] {
+    ["s:"] | ["s:", _] | ["s:", _, _] => "\"{to_second}\""
+    ["s,", "to", "the", "minute:", ..] => "\"{to_minute}\""
+    else => "\"{to_second}\" or \"{to_minute}\""
+  }
+
+  if List.filled_by(end, at => at).first_where(at => written[at] != right[at]) is some(at)
+      and Part.all.last_where(part => right[..at + 1].has(part.keyword)) is some(part) {
+    advice.add(", with the {part.noun} written just so")
+  }
+
+  fail @unreadable(advice)
 }
 
 fn Line.unreadable(self, expected: Str) -> Unreadable {

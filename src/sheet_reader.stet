@@ -5,14 +5,11 @@ import ./dials { DialChange }
 import ./engine { Setting, column_count }
 import ./excerpt { Excerpt }
 import ./fair_copy { FairCopy }
-import ./order { Order, Tolerance }
+import ./heading { Heading, a_heading }
+import ./order { Order }
 import ./plan { Days, Plan, Step }
-import ./precision { Precision }
 import ./sheet
 import ./sheet_line { Line }
-import ./summer { Summer }
-import ./sun { Latitude }
-import ./town { Longitude, Town, Zone }
 import ./wheels { Column }
 
 const byte_order_mark: [u8; 3] = [0xEF, 0xBB, 0xBF]
@@ -31,7 +28,7 @@ pub type SheetReader {
 
 // The sheet of the last heading, which can still have lines to come.
 type OpenSheet {
-  heading: Text,
+  heading: Heading,
   heading_number: Int,
   order: Order,
   steps: List<Step>,
@@ -75,15 +72,12 @@ fn SheetReader.finish_line(edit self) {
   @read_line(@line_feeds + 1, line)
 }
 
-const a_heading = "a heading that begins \"Sunrise at latitude\""
-
 fn SheetReader.read_line(edit self, number: Int, line: Line) {
   if line is :row(row) and edit @open is some(open) { return open.rows.add(number, row) }
 
   if @open is some(last) and last.is_complete() and not last.takes_as_dial(line) { @close_sheet() }
   edit open = @open else {
     @open = OpenSheet.of(number, line)
-      else fail Unreadable { line_number: number, expected: a_heading }
     return
   }
 
@@ -96,11 +90,15 @@ fn SheetReader.close_sheet(edit self) {
   if @open.take() is some(complete) { @whole.push(complete.into_sheet()) }
 }
 
-fn OpenSheet.of(number: Int, line: Line) -> OpenSheet? {
-  :other(heading) = line else return none
-  order = try order_in(heading)
+fn OpenSheet.of(number: Int, line: Line) -> OpenSheet {
+  :other(text) = line else fail Unreadable { line_number: number, expected: a_heading }
+  found = Heading.of(text) catch flaw {
+    fail Unreadable { line_number: number, expected: flaw.expected() }
+  }
+
+  order = found.order
   OpenSheet {
-    heading,
+    heading: found,
     heading_number: number,
     order,
     steps: plan.room_for_steps(order),
@@ -108,28 +106,6 @@ fn OpenSheet.of(number: Int, line: Line) -> OpenSheet? {
     next_day: order.first.day_number(),
     days_left: order.day_count(),
   }
-}
-
-fn order_in(heading: Str) -> Order? {
-  words = heading.words().list()
-  ["Sunrise", _, _, degrees, next_word, ..] = words else return none
-  dates_at = if next_word == "longitude" { 4 + try words[4..].find("from") } else { 4 }
-  place = if dates_at == 4 { none } else { some(try town_in(words[4..dates_at])) }
-  [_, first_day, _, last_day, _, seconds, ..] = words[dates_at..] else return none
-  latitude = try Latitude.of(try degrees.to_float())
-  tolerance = try Tolerance.of(try seconds.to_int())
-  (first, last) = (try time.Date.parse(first_day), try time.Date.parse(last_day))
-  if last.is_before(first) { return none }
-
-  // The rest of ", to the minute" is checked with the heading's other words.
-  precision: Precision = if words.get(dates_at + 7) == "to" { :minute } else { :second }
-  Order { latitude, tolerance, first, last, town: place, precision }
-}
-
-fn town_in(words: [Str]) -> Town? {
-  [_, degrees, _, offset, ..] = words else return none
-  rule = if words.get(5) is some(days) { some(try Summer.parse(days)) } else { none }
-  Town.of(try Longitude.of(try degrees.to_float()), try Zone.parse(offset), rule)
 }
 
 fn OpenSheet.is_complete(self) -> Bool { @days_left == 0 and not @needs_first_dial() }
@@ -225,9 +201,8 @@ fn OpenSheet.expected_for(self, line: Line) -> Text {
 }
 
 fn OpenSheet.check_heading(self) {
-  wording = sheet.heading_for(@order, plan.resets_among(@steps))
-  if not sheet_line.says(@heading, wording) {
-    fail Unreadable { line_number: @heading_number, expected: "\"{wording}\"" }
+  if @heading.correction(plan.resets_among(@steps)) is some(expected) {
+    fail Unreadable { line_number: @heading_number, expected }
   }
 }
 

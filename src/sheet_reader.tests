@@ -1,7 +1,9 @@
+import ./order { Tolerance }
 import ./plain_reader
 import ./samples {
   AnyClockOrder, checked, date, in_minutes, planned, printed, town_at, years_from_2027,
 }
+import ./sun { Latitude }
 
 type Outcome = accepted(List<Plan>) | refused(Unreadable)
 
@@ -304,4 +306,34 @@ test "however a heading's end is miscopied, the one that was printed is among th
       }
     }
   }
+}
+
+test "the advice on a heading that has lost whole parts, or has them out of order" {
+  (right, wrong, part) = each(
+    (" within 900 s", "", "tolerance"),
+    (" within 900 s: 1 reset", "", "tolerance"),
+    ("900 s", "900s", "tolerance"),
+    ("900 s", "0 s", "tolerance"),
+    ("900 s", "1,900 s", "tolerance"),
+    ("2027-05-10", "2027-06-11", "dates"),
+    ("sun-jun", "sun-may", "summer time"),
+    (" longitude 18.96 zone +01:00", "", "longitude"),
+    ("longitude 18.96 zone +01:00", "zone +01:00 longitude 18.96", "longitude"),
+    ("18.96", "181", "longitude"),
+    ("latitude 69.65", "latitude69.65", "latitude"),
+  )
+
+  heading = clock_sample().cut('\n').0.replace(right, wrong)
+  expect advice_on(clock_sample(), heading) is some(advice) and parts_named(advice) == [part]
+}
+
+test "a heading that's only miswritten or miscounted is quoted once, as it was printed" {
+  heading = sample().cut('\n').0.replace(" s: ", each(" s: ", " s, to the minute: "))
+  (right, wrong, ending) = each(
+    ("69.65", "69.650", ", with the latitude written just so"),
+    ("1 reset", "2 resets", ""),
+    (" at ", " in ", ""),
+  )
+
+  expect advice_on(sample(), heading.replace(right, wrong)) == "\"{heading}\"{ending}"
 }
