@@ -85,6 +85,18 @@ clocks go forward:
   `mon` to `sun`, then `jan` to `dec`, and the months have to differ. Rows from START until the day
   before END are an hour ahead, across New Year if START's month is later.
 
+**`--summer` doesn't suit every town, and `brass` can't tell when it doesn't.** Summer is always a
+whole hour, so Lord Howe Island's half hour can't be described. Nor can any other kind of
+changeover, such as Jerusalem's, on the Friday before March's last Sunday. The nearest rule,
+`fourth-fri-mar,last-sun-oct`, gives 06:40:37 for 2030-03-22, when its clocks will say 05:40.
+
+For such a town, leave out `--summer`. Look up the dates of its changeovers, and print a sheet for
+each stretch between them, with the `--zone` that its clocks keep then:
+
+    out/brass table 31.78 --longitude 35.22 --zone +02:00 --from 2030-01-01 --to 2030-03-28
+    out/brass table 31.78 --longitude 35.22 --zone +03:00 --from 2030-03-29 --to 2030-10-26
+    out/brass table 31.78 --longitude 35.22 --zone +02:00 --from 2030-10-27 --to 2030-12-31
+
 `follow` needs no options, and takes any mix of sheets in clock time and mean time. It uses each
 dial as it's written, and exits with 1 if that puts an entry out of tolerance. It exits with 2
 unless a clock sheet has a dial for its first day, and each dial is from -21600 to +25200, within
