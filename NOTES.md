@@ -44,8 +44,6 @@
 - Close to the midnight sun, a sunrise can come just before midnight. It stays in the row of the day
   that it begins, as in `23:58:10 the day before`. A tolerance of hours can put other early
   sunrises there too.
-- The model holds the sun's place fixed for each day. So at the poles themselves polar night turns
-  straight into midnight sun, and no day has a time.
 - However wide the tolerance, the wheels are reset before column 0 would overflow.
 - `follow` names a sheet's first wrong entry. If column 0 overflows on that day, it says so, and
   not that the time is out of tolerance.

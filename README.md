@@ -137,6 +137,18 @@ The tolerance is for the rounded time, and rounding can use up 30 s of it:
 - Under 30 s, most tables have a day with no whole minute that's close enough. If so, `table` and
   `plan` print nothing and exit with 2, naming the latitude and the day.
 
+## The model's limits
+
+**The tolerance is from the model, and not from the real sky.** The model takes the sun's place once
+for each day, which is rough near the poles, however small the tolerance:
+
+- Taking the sun's place at the sunrise itself moves 2027's times by up to 7 s at 51.5°, and 35 s at
+  65°. But at 69.65° on 2027-05-18, just before the midnight sun, it moves the time by 12 minutes.
+  At 89° it can be an hour. A polar night or a midnight sun can also start or end on another day.
+- Beyond about 89.8°, north or south, polar night can turn straight into midnight sun, with no
+  sunrise between them. So `table 89.95 --from 2027-01-01` has no time all year, and the poles
+  themselves never have one.
+
 ## How it works
 
 - **The engine** has eight columns of sixteen decimal wheels, eleven of them after the point. A
