@@ -1,13 +1,7 @@
 # Notes
 
 ## Open questions
-- What should `--minutes` do with a tolerance under 30 s? The ticket takes it with any other option,
-  but a sunrise can be 30 s from the nearest minute, and then no row could keep rule 1. For now,
-  rule 1 wins on just those requests: if any day has no whole minute within the tolerance, `table`
-  and `plan` print nothing and exit with 2, naming the latitude and the date.
-- Is the tolerance meant for the rounded time? Rule 1 says so, and that's how it's taken. So within
-  the default 30 s, every row has to be the model's nearest minute. That takes more resets than a
-  sheet to the second, and `--tolerance 60` takes about as many as 30 s does to the second.
+None.
 
 ## Rules that must always hold
 1. Every time that's printed is within my tolerance of the model, computed directly. On a clock

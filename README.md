@@ -135,7 +135,7 @@ The tolerance is for the rounded time, and rounding can use up 30 s of it:
   as a sheet to the second does within 1 s: 27 in ten years at 51.5°.
 - Within 60 s, a row can be the minute on either side of the model, and those years take 16.
 - Under 30 s, most tables have a day with no whole minute that's close enough. If so, `table` and
-  `plan` print nothing and exit with 2, naming the latitude and the day.
+  `plan` print nothing and exit with 2, naming the latitude and the day. Any other request is taken.
 
 ## The model's limits
 
