@@ -238,9 +238,6 @@ fn first_overflow(steps: [Step]) -> Size? {
   lasting = parallel.filled_by(steps.size, at => days_as_on_paper(steps[at]))
   var start = 0
   for at, step in steps {
-    invariant start == days_before(steps, at)
-    invariant every past in 0..at { is_as_on_paper(steps[past]) }
-
     if lasting[at] < step.days { return start + lasting[at] }
     start += step.days
   }

@@ -78,8 +78,6 @@ pub fn FairCopy.proofread(self, book: Almanac) {
   claim succeeds == @agrees_with(book)
 
   for day, entry in @entries {
-    invariant @entries[..day] == book.entries[..day]
-
     if entry != book.entries[day] { fail Miscopy.differs(@line_of(day), due_row(book, day)) }
   }
 

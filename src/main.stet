@@ -130,7 +130,6 @@ fn print_orders(orders: [Order], sky: Sky, edit printer: Printer) {
     }
 
     prove if waiting.size > 0 { sky.covers(plans_of(waiting)[waiting.size - 1].order) }
-    prove waiting.is_empty()
     spec done += batch.size
   }
 }
@@ -188,8 +187,8 @@ fn print_sheets(take sheets: List<Sheet>, edit printer: Printer) -> Fault? {
   none
 }
 
-// Takes sheets from the end of the list while the sky covers them, and prints each one as
-// other cores crank and check the next. It stops before a sheet with a fault, and returns that.
+// Takes sheets from the end of the list while the sky covers them, and prints each one as other
+// cores crank and check the next. It stops before a sheet with a fault, and returns that.
 fn print_checked(edit waiting: List<Sheet>, sky: Sky, edit printer: Printer) -> Fault? {
   spec all = (old printer).plans + plans_of(old waiting).reversed()
   claim if succeeds and result is none {

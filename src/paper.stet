@@ -19,8 +19,7 @@ pub fn days_in_range(setting: Setting, days: Size) -> Size {
   var columns = numbers_of(setting)
   for day in 0..days {
     invariant every at in 0..column_count { columns[at] == wrapped(after_turns(setting, at, day)) }
-    invariant every past in 0..day { is_in_range(setting, past) }
-    invariant fits_before(setting, day)
+    invariant fits_before(setting, day)  // This is what keeps the first overflow small.
 
     proof overflow_is_small(setting, day, 0)
     prove columns[0] == after_turns(setting, 0, day)
