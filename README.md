@@ -174,10 +174,11 @@ the polar regions.
 ## Speed
 
 On four cores, a thousand years at a dozen latitudes (4.4 million rows, 120 MB) takes about 0.2 s
-and 19 MB for `table`, and 0.07 s and 22 MB for `follow`. slow/time_full_run.py times that.
+and 19 MB for `table`. `follow` takes about 0.2 s and 40 MB with the rows, and 0.06 s and 21 MB
+without them. A century takes it about 0.03 s. slow/time_full_run.py times the full run.
 `STET_CORES` limits the cores, and the sheets are the same on any number of them. With summer time,
 `table` takes about a fifth longer, and `follow` up to twice as long. `--minutes` costs about as
-much.
+much. `follow` reads a pipe on one core, which takes about three times as long as a large file.
 
 - The sun's place is found once for each day, and shared by all the latitudes (src/sky.stet). That
   takes 24 bytes a day, or 88 MB for all 10,000 years.
@@ -202,6 +203,10 @@ table, and the planner holds all its days. These are the peaks for all 10,000 ye
 More latitudes can take more: each degree from 1 to 48, within 20,000 s, took about 730 MB. A
 century at the dozen takes about 10 MB or less.
 
+`follow` holds four bytes or so for each row that it's given, since it prints nothing until it has
+read all the instructions. The dozen's table for all 10,000 years (44 million rows) takes it 3 s and
+350 MB.
+
 ## What's proved and what's tested
 
 ### Proved
@@ -215,8 +220,7 @@ The proofs are about calls that return. None says that the program can't panic o
 - **The entries.** Each day's entry is what its instructions give, on any number of cores. That's
   the mark for no sunrise, or else column 0's whole seconds after that many turns, plus the dial as
   it was last set. To the minute, that sum is rounded to the nearest, and half a minute goes to the
-  later time. It's what adding on paper gives, so long as column 0 doesn't overflow, which it does
-  at 50,000 s either way.
+  later time. In any table that passes the check, that's what adding on paper gives.
 - **How long a setting lasts.** The planner's rehearsal counts just the days before a setting would
   miss the times that it's given by more than the tolerance, or overflow column 0. To the minute, it
   rounds as the printer will, in summer time too. That the planner then resets in time is only
@@ -227,14 +231,18 @@ The proofs are about calls that return. None says that the program can't panic o
   that's exactly an hour more than without `--summer`. The times that the wheels are planned for
   don't depend on `--summer`. Counting the days between the changeovers as summer is only tested.
 - **The check,** which is described below. Only a table that has passed it can be printed, and it
-  refuses just the tables that disagree with the model, computed directly.
+  refuses just the tables that disagree with the model, computed directly, or whose column 0
+  overflows on paper.
+- **Proofreading.** A row is only read as a date and an entry that would be printed with the same
+  words. The comparison passes just if it was given no rows, or one with the right entry for each
+  day and no others. Finding the rows, and giving each to its own sheet, is only tested.
 - **The text.** A sheet is its heading, and then each instruction above its own rows. A table has
   one row for each checked entry, under the right date. A row to the minute leaves out only seconds
   that are zero. Each change of the dial stands directly above its day's row. A column's printed
   digits are its wheels. Nothing is lost or repeated in laying out a long sheet. src/sheet_text.stet
   says what the bytes have to be.
 - **The order of the sheets.** Each latitude gets its own sheet, in turn. So does each plan that
-  `follow` has read, unless the check stops it. `follow` never uses the planner.
+  `follow` has read, unless the check or its rows stop it. `follow` never uses the planner.
 - **The output.** Apart from the help, only the printer writes to standard output.
 - **Reading a line back.** A "For" line, as it was printed, reads as the same days, date and work,
   and a column's line as the same wheels.
@@ -243,9 +251,9 @@ The proofs are about calls that return. None says that the program can't panic o
 
 Before a latitude's sheet is printed, its table is cranked out from the instructions and each entry
 is compared with the model, after any rounding to the minute. There has to be one for each day, with
-a time within the tolerance or the right mark for no sunrise. If not, `follow` exits with 1, and
-`table` or `plan` panics. So it's this check that keeps a wrong time out of print, and not a proof
-of the planner.
+a time within the tolerance or the right mark for no sunrise, and column 0 mustn't overflow. If not,
+`follow` exits with 1, and `table` or `plan` panics. So it's this check that keeps a wrong time out
+of print, and not a proof of the planner.
 
 `follow` then compares any rows that it was given with that table.
 
@@ -254,18 +262,19 @@ of the planner.
 - **The model itself,** against known sunrises and the sun's altitude. The proofs take it as given.
   That includes the correction to clock time, and its split between the dial and the wheels.
 - **The planner:** that it always finds a plan that passes, that resets are few, and that it's fast.
-  Also that it resets before column 0 overflows, which the check doesn't look for, that it puts the
-  dial's changes into each plan, and that the wheels are the same with and without `--summer`.
+  Also that it puts the dial's changes into each plan, and that the wheels are the same with and
+  without `--summer`.
 - **The refusal of `--minutes`:** that it comes just when some day has no minute within the
   tolerance.
 - **Reading the command line:** that the sheets are made and checked for the latitudes, dates,
   tolerance and other options that you gave.
 - **Writing the sheets out:** that all the text that's laid out is written, down to the last page.
 - **The heading,** both its words and its figures, such as the tolerance and the count of resets.
-  Also the words of the two marks, which day a refusal names, and the exit codes.
+  Also the words of the two marks, which day, line or row a refusal names, the advice on a miscopied
+  heading, and the exit codes.
 - **Reading whole sheets:** finding the lines, reading the heading and the dials, other spacing,
-  and putting the lines together into a plan. So it's only tested that `follow` reproduces a table
-  from end to end.
+  that a right row can be read, and putting the lines together into a plan and its rows. So it's
+  only tested that `follow` reproduces and proofreads a table from end to end.
 - **The error bounds** in src/division.stet and src/screen.stet. Division is compared with `/` on
   the quotients that are nearest to halfway between two floats, for every divisor up to 1,461 and
   for samples up to 2^40. The screen's rough misses are compared with the exact ones for every
@@ -277,5 +286,6 @@ of the planner.
 
 test/century.py checks a century at a dozen latitudes against its own copy of the model and an
 operator who uses ordinary integers, in mean time and in clock time, to the second and to the minute,
-and times it. test/any_cores.sh compares the sheets from different numbers of cores. The figures for
-memory were measured by hand, and no test holds them.
+and times both `table` and `follow`. test/any_cores.sh compares the sheets from different numbers of
+cores. The figures for memory and for the model's limits were measured by hand, and no test holds
+them.
