@@ -12,22 +12,19 @@ None.
 3. The wheels always agree with ordinary integer addition, negative differences included. Columns 1
    to 7 may keep just a sum's last sixteen digits, so long as the table is what adding on paper
    gives.
-4. If I follow the printed instructions on a fresh engine, I get exactly the printed table, to the
-   second or to the minute as its heading says.
+4. The instructions and the table always agree. `follow` takes whatever `table` or `plan` prints,
+   and the instructions, followed on a fresh engine, give exactly the printed table, to the second or
+   to the minute as its heading says. If `follow` exits with 0, every row that I gave it, and every
+   row that it printed, is what the instructions give on paper.
 5. I seldom have to reset the wheels.
-6. A century at a dozen latitudes takes seconds.
-7. Summer time never costs a reset. With and without `--summer` the wheels are the same, and the
+6. Summer time never costs a reset. With and without `--summer` the wheels are the same, and the
    times differ by exactly an hour on just the summer days.
-8. If `follow` exits with 0, every row that I gave it, and every row that it printed, is what the
-   instructions give on paper.
-9. Whatever `table` or `plan` prints, `follow` takes, and a century at a dozen latitudes takes it
-   under a second.
+7. A century at a dozen latitudes takes seconds to print, and under a second to follow.
 
 ## Other rules
 - Tolerances are whole seconds, from 1 up.
-- Each sheet stands alone, with no closing line. So a file that's cut off between two sheets is
-  followed as far as it goes. So is a clock sheet that has lost its last changes of the dial, if
-  every entry is still within the tolerance.
+- A clock sheet that has lost its last changes of the dial is followed as it stands, if every entry
+  is still within the tolerance.
 - Memory has no limit, and nor has the length of a line that `follow` reads.
 - Dates are Gregorian, from 0000-01-01 to 9999-12-31. The model keeps the orbit of the year 2000 for
   all of them, so it drifts from the real sky over the centuries.

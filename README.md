@@ -37,6 +37,9 @@ order, apart from spacing:
     $ sed s/08:00/09:00/ right | out/brass follow
     brass: line 14: expected the row "2027-01-14  08:00"
 
+A sheet has no closing line, so a file that's cut between two sheets passes. So does a sheet that has
+lost all its rows, since it reads as a plan.
+
 An entry is wrong if it's out of tolerance, or if column 0 overflows. That's when adding on paper
 puts it below -50000, or at 50000 or more, on a day that's printed. The crank after a setting's last
 day doesn't count, and columns 1 to 7 may overflow.
