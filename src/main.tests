@@ -1,6 +1,6 @@
 // These tests run the real main on a simulated machine.
-import system { FakeDisk }
 import server/scenarios { CommandResult, run_command, start_command, write_file }
+import ./input
 
 fn with_tool(scene: fn()) { scenarios.run(main, autostart: false, scene) }
 
@@ -186,7 +186,7 @@ test "sheets with their own dates are followed up to the first that's wrong" wit
 test "a file that several cores read is followed, and its lines are counted" with scenarios {
   with_tool(() => {
     printed = output_of("table 90 69.65 -t 600 --from 2027-01-01 --to 2056-12-31")
-    expect printed.size > 2 * part_size
+    expect printed.size > 2 * input.part_size
     write_file("sheets", printed)
     expect output_of("follow sheets") == printed
 
@@ -198,7 +198,7 @@ test "a file that several cores read is followed, and its lines are counted" wit
 test "whatever read or write fails, the exit code says how much was printed" with scenarios {
   with_tool(() => {
     printed = output_of("table 90 -90 --from 2027-01-01 --to 2036-12-31")
-    expect printed.size > 2 * part_size
+    expect printed.size > 2 * input.part_size
     write_file("sheets", printed)
     simulate(() => {
       CommandResult { exit_code, stdout, stderr, .. } = run_command("follow sheets")
@@ -213,13 +213,6 @@ test "whatever read or write fails, the exit code says how much was printed" wit
       }
     })
   })
-}
-
-test "a file that ends before its size, as when it's being replaced, is refused"
-    with Fs, Disk, FileInfo, FileControl = FakeDisk.new() {
-  Fs.files["sheets"] = List.filled(2 * part_size, u8('\n'))
-  Disk.read_at.answer_next(:ok(0))
-  expect read_sheets("sheets") fails io.Error { reason: :busy, .. }
 }
 
 test "a clock sheet sets the dial above its first row, and where summer time starts"

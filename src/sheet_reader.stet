@@ -17,6 +17,11 @@ const byte_order_mark: [u8; 3] = [0xEF, 0xBB, 0xBF]
 // The line's number is none if the input ended too soon.
 pub data Unreadable { line_number: Int?, expected: Text }
 
+pub fn Unreadable.message(self) -> Text {
+  position = if @line_number is some(number) { "line {number}" } else { "at the end" }
+  "{position}: expected {@expected}"
+}
+
 pub data Sheet { plan: Plan, rows: FairCopy }
 
 pub type SheetReader {
