@@ -6,7 +6,6 @@ import ./engine { Setting, column_count }
 import ./excerpt { Excerpt }
 import ./fair_copy { FairCopy }
 import ./heading { Heading, a_heading }
-import ./order { Order }
 import ./plan { Days, Plan, Step }
 import ./sheet
 import ./sheet_line { Line }
@@ -35,13 +34,24 @@ pub type SheetReader {
 type OpenSheet {
   heading: Heading,
   heading_number: Int,
-  order: Order,
   steps: List<Step>,
   changes: List<DialChange> = [],
   rows: FairCopy,
-  next_day: Int,
-  days_left: Size,
-  reset_days: Days? = none,  // The days of the reset whose columns are being read.
+  days_done: Size = 0,  // The days that the steps cover.
+  due: Due = :next_step,
+}
+
+// What a sheet's next line can be, apart from a row, which can come anywhere. Only a clock sheet
+// has dials, and they follow a whole step.
+type Due =
+  | next_step              // An instruction, unless the steps already cover every day.
+  | column(HalfReadReset)  // The reset's next column.
+  | first_dial             // The dial for the first day, which has to follow the first step.
+  // A dial for this day or a later one of the last step, or the next step.
+  | later_dial(from: Size)
+
+data HalfReadReset {
+  days: Days,
   setting: Setting = [Column.zero(); column_count],
   columns_read: Size = 0,
 }
@@ -62,11 +72,11 @@ pub fn SheetReader.add(edit self, part: Excerpt) {
 // There has to be at least one.
 pub fn SheetReader.sheets(take self) -> List<Sheet> {
   @finish_line()
-  if @open is some(last) and last.is_complete() { @close_sheet() }
-  if @open is some(open) {
-    fail Unreadable { line_number: none, expected: open.expected() }
+  if @open is some(last) and not last.is_complete() {
+    fail Unreadable { line_number: none, expected: last.expected() }
   }
 
+  @close_sheet()
   if @whole.is_empty() { fail Unreadable { line_number: none, expected: a_heading } }
   take @whole
 }
@@ -78,17 +88,10 @@ fn SheetReader.finish_line(edit self) {
 }
 
 fn SheetReader.read_line(edit self, number: Int, line: Line) {
-  if line is :row(row) and edit @open is some(open) { return open.rows.add(number, row) }
+  if edit @open is some(open) and open.owns(line) { return open.add_line(number, line) }
 
-  if @open is some(last) and last.is_complete() and not last.takes_as_dial(line) { @close_sheet() }
-  edit open = @open else {
-    @open = OpenSheet.of(number, line)
-    return
-  }
-
-  if open.takes_as_dial(line) { return open.read_dial(number, line) }
-  open.read_line(number, line)
-  if open.days_left == 0 { open.check_heading() }
+  @close_sheet()
+  @open = OpenSheet.of(number, line)
 }
 
 fn SheetReader.close_sheet(edit self) {
@@ -101,108 +104,89 @@ fn OpenSheet.of(number: Int, line: Line) -> OpenSheet {
     fail Unreadable { line_number: number, expected: flaw.expected() }
   }
 
-  order = found.order
   OpenSheet {
     heading: found,
     heading_number: number,
-    order,
-    steps: plan.room_for_steps(order),
-    rows: FairCopy(order),
-    next_day: order.first.day_number(),
-    days_left: order.day_count(),
+    steps: plan.room_for_steps(found.order),
+    rows: FairCopy(found.order),
   }
 }
 
-fn OpenSheet.is_complete(self) -> Bool { @days_left == 0 and not @needs_first_dial() }
+fn OpenSheet.days_left(self) -> Int { @heading.order.day_count() - @days_done }
 
-fn OpenSheet.needs_first_dial(self) -> Bool { @changes.is_empty() and @dial_days() is not none }
+// Days are counted from the sheet's first.
+fn OpenSheet.day_of(self, date: time.Date) -> Int { time.days_between(@heading.order.first, date) }
 
-fn OpenSheet.takes_as_dial(self, line: Line) -> Bool {
-  @dial_days() is not none and (@changes.is_empty() or line.is_for_dial())
+fn OpenSheet.date_of(self, day: Size) -> time.Date {
+  time.Date.from_day_number(@heading.order.first.day_number() + day)
 }
 
-// The first and last days for which the next line could set the dial, or none if it can't.
-fn OpenSheet.dial_days(self) -> (Int, Int)? {
-  if @order.town is none or @reset_days is not none { return none }
-  step_start = @next_day - (try @steps.last()).days
-  previous = @changes.last() else return (step_start, step_start)
-  from = max(step_start, @order.first.day_number() + previous.day + 1)
-  if from < @next_day { (from, @next_day - 1) } else { none }
+fn OpenSheet.is_complete(self) -> Bool { @due is :next_step | :later_dial(_) and @days_left() == 0 }
+
+// Whether the line belongs to this sheet, right or wrong. If not, it has to be the next heading.
+inline fn OpenSheet.owns(self, line: Line) -> Bool {
+  line is :row(_) or not @is_complete() or (@due is :later_dial(_) and line.is_for_dial())
 }
 
-fn OpenSheet.read_dial(edit self, number: Int, line: Line) {
-  if line is :dial(date, dial)
-      and @dial_days() is some((from, to))
-      and from <= date.day_number() <= to {
-    @changes.push(DialChange { day: time.days_between(@order.first, date), dial })
-  } else {
-    fail Unreadable { line_number: number, expected: @expected_dial() }
+inline fn OpenSheet.add_line(edit self, number: Int, line: Line) {
+  if line is :row(row) { return @rows.add(number, row) }
+
+  match @due {
+    :column(_) => @read_column(number, line)
+    :first_dial => @read_dial(number, line, 0, 0)
+    :later_dial(from) if line.is_for_dial() => @read_dial(number, line, from, @days_done - 1)
+    :later_dial(_) | :next_step => @read_instruction(number, line)
   }
 }
 
-fn OpenSheet.expected_dial(self) -> Text {
-  (from, to) = @dial_days() else panic("a dial can come next")
-  dates = if @changes.is_empty() {
-    "for {@order.first}, the first day of the sheet at line {@heading_number}"
-  } else {
-    "for a day from {time.Date.from_day_number(from)} to {time.Date.from_day_number(to)}"
-  }
-
-  "\"From DATE: set the dial to N s\", with N from -21600 to +25200, {dates}"
-}
-
-fn OpenSheet.read_line(edit self, number: Int, line: Line) {
-  match (@reset_days, line) {
-    (some(days), :column(at, column)) if at == @columns_read => {
-      @setting[at] = column
-      @columns_read += 1
-      if @columns_read == column_count { @add_step(Step { days, action: :reset(@setting) }) }
+fn OpenSheet.read_instruction(edit self, number: Int, line: Line) {
+  if line is :instruction(step) and step.days <= @days_left() and @day_of(step.date) == @days_done {
+    polar = step.polar else {
+      @due = :column(HalfReadReset { days: step.days })
+      return
     }
-    (none, :instruction(step))
-        if step.days <= @days_left and step.date.day_number() == @next_day => {
-      if step.polar is some(polar) {
-        @add_step(Step { days: step.days, action: :mark(polar) })
-      } else {
-        @reset_days = step.days
-      }
+
+    @add_step(Step { days: step.days, action: :mark(polar) })
+  } else {
+    fail Unreadable { line_number: number, expected: @wording_for(line) else @expected() }
+  }
+}
+
+fn OpenSheet.read_column(edit self, number: Int, line: Line) {
+  if edit @due is :column(reset) and line is :column(at, column) and at == reset.columns_read {
+    reset.setting[at] = column
+    reset.columns_read += 1
+    if reset.columns_read == column_count {
+      @add_step(Step { days: reset.days, action: :reset(reset.setting) })
     }
-    else => fail Unreadable { line_number: number, expected: @expected_for(line) }
+  } else {
+    fail Unreadable { line_number: number, expected: @expected() }
+  }
+}
+
+// It has to be for one of the days from `from` to `to`.
+fn OpenSheet.read_dial(edit self, number: Int, line: Line, from: Size, to: Size) {
+  if line is :dial(date, dial) and from <= @day_of(date) <= to {
+    day = @day_of(date)
+    @changes.push(DialChange { day, dial })
+    @due = if day + 1 < @days_done { :later_dial(day + 1) } else { :next_step }
+  } else {
+    fail Unreadable { line_number: number, expected: @expected_dial(from, to) }
   }
 }
 
 fn OpenSheet.add_step(edit self, step: Step) {
+  @due = if @heading.order.town is none {
+    :next_step
+  } else if @steps.is_empty() {
+    :first_dial
+  } else {
+    :later_dial(@days_done)
+  }
+
   @steps.push(step)
-  (@next_day, @days_left) = (@next_day + step.days, @days_left - step.days)
-  (@reset_days, @columns_read) = (none, 0)
-}
-
-// What the next line has to be.
-fn OpenSheet.expected(self) -> Text {
-  if @reset_days is not none {
-    return "column {@columns_read} and its {wheels.wheel_count} wheels"
-  }
-
-  if @needs_first_dial() { return @expected_dial() }
-  "an instruction for 1 to {@days_left} days from {time.Date.from_day_number(@next_day)}"
-}
-
-// If a wrong line at least begins as the next instruction could, this gives all the words. The
-// model says whether they're for a reset or a mark, since the line can't be trusted to.
-fn OpenSheet.expected_for(self, line: Line) -> Text {
-  days = match line {
-    :instruction(step) => some(step.days)
-    :other(text) => sheet_line.days_in(text)
-    :column(_, _) | :dial(_, _) | :row(_) => none
-  }
-
-  if @reset_days is none and days is some(count) and count <= @days_left {
-    polar = if @order.wheel_time(@next_day) is :never_rises(kind) { kind } else { none }
-    var wording = List<u8>()
-    sheet.add_instruction(edit wording, time.Date.from_day_number(@next_day), count, polar)
-    return "\"{wording.utf8_lossy()}\""
-  }
-
-  @expected()
+  @days_done += step.days
+  if @days_left() == 0 { @check_heading() }
 }
 
 fn OpenSheet.check_heading(self) {
@@ -211,6 +195,49 @@ fn OpenSheet.check_heading(self) {
   }
 }
 
+// What the sheet needs next, if it isn't complete.
+fn OpenSheet.expected(self) -> Text {
+  match @due {
+    :column(reset) => "column {reset.columns_read} and its {wheels.wheel_count} wheels"
+    :first_dial => @expected_dial(0, 0)
+    :later_dial(_) | :next_step =>
+      "an instruction for 1 to {@days_left()} days from {@date_of(@days_done)}"
+  }
+}
+
+fn OpenSheet.expected_dial(self, from: Size, to: Size) -> Text {
+  dates = if @due is :first_dial {
+    "for {@date_of(from)}, the first day of the sheet at line {@heading_number}"
+  } else {
+    "for a day from {@date_of(from)} to {@date_of(to)}"
+  }
+
+  "\"From DATE: set the dial to N s\", with N from -21600 to +25200, {dates}"
+}
+
+// If a wrong line at least begins as the next instruction could, this quotes all the words. The
+// model says whether they're for a reset or a mark, since the line can't be trusted to.
+fn OpenSheet.wording_for(self, line: Line) -> Text? {
+  days = match line {
+    :instruction(step) => step.days
+    :other(text) => try sheet_line.days_in(text)
+    :column(_, _) | :dial(_, _) | :row(_) => return none
+  }
+
+  if days > @days_left() { return none }
+
+  date = @date_of(@days_done)
+  polar = if @heading.order.wheel_time(date.day_number()) is :never_rises(kind) {
+    kind
+  } else {
+    none
+  }
+
+  var wording = List<u8>()
+  sheet.add_instruction(edit wording, date, days, polar)
+  "\"{wording.utf8_lossy()}\""
+}
+
 fn OpenSheet.into_sheet(take self) -> Sheet {
-  Sheet { plan: Plan.of(@order, take @steps, take @changes), rows: take @rows }
+  Sheet { plan: Plan.of(@heading.order, take @steps, take @changes), rows: take @rows }
 }

@@ -1,4 +1,4 @@
-import ./order { Tolerance }
+import ./order { Order, Tolerance }
 import ./plain_reader
 import ./samples {
   AnyClockOrder, checked, date, in_minutes, planned, printed, town_at, years_from_2027,
