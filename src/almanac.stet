@@ -112,8 +112,7 @@ spec fn rounded_entry(entry: Int, precision: Precision) -> Int {
   if entry >= midnight_sun { entry } else { rounded(entry, precision) }
 }
 
-// Whether it's a time or a mark.
-spec fn is_in_range(entry: PackedEntry) -> Bool { earliest <= entry <= polar_night }
+pub inline fn is_time_or_mark(entry: PackedEntry) -> Bool { earliest <= entry <= polar_night }
 
 // The sky has to cover the plan's order.
 pub fn Almanac.of(take plan: Plan, sky: Sky) -> Almanac {
@@ -290,7 +289,7 @@ fn round_to_minutes(edit entries: [PackedEntry]) {
 // Compares the entries with the model, from the order's first day.
 fn check(entries: [PackedEntry], order: Order, sky: Sky) {
   require entries.size <= order.day_count()
-  proved require every entry in entries { is_in_range(entry) }
+  proved require every entry in entries { is_time_or_mark(entry) }
   claim succeeds == agree_between(entries, 0, entries.size, order)
 
   findings = parallel.filled_by(
@@ -316,7 +315,7 @@ simd fn first_wrong(entries: [PackedEntry], batch: Size, order: Order, sky: Sky)
 
   claim if result is some(at) {
     at < entries.size
-      and not (is_in_range(entries[at]) and agree_between(entries, at, at + 1, order))
+      and not (is_time_or_mark(entries[at]) and agree_between(entries, at, at + 1, order))
   }
 
   simd512.enable()
@@ -352,7 +351,7 @@ inline fn agrees_packed(
 
 proof fn packing_agrees(entry: PackedEntry, model: Sunrise, dial: Dial, tolerance: Tolerance) {
   claim agrees_packed(entry, sky.packed(model), dial, tolerance)
-    == (is_in_range(entry) and agrees(entry_of(entry), model, dial, tolerance))
+    == (is_time_or_mark(entry) and agrees(entry_of(entry), model, dial, tolerance))
 }
 
 // The rule that `agrees_packed` applies. The model's sunrise is `model` plus `dial`. The dial is

@@ -3,8 +3,8 @@ import time
 import ./almanac { Almanac, PackedEntry }
 import ./order { Order }
 import ./precision { Precision }
-import ./printer
 import ./row { Row }
+import ./row_wording
 
 // It keeps the rows until the first that has the wrong date or form, which is the stray. Those
 // after it make no difference.
@@ -96,6 +96,6 @@ fn due_row(book: Almanac, day: Size) -> Text {
   order = book.plan.order
   date = time.Date.from_day_number(order.first.day_number() + day)
   var text = List<u8>()
-  printer.add_row(edit text, date, book.entries[day], order.precision)
+  row_wording.add_one(edit text, date, book.entries[day], order.precision)
   text.trim_end().utf8_lossy()
 }

@@ -4,40 +4,6 @@ import ./samples {
   AnyClockOrder, checked, date, in_minutes, planned, printed, town_at, years_from_2027,
 }
 
-fn rows(readings: [PackedEntry]) -> Text {
-  var out = List<u8>()
-  add_times(edit out, date("2027-05-17"), readings)
-  out.utf8_lossy()
-}
-
-fn marked_row(polar: Polar) -> Text {
-  var out = List<u8>()
-  add_marks(edit out, date("2027-05-17"), 1, polar)
-  out.utf8_lossy()
-}
-
-test "rows" {
-  expect rows([0]) == "2027-05-17  00:00:00\n"
-  expect rows([29_172]) == "2027-05-17  08:06:12\n"
-  expect rows([-1]) == "2027-05-17  23:59:59 the day before\n"
-  expect rows([49_999, -50_000, 61])
-    == "2027-05-17  13:53:19\n2027-05-18  10:06:40 the day before\n2027-05-19  00:01:01\n"
-  expect rows([75_199, -71_600]) == "2027-05-17  20:53:19\n2027-05-18  04:06:40 the day before\n"
-  expect marked_row(:midnight_sun) == "2027-05-17  no sunrise (midnight sun)\n"
-  expect marked_row(:polar_night) == "2027-05-17  no sunrise (polar night)\n"
-}
-
-test "rows to the minute" {
-  var out = List<u8>()
-  add_any_times(edit out, date("2027-05-17"), [28_740, 0, -60, 75_180], :minute)
-  expect out.utf8_lossy().lines() == [
-    "2027-05-17  07:59",
-    "2027-05-18  00:00",
-    "2027-05-19  23:59 the day before",
-    "2027-05-20  20:53",
-  ]
-}
-
 type Tenths = Int where -900 <= it <= 900
 type Span = Int where 0 <= it <= 400
 

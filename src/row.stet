@@ -3,7 +3,7 @@
 import time
 import ./almanac { Entry, PackedEntry, entry_of }
 import ./precision { Precision }
-import ./printer
+import ./row_wording
 import ./sheet_line { says }
 import ./sheet_text { row_text }
 
@@ -27,7 +27,7 @@ pub fn Row.of(line: [u8]) -> Row? {
 
   var wording = List<u8>()
   wording.reserve(line.size + 1)
-  printer.add_row(edit wording, date, almanac.packed(entry), precision else :second)
+  row_wording.add_one(edit wording, date, almanac.packed(entry), precision else :second)
   if says(line, wording[..wording.size - 1]) {
     Row { day: date.day_number(), entry: almanac.packed(entry), precision }
   } else {

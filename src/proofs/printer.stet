@@ -26,60 +26,30 @@ spec fn days_left_in_month(date: time.Date) -> Int {
   time.month_length(date.year, date.month) - date.day + 1
 }
 
-// Whether this many days from the first are all in its month.
-spec fn are_in_month(first: time.Date, count: Int) -> Bool {
-  first.day + count - 1 <= time.month_length(first.year, first.month)
-}
+// The next few days of one step, one month and one dial are a run of rows, and the sheet goes on
+// with any change of the dial and then just those rows.
+proof fn days_make_run(book: Almanac, contents: Contents, progress: Progress, count: Int) {
+  spec (start, end) = (progress.days, progress.days + count)
 
-spec fn are_times(entries: [PackedEntry]) -> Bool {
-  every entry in entries { -seconds_per_day <= entry < seconds_per_day }
-}
+  require progress.is_within(book)
+  require 0 < count <= progress.left_in_step, count <= days_left_in_month(progress.date)
+  require every change in book.plan.changes { not (start < change.day < end) }
 
-// Copies of a row, each with the next date in the month in place of its own.
-spec fn rows_like(first: time.Date, count: Int, model: [u8]) -> [u8] {
-  require model.size >= 10
+  claim row_wording.is_run(progress.date, book.entries[start..end])
+  claim time.epoch_day(progress.date) == time.epoch_day(book.plan.order.first) + start
+  claim text_up_to(book, contents, progress.steps, end)
+    == progress.text(book, contents)
+      + change_text(book, start)
+      + table_text(book, contents, start, end)
 
-  if count <= 0 { return [] }
-  date = month_text(first.year, first.month) + zero_padded(first.day + count - 1, 2)
-  rows_like(first, count - 1, model) + date + model[10..]
-}
-
-// Counting on within a month only changes the day.
-proof fn date_in_month(first: time.Date, days: Int) {
-  require days >= 0, are_in_month(first, days + 1)
-  claim time.epoch_day(time.Date { ..first, day: first.day + days }) == time.epoch_day(first) + days
-  claim time.date_text(time.date_of_epoch_day(time.epoch_day(first) + days))
-    == month_text(first.year, first.month) + zero_padded(first.day + days, 2)
-
-  time.epoch_day_round_trip(time.Date { ..first, day: first.day + days })
-}
-
-proof fn rows_join(first_day: Int, entries: [PackedEntry], cut: Int) {
-  require 0 <= cut <= entries.size
-  decreases entries.size
-  claim rows_text(first_day, entries, :second)
-    == rows_text(first_day, entries[..cut], :second)
-      + rows_text(first_day + cut, entries[cut..], :second)
-
-  if cut < entries.size { rows_join(first_day, entries[..entries.size - 1], cut) }
-}
-
-proof fn marks_are_rows(
-  first: time.Date,
-  entries: [PackedEntry],
-  polar: Polar,
-  precision: Precision,
-) {
-  require are_in_month(first, entries.size)
-  require every entry in entries { almanac.is_entry(entry, :mark(polar), 0) }
-  decreases entries.size
-  claim rows_like(first, entries.size, "0000-00-00  " + sheet.mark(polar).bytes + "\n")
-    == rows_text(time.epoch_day(first), entries, precision)
-
-  if entries.size > 0 {
-    marks_are_rows(first, entries[..entries.size - 1], polar, precision)
-    date_in_month(first, entries.size - 1)
-  }
+  time.date_round_trip_from_day(time.epoch_day(book.plan.order.first) + start)
+  prove almanac.has_step(
+    book.readings,
+    days_before(book.plan.steps, progress.steps - 1),
+    book.plan.steps[progress.steps - 1],
+  )
+  one_dial_text(book, contents, start, end)
+  text_goes_on(book, contents, progress.steps, start, end)
 }
 
 proof fn text_goes_on(book: Almanac, contents: Contents, step_count: Int, from: Int, to: Int) {
