@@ -37,18 +37,17 @@ type OpenSheet {
   steps: List<Step>,
   changes: List<DialChange> = [],
   rows: FairCopy,
-  days_done: Size = 0,  // The days that the steps cover.
+  next_day: Int,  // The number of the first day that no step covers.
   due: Due = :next_step,
 }
 
 // What a sheet's next line can be, apart from a row, which can come anywhere. Only a clock sheet
-// has dials, and they follow a whole step.
+// has dials, and they follow a whole step. Days go by their numbers.
 type Due =
   | next_step              // An instruction, unless the steps already cover every day.
   | column(HalfReadReset)  // The reset's next column.
   | first_dial             // The dial for the first day, which has to follow the first step.
-  // A dial for this day or a later one of the last step, or the next step.
-  | later_dial(from: Size)
+  | later_dial(from: Int)  // As next_step, or a dial for any day of the last step from this one on.
 
 data HalfReadReset {
   days: Days,
@@ -109,17 +108,13 @@ fn OpenSheet.of(number: Int, line: Line) -> OpenSheet {
     heading_number: number,
     steps: plan.room_for_steps(found.order),
     rows: FairCopy(found.order),
+    next_day: found.order.first.day_number(),
   }
 }
 
-fn OpenSheet.days_left(self) -> Int { @heading.order.day_count() - @days_done }
+fn OpenSheet.first_day(self) -> Int { @heading.order.first.day_number() }
 
-// Days are counted from the sheet's first.
-fn OpenSheet.day_of(self, date: time.Date) -> Int { time.days_between(@heading.order.first, date) }
-
-fn OpenSheet.date_of(self, day: Size) -> time.Date {
-  time.Date.from_day_number(@heading.order.first.day_number() + day)
-}
+fn OpenSheet.days_left(self) -> Int { @heading.order.last.day_number() + 1 - @next_day }
 
 fn OpenSheet.is_complete(self) -> Bool { @due is :next_step | :later_dial(_) and @days_left() == 0 }
 
@@ -133,14 +128,16 @@ inline fn OpenSheet.add_line(edit self, number: Int, line: Line) {
 
   match @due {
     :column(_) => @read_column(number, line)
-    :first_dial => @read_dial(number, line, 0, 0)
-    :later_dial(from) if line.is_for_dial() => @read_dial(number, line, from, @days_done - 1)
+    :first_dial => @read_dial(number, line, @first_day(), @first_day())
+    :later_dial(from) if line.is_for_dial() => @read_dial(number, line, from, @next_day - 1)
     :later_dial(_) | :next_step => @read_instruction(number, line)
   }
 }
 
 fn OpenSheet.read_instruction(edit self, number: Int, line: Line) {
-  if line is :instruction(step) and step.days <= @days_left() and @day_of(step.date) == @days_done {
+  if line is :instruction(step)
+      and step.days <= @days_left()
+      and step.date.day_number() == @next_day {
     polar = step.polar else {
       @due = :column(HalfReadReset { days: step.days })
       return
@@ -165,11 +162,11 @@ fn OpenSheet.read_column(edit self, number: Int, line: Line) {
 }
 
 // It has to be for one of the days from `from` to `to`.
-fn OpenSheet.read_dial(edit self, number: Int, line: Line, from: Size, to: Size) {
-  if line is :dial(date, dial) and from <= @day_of(date) <= to {
-    day = @day_of(date)
-    @changes.push(DialChange { day, dial })
-    @due = if day + 1 < @days_done { :later_dial(day + 1) } else { :next_step }
+fn OpenSheet.read_dial(edit self, number: Int, line: Line, from: Int, to: Int) {
+  if line is :dial(date, dial) and from <= date.day_number() <= to {
+    day = date.day_number()
+    @changes.push(DialChange { day: day - @first_day(), dial })
+    @due = if day + 1 < @next_day { :later_dial(day + 1) } else { :next_step }
   } else {
     fail Unreadable { line_number: number, expected: @expected_dial(from, to) }
   }
@@ -181,11 +178,11 @@ fn OpenSheet.add_step(edit self, step: Step) {
   } else if @steps.is_empty() {
     :first_dial
   } else {
-    :later_dial(@days_done)
+    :later_dial(@next_day)
   }
 
   @steps.push(step)
-  @days_done += step.days
+  @next_day += step.days
   if @days_left() == 0 { @check_heading() }
 }
 
@@ -199,17 +196,17 @@ fn OpenSheet.check_heading(self) {
 fn OpenSheet.expected(self) -> Text {
   match @due {
     :column(reset) => "column {reset.columns_read} and its {wheels.wheel_count} wheels"
-    :first_dial => @expected_dial(0, 0)
+    :first_dial => @expected_dial(@first_day(), @first_day())
     :later_dial(_) | :next_step =>
-      "an instruction for 1 to {@days_left()} days from {@date_of(@days_done)}"
+      "an instruction for 1 to {@days_left()} days from {time.Date.from_day_number(@next_day)}"
   }
 }
 
-fn OpenSheet.expected_dial(self, from: Size, to: Size) -> Text {
+fn OpenSheet.expected_dial(self, from: Int, to: Int) -> Text {
   dates = if @due is :first_dial {
-    "for {@date_of(from)}, the first day of the sheet at line {@heading_number}"
+    "for {@heading.order.first}, the first day of the sheet at line {@heading_number}"
   } else {
-    "for a day from {@date_of(from)} to {@date_of(to)}"
+    "for a day from {time.Date.from_day_number(from)} to {time.Date.from_day_number(to)}"
   }
 
   "\"From DATE: set the dial to N s\", with N from -21600 to +25200, {dates}"
@@ -226,12 +223,8 @@ fn OpenSheet.wording_for(self, line: Line) -> Text? {
 
   if days > @days_left() { return none }
 
-  date = @date_of(@days_done)
-  polar = if @heading.order.wheel_time(date.day_number()) is :never_rises(kind) {
-    kind
-  } else {
-    none
-  }
+  date = time.Date.from_day_number(@next_day)
+  polar = if @heading.order.wheel_time(@next_day) is :never_rises(kind) { kind } else { none }
 
   var wording = List<u8>()
   sheet.add_instruction(edit wording, date, days, polar)
