@@ -83,13 +83,10 @@ pub spec fn is_entry(entry: PackedEntry, action: Action, turns: Int) -> Bool {
   }
 }
 
-// Whether the wheels' reading on each of a step's days is what ordinary integers give.
+// A mark takes no adding, so it always is.
 spec fn is_as_on_paper(step: Step) -> Bool {
   :reset(setting) = step.action else return true
-  every turns in 0..step.days {
-    engine.reading_after(setting, turns)
-      == engine.after_turns(setting, 0, turns).floor_div(engine.units_per_second)
-  }
+  paper.reads_as_on_paper(setting, step.days)
 }
 
 // Whether each time is its day's reading plus its day's dial, with that sum rounded.
@@ -247,7 +244,11 @@ fn first_overflow(steps: [Step]) -> Size? {
 fn days_as_on_paper(step: Step) -> Size {
   claim result <= step.days and (result == step.days) == is_as_on_paper(step)
 
-  if step.action is :reset(setting) { paper.days_in_range(setting, step.days) } else { step.days }
+  if step.action is :reset(setting) {
+    paper.days_before_overflow(setting, step.days)
+  } else {
+    step.days
+  }
 }
 
 // Adds to each reading the dial as the operator last set it, whether or not that's right.

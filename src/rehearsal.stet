@@ -5,9 +5,9 @@
 // overflows, and a setting is never trusted past that. Only the planner does this. A table always
 // comes from the engine.
 import time
-import ./engine { Reading, Setting, Units, after_turns, column_count }
+import ./engine { Reading, Setting, Units }
 import ./order { Order, Tolerance }
-import ./paper { fits_before, overflow_is_small, wrapped }
+import ./paper
 import ./precision { Precision, rounded }
 import ./town { Dial }
 import ./wheels { Value }
@@ -50,36 +50,21 @@ spec fn lasts_just(days: Size, setting: Setting, times: [F64], goal: Goal) -> Bo
 // A column 0 that has overflowed is wrong, even if it goes round to a time that's close enough.
 spec fn prints_wrongly(setting: Setting, day: Int, seconds: F64, goal: Goal) -> Bool {
   shown = rounded(engine.reading_after(setting, day) + goal.dial, goal.precision) - goal.dial
-  Value.of(after_turns(setting, 0, day)) is none
-    or (F64(shown) - seconds).abs() > F64(goal.tolerance)
+  not paper.column_0_fits(setting, day) or (F64(shown) - seconds).abs() > F64(goal.tolerance)
 }
 
 // Returns how many of the days come before the first that would be printed wrongly.
 pub fn trusted_days(units: Units, times: [F64], goal: Goal) -> Size {
   claim lasts_just(result, engine.setting_of(units), times, goal)
+  claim paper.reads_as_on_paper(engine.setting_of(units), result)
 
-  // On each of those days, the engine prints what an operator gets by adding on paper.
-  claim every day in 0..result {
-    engine.reading_after(engine.setting_of(units), day)
-      == after_turns(engine.setting_of(units), 0, day).floor_div(engine.units_per_second)
-  }
-
-  spec setting = engine.setting_of(units)
-  var columns = if units.all(number => Value.of(number) is not none) { units } else { shown(units) }
-  for day, seconds in times {
-    invariant every at in 0..column_count { columns[at] == wrapped(after_turns(setting, at, day)) }
-    invariant is_right_for(day, setting, times, goal)
-    invariant fits_before(setting, day)  // This is what keeps the first overflow small.
-
-    proof overflow_is_small(setting, day, 0)
-    prove columns[0] == after_turns(setting, 0, day)
-
-    value = Value.of(columns[0]) else return day
-    if is_wrong(reading_of(value), seconds, goal) { return day }
-    columns = paper.turned(columns)
-  }
-
-  times.size
+  numbers = if units.all(number => Value.of(number) is not none) { units } else { shown(units) }
+  paper.days_until(
+    numbers,
+    proof_only(engine.setting_of(units)),
+    times.size,
+    (day, value) => is_wrong(reading_of(value), times[day], goal),
+  )
 }
 
 // The numbers that the wheels stand for once they're set, which differ from any that don't fit.
