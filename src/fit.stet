@@ -6,7 +6,7 @@
 import cpu/simd512
 import ./engine { column_count }
 import ./polynomial { Polynomial }
-import ./reference { Lane, Polynomials, References, Row, Worst, lanes }
+import ./reference { Lane, PerLane, Polynomials, References, Worst, lanes }
 import ./stretch { Stretch }
 
 // A fit that's within 1% of the best lasts all but about 0.1% as long.
@@ -20,7 +20,7 @@ pub type Fits {
   stretches: [Stretch; lanes],
   references: References,
   candidates: Polynomials = [[0.0; lanes]; column_count],
-  rounds: Row = [0.0; lanes],
+  rounds: PerLane = [0.0; lanes],
   busy: u8 = 0,  // A bit for each lane that has a fit under way.
 }
 

@@ -14,19 +14,19 @@ const pair_count = size * (size - 1) / 2
 pub type Lane = Int where 0 <= it < lanes
 
 // A number for each lane. Days are floats too, so that they can share its vectors.
-pub type Row = [F64; lanes]
+pub type PerLane = [F64; lanes]
 
 // The differences of a polynomial for each lane.
-pub type Polynomials = [Row; column_count]
+pub type Polynomials = [PerLane; column_count]
 
 // The days are in order, and `heights` has the values on them.
-pub type References { days: [Row; size], heights: [Row; size] }
+pub type References { days: [PerLane; size], heights: [PerLane; size] }
 
 // For each lane, the day that its polynomial misses by most, the value there and that miss.
-pub data Worst { days: Row, heights: Row, misses: Row }
+pub data Worst { days: PerLane, heights: PerLane, misses: PerLane }
 
 // The number of days between each pair of a reference's days, as the parts of a Divisor.
-type Runs { highs: [Row; pair_count], lows: [Row; pair_count] }
+type Runs { highs: [PerLane; pair_count], lows: [PerLane; pair_count] }
 
 // They're worked out in advance for stretches of up to two years.
 const first_guesses: List<[Int; size]> =
@@ -62,7 +62,7 @@ fn first_guess(day_count: Int) -> [Int; size] {
 
 // Finds the polynomials that miss the days by `level`, `-level`, `level` and so on, and returns
 // those levels.
-pub inline fn References.level(self, edit found: Polynomials) -> Row {
+pub inline fn References.level(self, edit found: Polynomials) -> PerLane {
   var runs = Runs { highs: [[0.0; lanes]; pair_count], lows: [[0.0; lanes]; pair_count] }
   var heights = copy @heights, signs = [[0.0; lanes]; size]
   for at in 0..size { signs[at] = [alternating(at); lanes] }
@@ -102,7 +102,7 @@ pub inline fn References.level(self, edit found: Polynomials) -> Row {
 inline fn pair(at: Int, order: Int) -> Int { at * (at - 1) / 2 + order - 1 }
 
 // One step in a table of divided differences.
-inline fn Runs.divide_difference(self, edit table: [Row; size], at: Int, order: Int) {
+inline fn Runs.divide_difference(self, edit table: [PerLane; size], at: Int, order: Int) {
   for k in 0..lanes {
     run = Divisor { high: @highs[pair(at, order)][k], low: @lows[pair(at, order)][k] }
     table[at][k] = run.divide(table[at][k] - table[at - 1][k])
@@ -110,7 +110,7 @@ inline fn Runs.divide_difference(self, edit table: [Row; size], at: Int, order: 
 }
 
 // Turns the coefficients of Newton's form into differences, as Polynomial.through does.
-inline fn References.multiplied_out(self, coefficients: [Row; size]) -> Polynomials {
+inline fn References.multiplied_out(self, coefficients: [PerLane; size]) -> Polynomials {
   var found = [[0.0; lanes]; column_count]
   found[0] = coefficients[column_count - 1]
   for degree in 1..column_count {
@@ -137,7 +137,7 @@ inline fn alternating(at: Int) -> F64 {
 
 // Swaps each worst day in, so that the days stay in order and their misses still alternate. Returns
 // a bit for each lane that has its day already, and so is left as it is.
-pub inline fn References.exchange(edit self, levels: Row, worst: Worst) -> u8 {
+pub inline fn References.exchange(edit self, levels: PerLane, worst: Worst) -> u8 {
   var next = [0.0; lanes], next_sign = [1.0; lanes], next_day = copy @days[0]
   for at in 0..size {
     for k in 0..lanes {
@@ -168,15 +168,15 @@ pub inline fn References.exchange(edit self, levels: Row, worst: Worst) -> u8 {
 }
 
 // Beyond either end there's no day to replace, so the one at the other end goes.
-inline fn put(edit rows: [Row; size], replaced: Row, new: Row) {
-  was = copy rows
+inline fn put(edit numbers: [PerLane; size], replaced: PerLane, new: PerLane) {
+  was = copy numbers
   for at in 0..size {
     before = if at == 0 { new } else { was[at - 1] }
     after = if at == size - 1 { new } else { was[at + 1] }
     for k in 0..lanes {
       moved = if replaced[k] == -1.0 { before[k] } else { after[k] }
       kept = if (replaced[k] == -1.0) | (replaced[k] == F64(size)) { moved } else { was[at][k] }
-      rows[at][k] = if replaced[k] == F64(at) { new[k] } else { kept }
+      numbers[at][k] = if replaced[k] == F64(at) { new[k] } else { kept }
     }
   }
 }

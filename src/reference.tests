@@ -42,8 +42,8 @@ test "any exchange keeps the days in order, with their own heights" (rounds: [[F
     repeated = references.exchange(levels, worst)
     for lane in 0..lanes {
       expect_days_in_order(references, lane, day_count)
-      expect references.days.any(row => row[lane] == worst.days[lane])
-      expect ((repeated >> lane) & 1 == 1) == before.any(row => row[lane] == worst.days[lane])
+      expect references.days.any(days => days[lane] == worst.days[lane])
+      expect ((repeated >> lane) & 1 == 1) == before.any(days => days[lane] == worst.days[lane])
       for at in 0..size {
         expect references.heights[at][lane] == height_on(references.days[at][lane])
       }

@@ -6,29 +6,29 @@
 import ./engine { column_count }
 import ./polynomial { Polynomial }
 
-// This many days are tried side by side.
+// A strip is this many days, which are tried side by side.
 const width = 16
 
 // A longer stretch isn't screened.
 pub const max_days = 1024
-const max_rows = max_days / width
+const max_strips = max_days / width
 
-type RowCount = Int where 0 <= it <= max_rows
-type Row = [F32; width]
+type StripCount = Int where 0 <= it <= max_strips
+type Strip = [F32; width]
 type Terms = [F64; column_count]
 
 // How far a day's value is above a polynomial.
 pub data Miss { day: Int, by: F64 }
 
-// The exact search's findings for an earlier polynomial. With no rows, there are none yet.
+// The exact search's findings for an earlier polynomial. With no strips, there are none yet.
 pub type Screen {
   earlier: Polynomial,
   worst_size: F64 = 0.0,
-  row_count: RowCount = 0,
+  strip_count: StripCount = 0,
   misses: [F32; max_days] = [0.0; max_days],
 }
 
-// What's needed for stretches of one number of rows. A nudge is rewritten in powers of the days
+// What's needed for stretches of one number of strips. A nudge is rewritten in powers of the days
 // from the middle of the stretch, since its differences would cancel too much for F32s.
 type Basis {
   powers: [Terms; column_count],  // Those of each difference, when it's 1.
@@ -42,29 +42,29 @@ const rough_error = 16.0 / F64(1 << 24)
 const fine_error = 128.0 / F64(1 << 53)
 const least_error = 1e-20
 
-const bases: List<Basis> = List.filled_by(max_rows + 1, row_count => basis_for(row_count))
+const bases: List<Basis> = List.filled_by(max_strips + 1, strip_count => basis_for(strip_count))
 
 // For each lane, the two largest sizes of its misses, and the largest's day and signed miss.
-type Findings { sizes: Row, runners_up: Row, offsets: Row, misses: Row }
+type Findings { sizes: Strip, runners_up: Strip, offsets: Strip, misses: Strip }
 
 pub fn Screen.new() -> Screen { Screen { earlier: Polynomial.through([], 0.0) } }
 
-pub fn Screen.forget(edit self) { @row_count = 0 }
+pub fn Screen.forget(edit self) { @strip_count = 0 }
 
 // The exact search gives each day's miss to this, and then calls `start_from`.
 pub inline fn Screen.keep(edit self, miss: Miss) { @misses[miss.day] = F32(miss.by) }
 
 pub inline fn Screen.start_from(edit self, earlier: Polynomial, day_count: Size, worst: Miss) {
-  (@earlier, @worst_size, @row_count) = (earlier, worst.by.abs(), day_count.ceil_div(width))
+  (@earlier, @worst_size, @strip_count) = (earlier, worst.by.abs(), day_count.ceil_div(width))
 
   // A NaN is never the worst.
-  @misses[day_count..@row_count * width].fill(F32.nan())
+  @misses[day_count..@strip_count * width].fill(F32.nan())
 }
 
 // Returns none if it can't tell. Otherwise the miss is within `limit` just if the exact worst one
 // is, and if it isn't, it has that one's day and sign.
 pub inline fn Screen.worst_miss(self, candidate: Polynomial, limit: F64) -> Miss? {
-  if @row_count == 0 { return none }
+  if @strip_count == 0 { return none }
 
   (nudge, error) = @nudge_to(candidate)
   found = @search(nudge)
@@ -93,14 +93,14 @@ pub inline fn Screen.worst_miss(self, candidate: Polynomial, limit: F64) -> Miss
 
   lane = leaders.trailing_zeros()
   offset = F64(found.offsets[lane]).to_int() else panic("a day is a whole number")
-  Miss { day: middle_of(@row_count) + offset, by: F64(found.misses[lane]) }
+  Miss { day: middle_of(@strip_count) + offset, by: F64(found.misses[lane]) }
 }
 
-inline fn middle_of(row_count: Int) -> Int { row_count * width / 2 }
+inline fn middle_of(strip_count: Int) -> Int { strip_count * width / 2 }
 
 // Returns the coefficients of the nudge, and the most that a miss which uses them can be off by.
 inline fn Screen.nudge_to(self, candidate: Polynomial) -> ([F32; column_count], F64) {
-  basis = bases[@row_count]
+  basis = bases[@strip_count]
   var changes = [0.0; column_count], powers = [0.0; column_count], errors = [0.0; column_count]
   for k in 0..column_count {
     changes[k] = candidate.differences[k] - @earlier.differences[k]
@@ -130,12 +130,12 @@ inline fn Screen.nudge_to(self, candidate: Polynomial) -> ([F32; column_count], 
 inline fn Screen.search(self, nudge: [F32; column_count]) -> Findings {
   var sizes = [F32(0); width], runners_up = [F32(0); width], misses = [F32(0); width]
   var offsets = [F32(0); width], days = [F32(0); width]
-  for k in 0..width { days[k] = F32(k) - F32(middle_of(@row_count)) }
-  for row in 0..@row_count {
+  for k in 0..width { days[k] = F32(k) - F32(middle_of(@strip_count)) }
+  for strip in 0..@strip_count {
     for k in 0..width {
       var total = nudge[column_count - 1]
       for power in reverse 0..column_count - 1 { total = total.mul_add(days[k], nudge[power]) }
-      by = @misses[row * width + k] - total
+      by = @misses[strip * width + k] - total
       is_worse = by.abs() > sizes[k]
       lesser = if is_worse { sizes[k] } else { by.abs() }
       runners_up[k] = if lesser > runners_up[k] { lesser } else { runners_up[k] }
@@ -149,8 +149,8 @@ inline fn Screen.search(self, nudge: [F32; column_count]) -> Findings {
   Findings { sizes, runners_up, offsets, misses }
 }
 
-fn basis_for(row_count: Int) -> Basis {
-  middle = F64(middle_of(row_count))
+fn basis_for(strip_count: Int) -> Basis {
+  middle = F64(middle_of(strip_count))
   var basis = Basis {
     powers: [[0.0; column_count]; column_count],
     rough_errors: [rough_error; column_count],

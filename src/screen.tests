@@ -2,7 +2,7 @@ import random
 import ./plain_polynomial
 import ./polynomial { crowded }
 
-type Rows = Int where 1 <= it <= max_rows
+type Strips = Int where 1 <= it <= max_strips
 
 // How far above the polynomial the exact search finds a day's value to be.
 fn exact_miss(values: [F64], fitted: Polynomial, day: Int) -> F64 {
@@ -22,10 +22,12 @@ fn screen_after(values: [F64], earlier: Polynomial) -> Screen {
   screen
 }
 
-// A row's rough misses. The other rows are hidden, so that each day is the worst in its lane.
-fn Screen.rough_row(self, nudge: [F32; column_count], row: Int) -> Row {
+// A strip's rough misses. The other strips are hidden, so that each day is the worst in its lane.
+fn Screen.rough_strip(self, nudge: [F32; column_count], strip: Int) -> Strip {
   var alone = Screen { ..self, misses: [F32.nan(); max_days] }
-  alone.misses[row * width..(row + 1) * width].copy_from(@misses[row * width..(row + 1) * width])
+  alone.misses[strip * width..(strip + 1) * width].copy_from(
+    @misses[strip * width..(strip + 1) * width]
+  )
   alone.search(nudge).misses
 }
 
@@ -34,9 +36,9 @@ fn expect_within_error(values: [F64], earlier: Polynomial, candidate: Polynomial
   (nudge, error) = screen.nudge_to(candidate)
 
   // The errors are largest at the ends.
-  for row in [0, screen.row_count / 2, screen.row_count - 1] {
-    for k, rough in screen.rough_row(nudge, row) {
-      expect (F64(rough) - exact_miss(values, candidate, row * width + k)).abs() <= error
+  for strip in [0, screen.strip_count / 2, screen.strip_count - 1] {
+    for k, rough in screen.rough_strip(nudge, strip) {
+      expect (F64(rough) - exact_miss(values, candidate, strip * width + k)).abs() <= error
     }
   }
 }
@@ -64,11 +66,11 @@ fn sum_of(a: Polynomial, b: Polynomial) -> Polynomial {
 // How large the earlier polynomial is, its misses, and the nudge.
 data Sizes { curve: F64, misses: F64, nudge: F64 }
 
-fn expect_wave_within_error(edit rng: random.Rng, rows: Rows, sizes: Sizes) {
-  earlier = any_wave(edit rng, rows * width, sizes.curve)
-  candidate = sum_of(earlier, any_wave(edit rng, rows * width, sizes.nudge))
+fn expect_wave_within_error(edit rng: random.Rng, strips: Strips, sizes: Sizes) {
+  earlier = any_wave(edit rng, strips * width, sizes.curve)
+  candidate = sum_of(earlier, any_wave(edit rng, strips * width, sizes.nudge))
   var values = List<F64>()
-  for day in 0..rows * width {
+  for day in 0..strips * width {
     values.push(earlier.at(F64(day)) + noise(edit rng, sizes.misses))
   }
 
@@ -86,30 +88,30 @@ test "a rough miss is within the stated error of the exact one, for every length
   )
 
   var rng = random.new(1)
-  for rows in 1..=max_rows { expect_wave_within_error(edit rng, rows, sizes) }
+  for strips in 1..=max_strips { expect_wave_within_error(edit rng, strips, sizes) }
 }
 
 test "and so it is for a nudge to any one difference" {
   var nudged = Polynomial.through([], 0.0)
   nudged.differences[each(0..column_count)] = 1.0 / 3.0
-  for rows in [1, 2, 23, max_rows] {
-    expect_within_error(List.filled(rows * width, 0.0), Polynomial.through([], 0.0), nudged)
+  for strips in [1, 2, 23, max_strips] {
+    expect_within_error(List.filled(strips * width, 0.0), Polynomial.through([], 0.0), nudged)
   }
 }
 
-test "and for any mix of sizes" (seed: u64, rows: Rows, scales: [u8; 3]) {
+test "and for any mix of sizes" (seed: u64, strips: Strips, scales: [u8; 3]) {
   [curve, misses, nudge] = scales.map(scale => F64(1).ldexp(16 - scale % 64)) else panic("three")
   var rng = random.new(seed)
-  expect_wave_within_error(edit rng, rows, Sizes { curve, misses, nudge })
+  expect_wave_within_error(edit rng, strips, Sizes { curve, misses, nudge })
 }
 
 // Roundings mostly cancel, so samples can't show that a bound covers the case where none do. This
 // takes the largest that each term can be, and charges it for every rounding that it goes through.
 test "every stretch's bounds allow for all the roundings going the same way" {
   (rough_roundings, fine_roundings) = (F64(10).ldexp(-24), F64(66).ldexp(-53))
-  for rows in 1..=max_rows {
-    (basis, last_day) = (bases[rows], rows * width - 1)
-    furthest = F64(max(middle_of(rows), last_day - middle_of(rows)))
+  for strips in 1..=max_strips {
+    (basis, last_day) = (bases[strips], strips * width - 1)
+    furthest = F64(max(middle_of(strips), last_day - middle_of(strips)))
     var last_days_share = 1.0
     for order in 0..column_count {
       var in_powers = 0.0

@@ -4,41 +4,41 @@ import ./engine { column_count }
 import ./polynomial { Polynomial }
 import ./screen { Miss, Screen }
 
-// This many days are tried side by side.
+// A block is this many days, which are tried side by side.
 const width = 8
 
-type Row = [F64; width]
+type Block = [F64; width]
 
-// The last row is filled up with NaNs, which are never the worst.
-pub type Stretch { rows: List<Row>, screen: Screen }
+// The last block is filled up with NaNs, which are never the worst.
+pub type Stretch { blocks: List<Block>, screen: Screen }
 
-type Factors = [Row; column_count - 1]
+type Factors = [Block; column_count - 1]
 
 // They're worked out in advance for the days that can be screened.
-const factors: List<Factors> = List.filled_by(screen.max_days / width, row => factors_of(row))
+const factors: List<Factors> = List.filled_by(screen.max_days / width, block => factors_of(block))
 
-pub fn Stretch.new() -> Stretch { Stretch { rows: [], screen: Screen() } }
+pub fn Stretch.new() -> Stretch { Stretch { blocks: [], screen: Screen() } }
 
 // Takes these values, with `lift` added to each.
 pub simd fn Stretch.fill(edit self, values: [F64], lift: F64) {
   simd512.enable()
-  @rows.clear()
+  @blocks.clear()
   @screen.forget()
   whole = values.size / width
   for at in 0..whole {
-    var row = [0.0; width]
-    for k in 0..width { row[k] = values[at * width + k] + lift }
-    @rows.push(row)
+    var block = [0.0; width]
+    for k in 0..width { block[k] = values[at * width + k] + lift }
+    @blocks.push(block)
   }
 
   if whole * width < values.size {
-    var row = [F64.nan(); width]
-    for k, value in values[whole * width..] { row[k] = value + lift }
-    @rows.push(row)
+    var block = [F64.nan(); width]
+    for k, value in values[whole * width..] { block[k] = value + lift }
+    @blocks.push(block)
   }
 }
 
-pub inline fn Stretch.value(self, day: Size) -> F64 { @rows[day / width][day % width] }
+pub inline fn Stretch.value(self, day: Size) -> F64 { @blocks[day / width][day % width] }
 
 // Finds the first of the days that the polynomial misses by most. The size of the miss may be
 // rough, but is on the right side of `limit`. If it's within that, the day may be any.
@@ -50,36 +50,36 @@ pub simd fn Stretch.worst_miss(edit self, candidate: Polynomial, limit: F64) -> 
 
 simd fn Stretch.exact_worst_miss(edit self, candidate: Polynomial) -> Miss {
   simd512.enable()
-  if @rows.size > factors.size {
+  if @blocks.size > factors.size {
     return worst_among(
-      @rows,
+      @blocks,
       candidate,
-      (row, order, k) => polynomial.factor(order, F64(row * width + k)),
+      (block, order, k) => polynomial.factor(order, F64(block * width + k)),
       (_, _) => {},
     )
   }
 
   // The rounds after this one are screened against it.
   worst = worst_among(
-    @rows,
+    @blocks,
     candidate,
-    (row, order, k) => factors[row][order][k],
+    (block, order, k) => factors[block][order][k],
     (day, by) => @screen.keep(Miss { day, by }),
   )
-  @screen.start_from(candidate, @rows.size * width, worst)
+  @screen.start_from(candidate, @blocks.size * width, worst)
   worst
 }
 
 inline fn worst_among(
-  rows: [Row],
+  blocks: [Block],
   candidate: Polynomial,
   factor: fn(Int, Int, Int) -> F64,
   keep: fn(Int, F64),
 ) -> Miss {
   var sizes = [0.0; width], misses = [0.0; width], found_in = [0; width]
-  for at in 0..rows.size {
+  for at in 0..blocks.size {
     for k in 0..width {
-      by = rows[at][k] - candidate.by_factors(order => factor(at, order, k))
+      by = blocks[at][k] - candidate.by_factors(order => factor(at, order, k))
       keep(at * width + k, by)
       is_worse = by.abs() > sizes[k]
       found_in[k] = if is_worse { at } else { found_in[k] }
@@ -104,11 +104,11 @@ inline fn worst_among(
   Miss { day, by: misses[day & (width - 1)] }
 }
 
-fn factors_of(row: Int) -> Factors {
+fn factors_of(block: Int) -> Factors {
   var found = [[0.0; width]; column_count - 1]
   for order in 0..column_count - 1 {
     for k in 0..width {
-      found[order][k] = polynomial.factor(order, F64(row * width + k))
+      found[order][k] = polynomial.factor(order, F64(block * width + k))
     }
   }
 
