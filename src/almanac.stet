@@ -30,11 +30,12 @@ const earliest = -86_400
 const midnight_sun = 86_400
 const polar_night = 86_401
 
-// There's an entry for each day of the plan's order.
+// There's an entry for each day of the plan's order. A reading is what a day's step gives, before
+// the dial and any rounding make it an entry.
 pub type Almanac {
   pub readonly plan: Plan,
   pub readonly entries: List<PackedEntry>,
-  pub readonly readings: ProofOnly<List<PackedEntry>>,  // Before the dial and any rounding.
+  pub readonly readings: ProofOnly<List<PackedEntry>>,
 }
   claim is_true_to_model(@entries, @plan.order)
   claim are_from_steps(@readings, @plan.steps)
@@ -63,23 +64,24 @@ spec fn agree_between(entries: [PackedEntry], start: Int, end: Int, order: Order
 }
 
 // Whether each day has just what an operator gets from its step.
-pub spec fn are_from_steps(entries: [PackedEntry], steps: [Step]) -> Bool {
-  entries.size == days_before(steps, steps.size)
-    and every at in 0..steps.size { has_step(entries, days_before(steps, at), steps[at]) }
+pub spec fn are_from_steps(readings: [PackedEntry], steps: [Step]) -> Bool {
+  readings.size == days_before(steps, steps.size)
+    and every at in 0..steps.size { has_step(readings, days_before(steps, at), steps[at]) }
 }
 
-// Whether a step's entries are in the table, from `start` on.
-pub spec fn has_step(entries: [PackedEntry], start: Int, step: Step) -> Bool {
-  0 <= start <= entries.size - step.days
-    and every day in start..start + step.days { is_entry(entries[day], step.action, day - start) }
+// Whether a step's readings are in the table, from `start` on.
+pub spec fn has_step(readings: [PackedEntry], start: Int, step: Step) -> Bool {
+  0 <= start <= readings.size - step.days and every day in start..start + step.days {
+    is_reading(readings[day], step.action, day - start)
+  }
 }
 
-// Whether it's the entry for the day that's `turns` days into a step.
-pub spec fn is_entry(entry: PackedEntry, action: Action, turns: Int) -> Bool {
+// Whether it's the reading for the day that's `turns` days into a step.
+pub spec fn is_reading(reading: PackedEntry, action: Action, turns: Int) -> Bool {
   match action {
-    :mark(:midnight_sun) => entry == midnight_sun
-    :mark(:polar_night) => entry == polar_night
-    :reset(setting) => entry == engine.reading_after(setting, turns)
+    :mark(:midnight_sun) => reading == midnight_sun
+    :mark(:polar_night) => reading == polar_night
+    :reset(setting) => reading == engine.reading_after(setting, turns)
   }
 }
 
@@ -116,20 +118,21 @@ pub fn Almanac.of(take plan: Plan, sky: Sky) -> Almanac {
   claim if succeeds { identical(result.plan, old plan) }
 
   // Instructions that are right are never refused.
-  claim every read_off: List<PackedEntry>, table: List<PackedEntry> {
-    if are_from_steps(read_off, (old plan).steps)
+  claim every given_readings: List<PackedEntry>, table: List<PackedEntry> {
+    if are_from_steps(given_readings, (old plan).steps)
         and (every step in (old plan).steps { is_as_on_paper(step) })
-        and are_dialed(table, read_off, (old plan).changes, (old plan).order.precision)
+        and are_dialed(table, given_readings, (old plan).changes, (old plan).order.precision)
         and is_true_to_model(table, (old plan).order) {
       succeeds
     }
   }
 
+  // These start as the readings, and are made into the entries in place.
   var entries = cranked(plan.steps)
   order = plan.order
   if entries.size != order.day_count() { panic("a plan's steps cover its order") }
 
-  proof steps_give_entries(entries, plan.steps, plan.steps.size)
+  proof steps_give_readings(entries, plan.steps, plan.steps.size)
   prove every table: List<PackedEntry> {
     if are_from_steps(table, plan.steps) { table == entries }
   } by {
@@ -181,16 +184,16 @@ fn cranked(steps: [Step]) -> List<PackedEntry> {
     }
   }
 
-  var entries = List.filled(day_count, i32(0))
-  parallel.parts(edit entries, first_days, (part, edit days) => {
+  var readings = List.filled(day_count, i32(0))
+  parallel.parts(edit readings, first_days, (part, edit days) => {
     invariant every at in 0..first_steps[part] {
-      has_step(entries, days_before(steps, at), steps[at])
+      has_step(readings, days_before(steps, at), steps[at])
     }
 
     carry_out(steps[first_steps[part]..first_steps[part + 1]], edit days)
   })
 
-  entries
+  readings
 }
 
 // Whether each part begins on the first day of its first step.
@@ -202,17 +205,17 @@ spec fn are_bounds(first_steps: [Int], first_days: [Int], steps: [Step]) -> Bool
     }
 }
 
-fn carry_out(steps: [Step], edit entries: [PackedEntry]) {
-  claim every at in 0..steps.size { has_step(entries, days_before(steps, at), steps[at]) }
+fn carry_out(steps: [Step], edit readings: [PackedEntry]) {
+  claim every at in 0..steps.size { has_step(readings, days_before(steps, at), steps[at]) }
 
   var machine = Engine(), done = 0
   for at, step in steps {
     invariant done == days_before(steps, at)
     invariant every past in 0..at {
-      has_step(entries[..done], days_before(steps, past), steps[past])
+      has_step(readings[..done], days_before(steps, past), steps[past])
     }
 
-    edit days = entries[done..done + step.days]
+    edit days = readings[done..done + step.days]
     match step.action {
       :mark(:midnight_sun) => days.fill(midnight_sun)
       :mark(:polar_night) => days.fill(polar_night)

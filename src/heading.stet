@@ -101,7 +101,7 @@ const value_end = ascii_set("s,:")
 fn Words.read_order(edit self) -> Order {
   latitude = @value(word => Latitude.of(try word.to_float()))
   has_town = @left.any(word => part_for(word) is some(:longitude | :zone | :summer))
-  place = if has_town { some(@read_town()) } else { none }
+  town = if has_town { some(@read_town()) } else { none }
 
   @keyword("from", :dates)
   first = @value(word => time.Date.parse(word))
@@ -111,7 +111,7 @@ fn Words.read_order(edit self) -> Order {
 
   @keyword("within", :tolerance)
   tolerance = @value(word => Tolerance.of(try word.trim_chars(value_end).to_int()))
-  Order { latitude, tolerance, first, last, town: place }
+  Order { latitude, tolerance, first, last, town }
 }
 
 fn Words.read_town(edit self) -> Town {

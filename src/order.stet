@@ -21,11 +21,11 @@ pub fn Order.day_count(self) -> Size { @last.day_number() - @first.day_number() 
 
 // The longitude for which the sun's place is taken.
 pub fn Order.east(self) -> F64 {
-  if @town is some(place) { place.east() } else { 0.0 }
+  if @town is some(town) { town.east() } else { 0.0 }
 }
 
 pub fn Order.leftover(self) -> F64 {
-  if @town is some(place) { place.leftover() } else { 0.0 }
+  if @town is some(town) { town.leftover() } else { 0.0 }
 }
 
 // The part of the model's sunrise that the wheels carry. The rest is the dial's whole seconds.
@@ -35,10 +35,10 @@ pub fn Order.wheel_time(self, day: time.DayNumber) -> Sunrise {
 
 // The dial outside summer time.
 pub fn Order.standard_dial(self) -> Dial {
-  if @town is some(place) { place.standard_dial() } else { 0 }
+  if @town is some(town) { town.standard_dial() } else { 0 }
 }
 
 // Where the dial should stand on this day. For mean time, it stays at zero.
 pub inline fn Order.dial_on(self, day: time.DayNumber) -> Dial {
-  if @town is some(place) { place.dial_on(day) } else { 0 }
+  if @town is some(town) { town.dial_on(day) } else { 0 }
 }

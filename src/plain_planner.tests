@@ -12,7 +12,7 @@ data Trial { setting: Setting, days: Size }
 
 pub fn plan(order: Order) -> Plan {
   var steps = List<Step>()
-  dial = if order.town is some(place) { place.standard_dial() } else { 0 }
+  dial = if order.town is some(town) { town.standard_dial() } else { 0 }
   goal = Goal { tolerance: order.tolerance, precision: order.precision, dial }
   first = order.first.day_number()
   sunrises =
@@ -30,15 +30,15 @@ pub fn plan(order: Order) -> Plan {
 }
 
 fn dial_changes(order: Order) -> List<DialChange> {
-  place = order.town else return []
+  town = order.town else return []
   summer_days =
-    order.first.through(order.last).map(date => place.summer is some(rule) and rule.includes(date))
+    order.first.through(order.last).map(date => town.summer is some(rule) and rule.includes(date))
   var changes = List<DialChange>()
   for day, is_summer in summer_days {
     if day == 0 or is_summer != summer_days[day - 1] {
       changes.push(DialChange {
         day,
-        dial: place.standard_dial() + if is_summer { 3600 } else { 0 },
+        dial: town.standard_dial() + if is_summer { 3600 } else { 0 },
       })
     }
   }

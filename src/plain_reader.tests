@@ -92,17 +92,17 @@ fn order_in(text: Str) -> Order {
   if words.size < 3 or words[0] != "Sunrise" { fail Flaw.not_a_heading }
 
   latitude = Latitude.of(number_in(words.get(3) else "")) else fail Flaw.wrong(:latitude)
-  var at = 4, place: Town? = none, previous = Part.latitude
+  var at = 4, town: Town? = none, previous = Part.latitude
   if ["longitude", "zone", "summer"].any(word => words[at..].has(word)) {
     degrees = word_after("longitude", words[4..], :latitude, :longitude)
     longitude = Longitude.of(number_in(degrees)) else fail Flaw.wrong(:longitude)
     zone = Zone.parse(word_after("zone", words[6..], :longitude, :zone)) else fail Flaw.wrong(:zone)
-    place = some(Town.of(longitude, zone, none) else fail Flaw.unsuited_zone)
+    town = some(Town.of(longitude, zone, none) else fail Flaw.unsuited_zone)
     (at, previous) = (8, :zone)
     if words[8..].has("summer") or (words[8..].has("from") and words[8] != "from") {
       rule =
         Summer.parse(word_after("summer", words[8..], :zone, :summer)) else fail Flaw.wrong(:summer)
-      (at, previous, place) = (10, :summer, Town.of(longitude, zone, rule))
+      (at, previous, town) = (10, :summer, Town.of(longitude, zone, rule))
     }
   }
 
@@ -114,7 +114,7 @@ fn order_in(text: Str) -> Order {
 
   seconds = bare(word_after("within", words[at + 4..], :dates, :tolerance)).to_int()
   tolerance = Tolerance.of(seconds else 0) else fail Flaw.wrong(:tolerance)
-  Order { latitude, tolerance, first, last, town: place }
+  Order { latitude, tolerance, first, last, town }
 }
 
 fn number_in(word: Str) -> F64 { word.to_float() else F64.nan() }

@@ -39,9 +39,9 @@ pub fn text(book: Almanac, contents: Contents) -> Text {
 pub fn heading(whole: Plan) -> Text {
   order = whole.order
   var site = "latitude {order.latitude}"
-  if order.town is some(place) {
-    site.add(" longitude {place.longitude} zone {place.zone}")
-    if place.summer is some(rule) { site.add(" summer {rule}") }
+  if order.town is some(town) {
+    site.add(" longitude {town.longitude} zone {town.zone}")
+    if town.summer is some(rule) { site.add(" summer {rule}") }
   }
 
   var promise = "within {order.tolerance} s"
@@ -75,11 +75,11 @@ pub fn column_line(at: Int, column: Column) -> Text {
 pub fn add_row(edit out: Text, date: time.Date, entry: Entry, precision: Precision) {
   match entry {
     :marked(polar) => out.add("{date}  {mark(polar)}\n")
-    :printed(reading) => {
-      seconds = reading.floor_mod(seconds_per_day)
-      out.add("{date}  {(seconds / 3600).zero_pad(2)}:{(seconds / 60 % 60).zero_pad(2)}")
-      if precision == :second { out.add(":{(seconds % 60).zero_pad(2)}") }
-      out.add(if reading < 0 { " the day before\n" } else { "\n" })
+    :printed(seconds) => {
+      on_clock = seconds.floor_mod(seconds_per_day)
+      out.add("{date}  {(on_clock / 3600).zero_pad(2)}:{(on_clock / 60 % 60).zero_pad(2)}")
+      if precision == :second { out.add(":{(on_clock % 60).zero_pad(2)}") }
+      out.add(if seconds < 0 { " the day before\n" } else { "\n" })
     }
   }
 }

@@ -20,9 +20,9 @@ pub fn heading_for(order: Order, resets: Size) -> Text {
 }
 
 fn town_words(wanted: Town?) -> Text {
-  place = wanted else return ""
-  " longitude {place.longitude} zone {place.zone}"
-    + if place.summer is some(rule) { " summer {rule}" } else { "" }
+  town = wanted else return ""
+  " longitude {town.longitude} zone {town.zone}"
+    + if town.summer is some(rule) { " summer {rule}" } else { "" }
 }
 
 pub spec fn instruction_text(date: time.Date, days: Days, polar: Polar?) -> [u8] {

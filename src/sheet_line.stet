@@ -1,7 +1,9 @@
 // What one line of a printed sheet says, taken by itself.
 //
 // The values are picked out of a line, and it has to have the same words as the line that would be
-// printed for them. So the wording is only in the sheet module.
+// printed for them. So the sheet module decides what's accepted. But finding the values relies on
+// some of its words and their order, so a change of wording has to be made here too, or in the
+// heading and row modules, which read those lines.
 import time
 import ./engine { column_count }
 import ./plan { Days }

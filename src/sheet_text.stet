@@ -52,8 +52,8 @@ pub spec fn table_text(book: Almanac, contents: Contents, start: Int, end: Int) 
 pub spec fn row_text(date: time.Date, entry: Entry, precision: Precision) -> [u8] {
   said = match entry {
     :marked(polar) => sheet.mark(polar).bytes
-    :printed(reading) if reading < 0 => clock_text(reading + 86_400, precision) + " the day before"
-    :printed(reading) => clock_text(reading, precision)
+    :printed(seconds) if seconds < 0 => clock_text(seconds + 86_400, precision) + " the day before"
+    :printed(seconds) => clock_text(seconds, precision)
   }
 
   time.date_text(date) + "  " + said + "\n"

@@ -11,9 +11,9 @@ test "the dial is the correction to the nearest second, on either side of the da
     (-180.0, "+12:00", 180.0, 0, 0.0),
   )
 
-  place = town_at(longitude, zone)
-  expect place.east() == east and place.dial_on(0) == dial
-  expect place.leftover().is_near(leftover, 1e-9)
+  town = town_at(longitude, zone)
+  expect town.east() == east and town.dial_on(0) == dial
+  expect town.leftover().is_near(leftover, 1e-9)
 }
 
 test "summer time puts the dial an hour ahead" {
@@ -23,10 +23,10 @@ test "summer time puts the dial an hour ahead" {
 }
 
 test "the dial and its leftover add up to the unrounded correction" (any: AnyTown) {
-  place = any.town()
-  expect place.leftover().abs() <= 0.5
-  expect F64(place.standard_dial()) + place.leftover() == place.correction()
-  expect place.correction().is_near(F64(any.thousandths) * -0.24, 1e-9)
+  town = any.town()
+  expect town.leftover().abs() <= 0.5
+  expect F64(town.standard_dial()) + town.leftover() == town.correction()
+  expect town.correction().is_near(F64(any.thousandths) * -0.24, 1e-9)
 }
 
 test "a zone suits a longitude up to six hours away, and no further" {

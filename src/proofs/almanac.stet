@@ -2,14 +2,14 @@
 part of almanac
 
 // Each day of the first few steps has a reading or a mark.
-proof fn steps_give_entries(entries: [PackedEntry], steps: [Step], count: Int) {
-  require are_from_steps(entries, steps), 0 <= count <= steps.size
+proof fn steps_give_readings(readings: [PackedEntry], steps: [Step], count: Int) {
+  require are_from_steps(readings, steps), 0 <= count <= steps.size
   decreases count
   claim every day in 0..days_before(steps, count) {
-    -50_000 <= entries[day] < 50_000 or midnight_sun <= entries[day] <= polar_night
+    -50_000 <= readings[day] < 50_000 or midnight_sun <= readings[day] <= polar_night
   }
 
-  if count > 0 { steps_give_entries(entries, steps, count - 1) }
+  if count > 0 { steps_give_readings(readings, steps, count - 1) }
 }
 
 // The instructions leave the operator no choice.
