@@ -1,5 +1,7 @@
 import ./engine { Reading }
-import ./samples { AnyClockOrder, checked, date, in_minutes, planned, town_at, years_from_2027 }
+import ./samples {
+  AnyClockOrder, AnyOrder, checked, date, in_minutes, planned, town_at, years_from_2027,
+}
 import ./summer { Summer }
 import ./town { Town }
 import ./wheels { Column }
@@ -12,18 +14,9 @@ test "an entry agrees up to the tolerance, and not past it" {
   expect not agrees(:marked(:midnight_sun), :never_rises(:polar_night), 0, 30)
 }
 
-type Hundredths = Int where -9000 <= it <= 9000
-type Span = Int where 0 <= it <= 800
-
-test "the planner's tables pass the check, anywhere and at any time" (
-  hundredths: Hundredths,
-  tolerance: Tolerance,
-  first: time.Date,
-  span: Span,
-) {
-  last = first.plus_days(span) else date("9999-12-31")
-  order = Order { latitude: F64(hundredths) / 100.0, tolerance, first, last }
-  expect checked(planned(order)).entries.size == time.days_between(first, last) + 1
+test "the planner's tables pass the check, anywhere and at any time" (any: AnyOrder) {
+  order = any.order()
+  expect checked(planned(order)).entries.size == time.days_between(order.first, order.last) + 1
 }
 
 test "they pass at one second, on the edges of the polar regions" {
@@ -84,9 +77,9 @@ test "of several wrong days in a long table, the first is the one that's named" 
 test "a clock time is within the tolerance of mean time plus the unrounded correction" (
   any: AnyClockOrder,
 ) {
-  order = Order { ..any.order(), tolerance: 1, town: Town { ..any.place.town(), summer: none } }
-  past_meridian = F64(any.place.thousandths) / 1000.0
-  east = F64(any.place.zone.minutes) / 4.0 + past_meridian
+  order = Order { ..any.order(), tolerance: 1, town: Town { ..any.clock.town(), summer: none } }
+  past_meridian = F64(any.clock.thousandths) / 1000.0
+  east = F64(any.clock.zone.minutes) / 4.0 + past_meridian
   for at, entry in checked(planned(order)).entries {
     match sun.sunrise(order.latitude, east, order.first.day_number() + at) {
       :at(mean) => expect F64(entry).is_near(mean - 240.0 * past_meridian, 1.000_001)
@@ -99,12 +92,12 @@ test "summer time changes no wheel, and adds an hour on just its own days" (
   any: AnyClockOrder,
   rule: Summer,
 ) {
-  place = any.place.town()
+  town = any.clock.town()
   order = each(any.order(), in_minutes(Order { ..any.order(), tolerance: 30 }))
-  standard = checked(planned(Order { ..order, town: Town { ..place, summer: none } }))
-  ahead = checked(planned(Order { ..order, town: Town { ..place, summer: rule } }))
+  standard = checked(planned(Order { ..order, town: Town { ..town, summer: none } }))
+  ahead = checked(planned(Order { ..order, town: Town { ..town, summer: rule } }))
   expect ahead.plan.steps == standard.plan.steps
-  for at, day in any.first.through(any.order().last) {
+  for at, day in order.first.through(order.last) {
     is_moved = rule.includes(day) and entry_of(standard.entries[at]) is :printed(_)
     expect ahead.entries[at] - standard.entries[at] == if is_moved { 3600 } else { 0 }
   }
@@ -141,8 +134,8 @@ test "no sum of the wheels and the dial passes for a mark" {
 // A plan for one day on the equator, whose sunrise is at 05:59:43.
 fn one_minute(seconds: Int, dial: Dial, tolerance: Tolerance) -> Plan {
   day = date("2027-01-01")
-  place = town_at(0.0, "+00:00")
-  order = Order { latitude: 0.0, tolerance, first: day, last: day, town: place, precision: :minute }
+  town = town_at(0.0, "+00:00")
+  order = Order { latitude: 0.0, tolerance, first: day, last: day, town, precision: :minute }
   setting = engine.setting_of([seconds * engine.units_per_second, 0, 0, 0, 0, 0, 0, 0])
   Plan { ..one_step(order, :reset(setting)), changes: [DialChange { day: 0, dial }] }
 }

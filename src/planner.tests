@@ -1,7 +1,8 @@
-import time
 import ./order { Tolerance }
 import ./plain_planner
-import ./samples { AnyClockOrder, checked, date, in_minutes, planned, town_at, years_from_2027 }
+import ./samples {
+  AnyClockOrder, AnyOrder, checked, date, in_minutes, planned, town_at, years_from_2027,
+}
 import ./sun { Latitude }
 
 fn resets_in_ten_years(latitude: Latitude, tolerance: Tolerance) -> Int {
@@ -57,28 +58,12 @@ test "a wide tolerance doesn't let a time come from wheels that have overflowed"
   expect_as_on_paper(years_from_2027(1, 0.0, 86_400))
 }
 
-type Hundredths = Int where -9000 <= it <= 9000
-type Span = Int where 0 <= it <= 800
-
-test "any plan gives the same times on paper as on the engine" (
-  hundredths: Hundredths,
-  tolerance: Tolerance,
-  first: time.Date,
-  span: Span,
-) {
-  last = first.plus_days(span) else date("9999-12-31")
-  expect_as_on_paper(Order { latitude: F64(hundredths) / 100.0, tolerance, first, last })
+test "any plan gives the same times on paper as on the engine" (any: AnyOrder) {
+  expect_as_on_paper(any.order())
 }
 
-test "the plans are the plain planner's, anywhere and at any time" (
-  hundredths: Hundredths,
-  tolerance: Tolerance,
-  first: time.Date,
-  span: Span,
-) {
-  last = first.plus_days(span) else date("9999-12-31")
-  order = Order { latitude: F64(hundredths) / 100.0, tolerance, first, last }
-  expect planned(order) == plain_planner.plan(order)
+test "the plans are the plain planner's, anywhere and at any time" (any: AnyOrder) {
+  expect planned(any.order()) == plain_planner.plan(any.order())
 }
 
 test "and over more years than are worked out at once" {
@@ -94,19 +79,19 @@ test "latitudes that are planned together get the plans that they would alone" {
 }
 
 test "a town's plan is the plain planner's, and passes the check" (any: AnyClockOrder) {
-  order = Order { ..any.order(), tolerance: each(1, any.tolerance) }
+  order = Order { ..any.order(), tolerance: each(1, any.mean.tolerance) }
   expect checked(planned(order)).plan == plain_planner.plan(order)
 }
 
 test "at longitude 0 the wheels are those for mean time, in any zone" {
   mean = years_from_2027(2, each(51.5, -69.65), 1)
-  place = town_at(0.0, each("+00:00", "-06:00", "+05:45"), "last-sun-mar,last-sun-oct")
-  expect planned(Order { ..mean, town: place }).steps == planned(mean).steps
+  town = town_at(0.0, each("+00:00", "-06:00", "+05:45"), "last-sun-mar,last-sun-oct")
+  expect planned(Order { ..mean, town }).steps == planned(mean).steps
 }
 
 test "a plan to the minute is the plain planner's, and passes the check" (any: AnyClockOrder) {
-  place = each(none, some(any.place.town()))
-  order = in_minutes(Order { ..any.order(), tolerance: each(30, any.tolerance), town: place })
+  town = each(none, some(any.clock.town()))
+  order = in_minutes(Order { ..any.order(), tolerance: each(30, any.mean.tolerance), town })
   expect checked(planned(order)).plan == plain_planner.plan(order)
 }
 

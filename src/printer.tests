@@ -1,21 +1,11 @@
-import ./order { Order, Tolerance }
+import ./order { Order }
 import ./plain_sheet
 import ./samples {
-  AnyClockOrder, checked, date, in_minutes, planned, printed, town_at, years_from_2027,
+  AnyClockOrder, AnyOrder, checked, date, in_minutes, planned, printed, town_at, years_from_2027,
 }
 
-type Tenths = Int where -900 <= it <= 900
-type Span = Int where 0 <= it <= 400
-
-test "a sheet is the plain version's" (
-  tenths: Tenths,
-  tolerance: Tolerance,
-  first: time.Date,
-  span: Span,
-  contents: Contents,
-) {
-  last = first.plus_days(span) else date("9999-12-31")
-  book = checked(planned(Order { latitude: F64(tenths) / 10.0, tolerance, first, last }))
+test "a sheet is the plain version's" (any: AnyOrder, contents: Contents) {
+  book = checked(planned(any.order()))
   expect printed([book], contents) == plain_sheet.text(book, contents)
 }
 
@@ -37,8 +27,8 @@ test "and so is one of several pages, whose dial changes on marked days too" {
 }
 
 test "a sheet to the minute is the plain version's" (any: AnyClockOrder, contents: Contents) {
-  place = each(none, some(any.place.town()))
-  book = checked(planned(in_minutes(Order { ..any.order(), town: place })))
+  town = each(none, some(any.clock.town()))
+  book = checked(planned(in_minutes(Order { ..any.order(), town })))
   expect printed([book], contents) == plain_sheet.text(book, contents)
 }
 

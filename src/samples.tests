@@ -35,27 +35,21 @@ pub fn AnyTown.town(self) -> Town {
   Town { longitude: F64(thousandths) / 1000.0, zone: @zone, summer: @summer }
 }
 
-// Any order for a clock sheet of up to two years or so.
-pub data AnyClockOrder {
-  hundredths: Hundredths,
-  tolerance: Tolerance,
-  first: time.Date,
-  span: Span,
-  place: AnyTown,
+// Any order in mean time, for up to two years or so.
+pub data AnyOrder { hundredths: Hundredths, tolerance: Tolerance, first: time.Date, span: Span }
+
+pub type Hundredths = Int where -9000 <= it <= 9000  // Of a degree of latitude.
+pub type Span = Int where 0 <= it <= 800             // The days after the first.
+
+pub fn AnyOrder.order(self) -> Order {
+  last = @first.plus_days(@span) else date("9999-12-31")
+  Order { latitude: F64(@hundredths) / 100.0, tolerance: @tolerance, first: @first, last }
 }
 
-pub type Hundredths = Int where -9000 <= it <= 9000
-pub type Span = Int where 0 <= it <= 800
+// Any such order, for a clock sheet.
+pub data AnyClockOrder { mean: AnyOrder, clock: AnyTown }
 
-pub fn AnyClockOrder.order(self) -> Order {
-  Order {
-    latitude: F64(@hundredths) / 100.0,
-    tolerance: @tolerance,
-    first: @first,
-    last: @first.plus_days(@span) else date("9999-12-31"),
-    town: @place.town(),
-  }
-}
+pub fn AnyClockOrder.order(self) -> Order { Order { ..@mean.order(), town: @clock.town() } }
 
 pub fn planned(order: Order) -> Plan { planner.plans([order], Sky.over(order), 1)[0] }
 

@@ -1,7 +1,7 @@
-import ./order { Order, Tolerance }
+import ./order { Order }
 import ./plain_reader
 import ./samples {
-  AnyClockOrder, checked, date, in_minutes, planned, printed, town_at, years_from_2027,
+  AnyClockOrder, AnyOrder, checked, date, in_minutes, planned, printed, town_at, years_from_2027,
 }
 import ./sun { Latitude }
 
@@ -41,15 +41,13 @@ fn sample() -> Text {
   printed([checked(planned(order))], :instructions)
 }
 
+// The latitude is drawn by itself, so that a heading has to carry any float's digits.
 test "any sheet reads back as its plan" (
+  any: AnyOrder,
   latitude: Latitude,
-  tolerance: Tolerance,
-  first: time.Date,
-  span: u8,
   contents: sheet.Contents,
 ) {
-  last = first.plus_days(span) else date("9999-12-31")
-  whole = planned(Order { latitude, tolerance, first, last })
+  whole = planned(Order { ..any.order(), latitude })
   expect plans_in(printed([checked(whole)], contents)) == [whole]
 }
 
@@ -225,7 +223,7 @@ test "any sheet to the minute reads back as its plan" (
   any: AnyClockOrder,
   contents: sheet.Contents,
 ) {
-  whole = planned(in_minutes(Order { ..any.order(), town: each(none, some(any.place.town())) }))
+  whole = planned(in_minutes(Order { ..any.order(), town: each(none, some(any.clock.town())) }))
   expect plans_in(printed([checked(whole)], contents)) == [whole]
 }
 

@@ -1,4 +1,4 @@
-import ./samples { AnyClockOrder, date, town_at, years_from_2027 }
+import ./samples { AnyClockOrder, AnyOrder, date, town_at, years_from_2027 }
 
 fn expect_as_computed_directly(order: Order, skipped: Size) {
   from = order.first.day_number() + skipped
@@ -7,12 +7,8 @@ fn expect_as_computed_directly(order: Order, skipped: Size) {
   for at, sunrise in found { expect unpacked(sunrise) == order.wheel_time(from + at) }
 }
 
-type Tenths = Int where -900 <= it <= 900
-
-test "the sunrises are exactly the model's" (tenths: Tenths, first: time.Date, span: u8) {
-  last = first.plus_days(span) else date("9999-12-31")
-  order = Order { latitude: F64(tenths) / 10.0, tolerance: 1, first, last }
-  expect_as_computed_directly(order, time.days_between(first, last) / 3)
+test "the sunrises are exactly the model's" (any: AnyOrder) {
+  expect_as_computed_directly(any.order(), (any.order().day_count() - 1) / 3)
 }
 
 test "so are a town's" (any: AnyClockOrder) { expect_as_computed_directly(any.order(), 0) }

@@ -1,4 +1,5 @@
 import math { tau }
+import ./samples { Hundredths }
 
 fn sunrise_on(latitude: Latitude, date: Str) -> Sunrise {
   sunrise(latitude, 0.0, (time.Date.parse(date) else panic("not a date")).day_number())
@@ -37,15 +38,14 @@ fn altitude_degrees(latitude: F64, east: F64, day: Int, seconds: F64) -> F64 {
   (outward * north.cos() + longitude.sin() * tilt.sin() * north.sin()).asin().to_degrees()
 }
 
-type Tenths = Int where -900 <= it <= 900
 type DegreesEast = Int where -270 <= it <= 300
 
 test "the sun is on the horizon at sunrise, and otherwise stays on one side of it" (
-  tenths: Tenths,
+  hundredths: Hundredths,
   degrees_east: DegreesEast,
   day: time.DayNumber,
 ) {
-  (latitude, east) = (F64(tenths) / 10.0, F64(each(0, degrees_east)))
+  (latitude, east) = (F64(hundredths) / 100.0, F64(each(0, degrees_east)))
   match sunrise(latitude, east, day) {
     :at(seconds) => {
       expect altitude_degrees(latitude, east, day, seconds).is_near(-0.833, 0.005)
