@@ -1,16 +1,14 @@
 // These tests run the real main on a simulated machine.
 import server/scenarios { CommandResult, run_command, start_command, write_file }
 import ./input
+import ./commands/plain_proofreader { proofread_by_eye }
+import ./commands/sample_sheets {
+  around_midnight, london, march, minute_sheet, sydney, three_longitudes, tromso, vardo,
+}
+import ./commands/slips { Slip }
+import ./commands/tool { expect_followed, is_row, output_of, without_rows }
 
 fn with_tool(scene: fn()) { scenarios.run(main, autostart: false, scene) }
-
-fn output_of(arguments: Str) -> Text {
-  ran = run_command(arguments)
-  expect ran.exit_code == 0 and ran.stderr == ""
-  ran.stdout
-}
-
-fn is_row(line: Str) -> Bool { line.get(0) is some('0'..='9') }
 
 test "a sheet for each latitude, with the instructions above their rows" with scenarios {
   expected = """
@@ -269,35 +267,6 @@ test "the heading has the longitude that was given, and every latitude gets the 
   })
 }
 
-fn without_rows(sheets: Str) -> Text {
-  sheets.lines().filter(line => not is_row(line)).join("\n") + "\n"
-}
-
-fn expect_followed(sheets: Str) {
-  expect run_command("follow", input: without_rows(sheets)) == CommandResult { stdout: sheets }
-}
-
-const sydney = """
-  Sunrise at latitude -33.87 longitude 151.21 zone +10:00 summer first-sun-oct,first-sun-apr from 2027-04-02 to 2027-04-05 within 1 s: 1 reset
-
-  For 4 days from 2027-04-02: set the wheels as below, then print and crank once a day
-    column 0  22346.00000000000
-    column 1  00045.00000000000
-    column 2  99999.00000000000
-    column 3  00002.00000000000
-    column 4  00000.00000000000
-    column 5  00000.00000000000
-    column 6  00000.00000000000
-    column 7  00000.00000000000
-  From 2027-04-02: set the dial to +3310 s
-  2027-04-02  07:07:36
-  2027-04-03  07:08:21
-  From 2027-04-04: set the dial to -290 s
-  2027-04-04  06:09:05
-  2027-04-05  06:09:50
-
-  """
-
 test "a clock sheet is followed across the end of a southern summer" with scenarios {
   with_tool(() => expect_followed(sydney))
 }
@@ -315,200 +284,26 @@ test "a missing change of the dial is a wrong table, and a misdated one can't be
 }
 
 test "clock sheets and old ones for the same days each get their own sun" with scenarios {
-  sheets = """
-    Sunrise at latitude 61.22 longitude -149.9 zone -09:00 summer second-sun-mar,first-sun-nov from 2027-03-13 to 2027-03-15 within 1 s: 1 reset
-
-    For 3 days from 2027-03-13: set the wheels as below, then print and crank once a day
-      column 0  22995.00000000000
-      column 1  99811.00000000000
-      column 2  99999.00000000000
-      column 3  00000.00000000000
-      column 4  00000.00000000000
-      column 5  00000.00000000000
-      column 6  00000.00000000000
-      column 7  00000.00000000000
-    From 2027-03-13: set the dial to +3576 s
-    2027-03-13  07:22:51
-    From 2027-03-14: set the dial to +7176 s
-    2027-03-14  08:19:42
-    2027-03-15  08:16:32
-
-    Sunrise at latitude 61.22 from 2027-03-13 to 2027-03-15 within 1 s: 1 reset
-
-    For 3 days from 2027-03-13: set the wheels as below, then print and crank once a day
-      column 0  23074.46703154131
-      column 1  99810.82603008124
-      column 2  99999.74951971799
-      column 3  00000.00000000000
-      column 4  00000.00000000000
-      column 5  00000.00000000000
-      column 6  00000.00000000000
-      column 7  00000.00000000000
-    2027-03-13  06:24:34
-    2027-03-14  06:21:25
-    2027-03-15  06:18:15
-
-    Sunrise at latitude -43.95 longitude -176.56 zone +12:45 summer last-sun-sep,first-sun-apr from 2027-03-13 to 2027-03-15 within 1 s: 1 reset
-
-    For 3 days from 2027-03-13: set the wheels as below, then print and crank once a day
-      column 0  21163.00000000000
-      column 1  00075.00000000000
-      column 2  00001.00000000000
-      column 3  00000.00000000000
-      column 4  00000.00000000000
-      column 5  00000.00000000000
-      column 6  00000.00000000000
-      column 7  00000.00000000000
-    From 2027-03-13: set the dial to +5474 s
-    2027-03-13  07:23:57
-    2027-03-14  07:25:12
-    2027-03-15  07:26:28
-
-    """
-  with_tool(() => expect_followed(sheets))
+  with_tool(() => expect_followed(three_longitudes))
 }
-
-const vardo = """
-  Sunrise at latitude 70.37 longitude 31.11 zone +01:00 from 2027-07-29 to 2027-08-03 within 1 s: 1 reset
-
-  For 1 day from 2027-07-29: leave the engine, and write "no sunrise (midnight sun)"
-  From 2027-07-29: set the dial to -3866 s
-  2027-07-29  no sunrise (midnight sun)
-
-  For 5 days from 2027-07-30: set the wheels as below, then print and crank once a day
-    column 0  02548.00000000000
-    column 1  00955.00000000000
-    column 2  99782.00000000000
-    column 3  00110.00000000000
-    column 4  99929.00000000000
-    column 5  00000.00000000000
-    column 6  00000.00000000000
-    column 7  00000.00000000000
-  2027-07-30  23:38:02 the day before
-  2027-07-31  23:53:57 the day before
-  2027-08-01  00:06:14
-  2027-08-02  00:16:43
-  2027-08-03  00:26:03
-
-  """
 
 test "a reset leaves the dial alone, and a negative sum is the day before" with scenarios {
   with_tool(() => expect_followed(vardo))
 }
-
-const minute_sheet = """
-  Sunrise at latitude 51.5 from 2027-01-12 to 2027-01-15 within 120 s, to the minute: 1 reset
-
-  For 4 days from 2027-01-12: set the wheels as below, then print and crank once a day
-    column 0  28889.99999999999
-    column 1  99940.00000000001
-    column 2  00028.99999999999
-    column 3  99972.00000000001
-    column 4  00000.00000000000
-    column 5  00000.00000000000
-    column 6  00000.00000000000
-    column 7  00000.00000000000
-  2027-01-12  08:01
-  2027-01-13  08:01
-  2027-01-14  08:00
-  2027-01-15  07:59
-
-  """
 
 test "a sheet to the minute is followed, and half a minute goes to the later time" with scenarios {
   with_tool(() => expect_followed(minute_sheet))
 }
 
 test "the dial is added before the time is rounded" with scenarios {
-  london = """
-    Sunrise at latitude 51.5 longitude -0.13 zone +00:00 summer last-sun-mar,last-sun-oct from 2027-03-26 to 2027-03-29 within 90 s, to the minute: 1 reset
-
-    For 4 days from 2027-03-26: set the wheels as below, then print and crank once a day
-      column 0  20999.00000000000
-      column 1  99859.00000000000
-      column 2  99981.00000000000
-      column 3  00060.00000000000
-      column 4  00000.00000000000
-      column 5  00000.00000000000
-      column 6  00000.00000000000
-      column 7  00000.00000000000
-    From 2027-03-26: set the dial to +31 s
-    2027-03-26  05:51
-    2027-03-27  05:48
-    From 2027-03-28: set the dial to +3631 s
-    2027-03-28  06:45
-    2027-03-29  06:44
-
-    """
   with_tool(() => expect_followed(london))
 }
 
 test "the day before goes by the rounded time" with scenarios {
-  sheets = """
-    Sunrise at latitude 65.03 longitude 30 zone +01:00 from 2027-06-18 to 2027-06-23 within 120 s, to the minute: 1 reset
-
-    For 6 days from 2027-06-18: set the wheels as below, then print and crank once a day
-      column 0  03629.00000000000
-      column 1  99970.00000000000
-      column 2  00001.00000000000
-      column 3  00027.00000000000
-      column 4  99917.00000000000
-      column 5  00286.00000000000
-      column 6  00000.00000000000
-      column 7  00000.00000000000
-    From 2027-06-18: set the dial to -3600 s
-    2027-06-18  00:00
-    2027-06-19  00:00
-    2027-06-20  00:00
-    2027-06-21  23:59 the day before
-    2027-06-22  23:59 the day before
-    2027-06-23  00:01
-
-    """
-  with_tool(() => expect_followed(sheets))
+  with_tool(() => expect_followed(around_midnight))
 }
 
 test "one file can mix sheets to the minute with sheets to the second" with scenarios {
-  tromso = """
-    Sunrise at latitude 69.65 longitude 18.96 zone +01:00 from 2027-11-26 to 2027-11-29 within 60 s, to the minute: 1 reset
-
-    For 2 days from 2027-11-26: set the wheels as below, then print and crank once a day
-      column 0  39975.00000000000
-      column 1  00992.00000000000
-      column 2  00000.00000000000
-      column 3  00000.00000000000
-      column 4  00000.00000000000
-      column 5  00000.00000000000
-      column 6  00000.00000000000
-      column 7  00000.00000000000
-    From 2027-11-26: set the dial to -950 s
-    2027-11-26  10:50
-    2027-11-27  11:07
-
-    For 2 days from 2027-11-28: leave the engine, and write "no sunrise (polar night)"
-    2027-11-28  no sunrise (polar night)
-    2027-11-29  no sunrise (polar night)
-
-    Sunrise at latitude 69.65 longitude 18.96 zone +01:00 from 2027-11-26 to 2027-11-29 within 60 s: 1 reset
-
-    For 2 days from 2027-11-26: set the wheels as below, then print and crank once a day
-      column 0  39975.00000000000
-      column 1  00992.00000000000
-      column 2  00000.00000000000
-      column 3  00000.00000000000
-      column 4  00000.00000000000
-      column 5  00000.00000000000
-      column 6  00000.00000000000
-      column 7  00000.00000000000
-    From 2027-11-26: set the dial to -950 s
-    2027-11-26  10:50:25
-    2027-11-27  11:06:57
-
-    For 2 days from 2027-11-28: leave the engine, and write "no sunrise (polar night)"
-    2027-11-28  no sunrise (polar night)
-    2027-11-29  no sunrise (polar night)
-
-    """
   with_tool(() => {
     write_file("sheets", tromso + "\n" + minute_sheet)
     expect output_of("follow sheets") == tromso + "\n" + minute_sheet
@@ -624,24 +419,6 @@ test "a miscopied row is named by its line, with the row that was due" with scen
   })
 }
 
-const march = """
-  Sunrise at latitude 35 from 2027-03-01 to 2027-03-03 within 30 s: 1 reset
-
-  For 3 days from 2027-03-01: set the wheels as below, then print and crank once a day
-    column 0  23394.00000000000
-    column 1  99922.00000000000
-    column 2  00000.00000000000
-    column 3  00000.00000000000
-    column 4  00000.00000000000
-    column 5  00000.00000000000
-    column 6  00000.00000000000
-    column 7  00000.00000000000
-  2027-03-01  06:29:54
-  2027-03-02  06:28:36
-  2027-03-03  06:27:18
-
-  """
-
 test "rows that end early or go on too long are refused, after the sheets before them"
     with scenarios {
   last_row = "2027-03-03  06:27:18\n"
@@ -698,91 +475,6 @@ test "rows can have any spacing, and a sheet without rows can follow one with th
     expect run_command("follow", input: respaced + "\n" + without_rows(march))
       == CommandResult { stdout: vardo + "\n" + march }
   })
-}
-
-// What a copyist can do to a row. Each number is taken modulo the choices that there are.
-type Slip =
-  | change(row: u8, at: u8, letter: u8)
-  | insert(row: u8, at: u8, letter: u8)
-  | erase(row: u8, at: u8)
-  | cut_short(row: u8, at: u8)
-  | add_words(row: u8, choice: u8)
-  | drop(row: u8, count: u8)
-  | repeat(row: u8, to: u8)
-  | move(row: u8, to: u8)
-
-// A row's first digit is left alone, so that it stays a row.
-fn Slip.make(self, edit lines: List<Text>) {
-  rows = List.filled_by(lines.size, at => at).filter(at => is_row(lines[at]))
-  if rows.is_empty() { return }
-
-  (:change(row, _, _)
-    | :insert(row, _, _)
-    | :erase(row, _)
-    | :cut_short(row, _)
-    | :add_words(row, _)
-    | :drop(row, _)
-    | :repeat(row, _)
-    | :move(row, _)) = self
-  number = rows[row % rows.size]
-  line = copy lines[number]
-  match self {
-    :change(_, at, letter) => lines[number] = spliced(line, at, 1, stroke(letter))
-    :insert(_, at, letter) => lines[number] = spliced(line, at, 0, stroke(letter))
-    :erase(_, at) => lines[number] = spliced(line, at, 1, "")
-    :cut_short(_, at) => lines[number] = spliced(line, at, line.size, "")
-    :add_words(_, choice) => lines[number].add([":00", " the day before", " *", " \r"][choice % 4])
-    :drop(_, count) => for at in rows[row % rows.size..].first_items(1 + count % 8) {
-      lines[at] = ""
-    }
-    :repeat(_, to) => lines.insert(to % (lines.size + 1), line)
-    :move(_, to) => {
-      _ = lines.remove(number)
-      lines.insert(to % (lines.size + 1), line)
-    }
-  }
-}
-
-fn stroke(letter: u8) -> Text { "{Char("0123456789:- \t+)n"[letter % 17])}" }
-
-fn spliced(line: Str, at: u8, lost: Size, added: Str) -> Text {
-  start = 1 + at % line.size
-  "{line[..start]}{added}{line[min(start + lost, line.size)..]}"
-}
-
-// The rule for rows, on the text alone. The copy has the same instructions as the sheets.
-fn proofread_by_eye(copied: [Text], sheets: [Text]) -> CommandResult {
-  var given = List<List<Int>>()
-  for at, line in copied {
-    if line.starts_with("Sunrise") { given.push([]) }
-    if not is_row(line) { continue }
-    edit rows = given.last() else return CommandResult {
-      exit_code: 2,
-      stderr: "brass: line {at + 1}: expected a heading that begins \"Sunrise at latitude\"\n",
-    }
-
-    rows.push(at)
-  }
-
-  for count, rows in given {
-    fault =
-      first_fault(copied, rows, sheets[count].lines().filter(line => is_row(line))) else continue
-    stdout = sheets[..count].join("\n")
-    return CommandResult { exit_code: 1, stdout, stderr: "brass: {fault}\n" }
-  }
-
-  CommandResult { stdout: sheets.join("\n") }
-}
-
-fn first_fault(copied: [Text], rows: [Int], due: [Str]) -> Text? {
-  for day, at in rows {
-    row = due.get(day) else return "line {at + 1}: expected no more rows in this sheet"
-    if copied[at].words().list() != row.words().list() {
-      return "line {at + 1}: expected the row \"{row}\""
-    }
-  }
-
-  "after line {try rows.last() + 1}: the rows ended early, and \"{try due.get(rows.size)}\" was due"
 }
 
 test "a copy passes just if each sheet has no rows or its own, whatever slips were made" (
