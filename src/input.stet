@@ -5,7 +5,7 @@ import ./excerpt { Excerpt }
 import ./sheet_reader { SheetReader }
 
 // A core reads this many bytes of a large file at a time.
-pub const part_size = 128 * 1024
+const part_size = 128 * 1024
 
 // Reads standard input if there's no path.
 pub fn read_sheets(path: Path?) -> SheetReader {
