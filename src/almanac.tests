@@ -6,43 +6,27 @@ import ./summer { Summer }
 import ./town { Town }
 import ./wheels { Column }
 
+fn one_step(order: Order, action: plan.Action) -> Plan {
+  Plan { order, steps: [Step { days: order.day_count(), action }] }
+}
+
+// A plan for one day on the equator, whose sunrise is at 05:59:43.
+fn one_minute(seconds: Int, dial: Dial, tolerance: Tolerance) -> Plan {
+  day = date("2027-01-01")
+  town = town_at(0.0, "+00:00")
+  order = Order { latitude: 0.0, tolerance, first: day, last: day, town, precision: :minute }
+  setting = engine.setting_of([seconds * engine.units_per_second, 0, 0, 0, 0, 0, 0, 0])
+  Plan { ..one_step(order, :reset(setting)), changes: [DialChange { day: 0, dial }] }
+}
+
+// One entry and the model
+
 test "an entry agrees up to the tolerance, and not past it" {
   expect agrees(:printed(100), :at(130.0), 0, 30) and agrees(:printed(100), :at(70.0), 0, 30)
   expect not agrees(:printed(100), :at(130.001), 0, 30)
     and not agrees(:printed(100), :at(69.999), 0, 30)
   expect not agrees(:printed(100), :at(F64.nan()), 0, 30)
   expect not agrees(:marked(:midnight_sun), :never_rises(:polar_night), 0, 30)
-}
-
-test "the planner's tables pass the check, anywhere and at any time" (any: AnyOrder) {
-  order = any.order()
-  expect checked(planned(order)).entries.size == time.days_between(order.first, order.last) + 1
-}
-
-test "they pass at one second, on the edges of the polar regions" {
-  latitude = each(65.72, 65.73, 65.74, 67.39, 67.4, 89.5, 89.8, 89.95, 90.0) * each(1.0, -1.0)
-  expect checked(planned(years_from_2027(4, latitude, 1))).entries.size == 1461
-}
-
-fn one_step(order: Order, action: plan.Action) -> Plan {
-  Plan { order, steps: [Step { days: order.day_count(), action }] }
-}
-
-test "a setting that's kept too long is refused, from the day that it goes wrong" {
-  order = years_from_2027(1, 51.5, 30)
-  step = planned(order).steps[0]
-  expect checked(one_step(order, step.action)) fails WrongEntry { date: wrong, .. }
-    and time.days_between(order.first, wrong) == step.days
-}
-
-test "a mark on a day with a sunrise is refused, and so is a time in the polar night" {
-  expect checked(one_step(years_from_2027(1, 51.5, 30), :mark(:polar_night))) fails WrongEntry {
-    ..,
-  }
-
-  expect checked(
-    one_step(years_from_2027(1, 90.0, 100_000), :reset([Column.zero(); 8]))
-  ) fails WrongEntry { .. }
 }
 
 test "packed entries agree just as the plain ones do" (
@@ -66,12 +50,16 @@ test "packed entries agree just as the plain ones do" (
     == agrees(entry_of(entry), model, dial, tolerance)
 }
 
-test "of several wrong days in a long table, the first is the one that's named" {
-  var steps = planned(years_from_2027(50, 0.0, 600)).steps
-  for at in [10, steps.size - 1] { steps[at].action = :mark(:polar_night) }
-  whole = Plan { order: years_from_2027(50, 0.0, 600), steps }
-  expect checked(whole) fails WrongEntry { date: wrong, .. }
-    and time.days_between(whole.order.first, wrong) == steps[..10].sum(step => step.days)
+// Tables that pass
+
+test "the planner's tables pass the check, anywhere and at any time" (any: AnyOrder) {
+  order = any.order()
+  expect checked(planned(order)).entries.size == time.days_between(order.first, order.last) + 1
+}
+
+test "they pass at one second, on the edges of the polar regions" {
+  latitude = each(65.72, 65.73, 65.74, 67.39, 67.4, 89.5, 89.8, 89.95, 90.0) * each(1.0, -1.0)
+  expect checked(planned(years_from_2027(4, latitude, 1))).entries.size == 1461
 }
 
 test "a clock time is within the tolerance of mean time plus the unrounded correction" (
@@ -103,6 +91,8 @@ test "summer time changes no wheel, and adds an hour on just its own days" (
   }
 }
 
+// The dial and the rounding
+
 test "a dial is used as it's written, and refused once it puts an entry out of tolerance" {
   london = town_at(-0.13, "+00:00", "last-sun-mar,last-sun-oct")
   right = planned(Order { ..years_from_2027(1, 51.5, 1), town: london })
@@ -131,15 +121,6 @@ test "no sum of the wheels and the dial passes for a mark" {
   expect entry_of(checked(whole).entries[0]) == :printed(i32(seconds + dial))
 }
 
-// A plan for one day on the equator, whose sunrise is at 05:59:43.
-fn one_minute(seconds: Int, dial: Dial, tolerance: Tolerance) -> Plan {
-  day = date("2027-01-01")
-  town = town_at(0.0, "+00:00")
-  order = Order { latitude: 0.0, tolerance, first: day, last: day, town, precision: :minute }
-  setting = engine.setting_of([seconds * engine.units_per_second, 0, 0, 0, 0, 0, 0, 0])
-  Plan { ..one_step(order, :reset(setting)), changes: [DialChange { day: 0, dial }] }
-}
-
 test "to the minute, it's the sum of the wheels and the dial that's rounded" {
   (seconds, dial, entry) = each(
     (20, 9, 0),
@@ -162,6 +143,33 @@ test "rounding leaves the marks alone" {
   whole = planned(years_from_2027(1, 90.0, 1))
   expect checked(Plan { ..whole, order: Order { ..whole.order, precision: :minute } }).entries
     == checked(whole).entries
+}
+
+// Tables that are refused
+
+test "a setting that's kept too long is refused, from the day that it goes wrong" {
+  order = years_from_2027(1, 51.5, 30)
+  step = planned(order).steps[0]
+  expect checked(one_step(order, step.action)) fails WrongEntry { date: wrong, .. }
+    and time.days_between(order.first, wrong) == step.days
+}
+
+test "a mark on a day with a sunrise is refused, and so is a time in the polar night" {
+  expect checked(one_step(years_from_2027(1, 51.5, 30), :mark(:polar_night))) fails WrongEntry {
+    ..,
+  }
+
+  expect checked(
+    one_step(years_from_2027(1, 90.0, 100_000), :reset([Column.zero(); 8]))
+  ) fails WrongEntry { .. }
+}
+
+test "of several wrong days in a long table, the first is the one that's named" {
+  var steps = planned(years_from_2027(50, 0.0, 600)).steps
+  for at in [10, steps.size - 1] { steps[at].action = :mark(:polar_night) }
+  whole = Plan { order: years_from_2027(50, 0.0, 600), steps }
+  expect checked(whole) fails WrongEntry { date: wrong, .. }
+    and time.days_between(whole.order.first, wrong) == steps[..10].sum(step => step.days)
 }
 
 test "a table is refused from the first day that column 0 overflows on paper, in any step" (

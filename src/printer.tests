@@ -4,8 +4,21 @@ import ./samples {
   AnyClockOrder, AnyOrder, checked, date, in_minutes, planned, printed, town_at, years_from_2027,
 }
 
+type Jammed {}
+
 test "a sheet is the plain version's" (any: AnyOrder, contents: Contents) {
   book = checked(planned(any.order()))
+  expect printed([book], contents) == plain_sheet.text(book, contents)
+}
+
+test "a clock sheet is the plain version's" (any: AnyClockOrder, contents: Contents) {
+  book = checked(planned(any.order()))
+  expect printed([book], contents) == plain_sheet.text(book, contents)
+}
+
+test "a sheet to the minute is the plain version's" (any: AnyClockOrder, contents: Contents) {
+  town = each(none, some(any.clock.town()))
+  book = checked(planned(in_minutes(Order { ..any.order(), town })))
   expect printed([book], contents) == plain_sheet.text(book, contents)
 }
 
@@ -15,21 +28,10 @@ test "and so are sheets that take several pages" {
     == books.map(book => plain_sheet.text(book, :instructions_and_table)).join("\n")
 }
 
-test "a clock sheet is the plain version's" (any: AnyClockOrder, contents: Contents) {
-  book = checked(planned(any.order()))
-  expect printed([book], contents) == plain_sheet.text(book, contents)
-}
-
 test "and so is one of several pages, whose dial changes on marked days too" {
   longyearbyen = town_at(15.63, "+01:00", "last-sun-mar,last-sun-oct")
   book = checked(planned(Order { ..years_from_2027(60, 78.22, 600), town: longyearbyen }))
   expect printed([book], :instructions_and_table) == plain_sheet.text(book, :instructions_and_table)
-}
-
-test "a sheet to the minute is the plain version's" (any: AnyClockOrder, contents: Contents) {
-  town = each(none, some(any.clock.town()))
-  book = checked(planned(in_minutes(Order { ..any.order(), town })))
-  expect printed([book], contents) == plain_sheet.text(book, contents)
 }
 
 test "each sheet keeps its own precision, over several pages" {
@@ -52,8 +54,6 @@ test "whole pages are handed on, each once, wherever a sheet's end falls among t
   text = plain_sheet.text(book, :instructions_and_table)
   expect pages.join([]) == "{text}\n{text}".bytes
 }
-
-type Jammed {}
 
 test "a page that can't be written stops the sheet, so that none follows a gap" {
   book = checked(planned(years_from_2027(80, 0.0, 9000)))

@@ -7,6 +7,8 @@ import ./sun { Latitude }
 
 type Outcome = accepted(List<Plan>) | refused(Unreadable)
 
+type Degrees = Int where -90 <= it <= 90
+
 fn plain_outcome(text: [u8]) -> Outcome {
   var reader = plain_reader.SheetReader()
   for line in text.split('\n') { reader.add_line(line) }
@@ -41,6 +43,36 @@ fn sample() -> Text {
   printed([checked(planned(order))], :instructions)
 }
 
+// A reset with dials on lines 12 and 13, and then the midnight sun, with a dial on line 16.
+fn clock_sample() -> Text {
+  order = Order {
+    latitude: 69.65,
+    tolerance: 900,
+    first: date("2027-05-10"),
+    last: date("2027-06-10"),
+    town: town_at(18.96, "+01:00", "second-fri-may,first-sun-jun"),
+  }
+
+  printed([checked(planned(order))], :instructions)
+}
+
+// The advice on a sheet whose heading is miscopied so, or none if it can still be read.
+fn advice_on(text: Str, heading: Str) -> Text? {
+  _ = plans_in(text.replace(text.cut('\n').0, heading)) catch problem {
+    expect problem.line_number == 1
+    return problem.expected
+  }
+
+  none
+}
+
+fn parts_named(advice: Str) -> List<Text> {
+  parts: List<Text> = ["latitude", "longitude", "zone", "summer time", "dates", "tolerance"]
+  parts.filter(part => advice.contains("the {part}"))
+}
+
+// Sheets that are right
+
 // The latitude is drawn by itself, so that a heading has to carry any float's digits.
 test "any sheet reads back as its plan" (
   any: AnyOrder,
@@ -51,9 +83,41 @@ test "any sheet reads back as its plan" (
   expect plans_in(printed([checked(whole)], contents)) == [whole]
 }
 
+test "any clock sheet reads back as its plan" (any: AnyClockOrder, contents: sheet.Contents) {
+  whole = planned(any.order())
+  expect plans_in(printed([checked(whole)], contents)) == [whole]
+}
+
+test "any sheet to the minute reads back as its plan" (
+  any: AnyClockOrder,
+  contents: sheet.Contents,
+) {
+  whole = planned(in_minutes(Order { ..any.order(), town: each(none, some(any.clock.town())) }))
+  expect plans_in(printed([checked(whole)], contents)) == [whole]
+}
+
 test "spacing doesn't matter" {
   expect plans_in(sample().replace(" ", " \t").replace("\n", "\r\n\n")) == plans_in(sample())
 }
+
+test "a clock sheet can have any spacing, any neighbors and any dial within the limits" {
+  text = clock_sample()
+  expect plans_in(text.replace(" ", " \t").replace("\n", "\r\n\n")) == plans_in(text)
+  expect plans_in(text + sample() + text) == plans_in(text) + plans_in(sample()) + plans_in(text)
+  (words, dial) = each(("+25200", 25_200), ("-21600", -21_600), ("+0", 0), ("-950", -950))
+  expect plans_in(text.replace("+2650", words))[0].changes[1] == DialChange { day: 4, dial }
+}
+
+test "it doesn't matter where the input is cut into parts" {
+  text = "\u{FEFF}{sample()}2027-05-20  a row\r\n  7 and another\n{sample().trim()}"
+  for part_size in 1..=140 {
+    expect plans_in_parts(text, part_size) == plans_in(sample() + sample())
+    expect plans_in_parts("{text}\n\nmore", part_size) fails Unreadable { line_number, .. }
+      and line_number == 30
+  }
+}
+
+// Mistakes in the instructions and the dials
 
 test "a mistake is reported with its line" {
   (right, wrong, number) = each(
@@ -73,91 +137,6 @@ test "a mistake is reported with its line" {
 
   expect plans_in(sample().replace(right, wrong)) fails Unreadable { line_number, .. }
     and line_number == number
-}
-
-test "a miscopied mark isn't answered with the words for a reset" {
-  expect plans_in(sample().replace("midnight", "midnite")) fails Unreadable { expected, .. }
-    and expected
-      == `"For 2 days from 2027-05-19: leave the engine, and write "no sunrise (midnight sun)""`
-}
-
-type Degrees = Int where -90 <= it <= 90
-
-test "any miscopied instruction is answered with the one that was printed" (
-  degrees: Degrees,
-  choice: u8,
-) {
-  text = printed([checked(planned(years_from_2027(1, F64(degrees), 30)))], :instructions)
-  instructions = text.lines().filter(line => line.starts_with("For "))
-  right = instructions[choice % instructions.size]
-  wrong = each(right.replace("2027", "2072"), right.replace(" the ", " "), right.cut(':').0)
-  expect plans_in(text.replace(right, wrong)) fails Unreadable { expected, .. }
-    and expected == "\"{right}\""
-}
-
-test "a sheet that's cut short anywhere is refused" {
-  text = sample().trim().bytes
-  for size in 0..text.size { expect plans_in(text[..size]) fails Unreadable { .. } }
-}
-
-test "a sheet with any one byte damaged is refused, or has the same days" {
-  intact = sample().into_bytes()
-  for at in 0..intact.size {
-    for byte in [u8(0), '\n', ' ', '-', '.', '0', '9', 'e', 0xFF] {
-      var text = copy intact
-      text[at] = byte
-      plans = plans_in(text) catch _ { continue }
-      expect plans.size == 1 and plans[0].steps.map(step => step.days) == [9, 2]
-    }
-  }
-}
-
-test "it doesn't matter where the input is cut into parts" {
-  text = "\u{FEFF}{sample()}2027-05-20  a row\r\n  7 and another\n{sample().trim()}"
-  for part_size in 1..=140 {
-    expect plans_in_parts(text, part_size) == plans_in(sample() + sample())
-    expect plans_in_parts("{text}\n\nmore", part_size) fails Unreadable { line_number, .. }
-      and line_number == 30
-  }
-}
-
-test "lines that are out of place get the plain version's message" (from: u8, to: u8, moves: Bool) {
-  var lines = (sample() + sample()).lines().map(line => "{line}")
-  line = if moves { lines.remove(from % lines.size) } else { copy lines[from % lines.size] }
-  lines.insert(to % lines.size, line)
-  expect outcome(lines.join("\n"), 100) == plain_outcome(lines.join("\n"))
-}
-
-test "and so does any input at all" (text: List<u8>, at: u16) {
-  intact = sample().bytes
-  mixed = concat([intact[..at % intact.size], "\n", text, intact[at % intact.size..]])
-  expect outcome(mixed, 100) == plain_outcome(mixed)
-}
-
-// A reset with dials on lines 12 and 13, and then the midnight sun, with a dial on line 16.
-fn clock_sample() -> Text {
-  order = Order {
-    latitude: 69.65,
-    tolerance: 900,
-    first: date("2027-05-10"),
-    last: date("2027-06-10"),
-    town: town_at(18.96, "+01:00", "second-fri-may,first-sun-jun"),
-  }
-
-  printed([checked(planned(order))], :instructions)
-}
-
-test "any clock sheet reads back as its plan" (any: AnyClockOrder, contents: sheet.Contents) {
-  whole = planned(any.order())
-  expect plans_in(printed([checked(whole)], contents)) == [whole]
-}
-
-test "a clock sheet can have any spacing, any neighbors and any dial within the limits" {
-  text = clock_sample()
-  expect plans_in(text.replace(" ", " \t").replace("\n", "\r\n\n")) == plans_in(text)
-  expect plans_in(text + sample() + text) == plans_in(text) + plans_in(sample()) + plans_in(text)
-  (words, dial) = each(("+25200", 25_200), ("-21600", -21_600), ("+0", 0), ("-950", -950))
-  expect plans_in(text.replace("+2650", words))[0].changes[1] == DialChange { day: 4, dial }
 }
 
 test "a mistake in a clock sheet is reported with its line" {
@@ -188,6 +167,24 @@ test "a mistake in a clock sheet is reported with its line" {
     and line_number == number
 }
 
+test "a miscopied mark isn't answered with the words for a reset" {
+  expect plans_in(sample().replace("midnight", "midnite")) fails Unreadable { expected, .. }
+    and expected
+      == `"For 2 days from 2027-05-19: leave the engine, and write "no sunrise (midnight sun)""`
+}
+
+test "any miscopied instruction is answered with the one that was printed" (
+  degrees: Degrees,
+  choice: u8,
+) {
+  text = printed([checked(planned(years_from_2027(1, F64(degrees), 30)))], :instructions)
+  instructions = text.lines().filter(line => line.starts_with("For "))
+  right = instructions[choice % instructions.size]
+  wrong = each(right.replace("2027", "2072"), right.replace(" the ", " "), right.cut(':').0)
+  expect plans_in(text.replace(right, wrong)) fails Unreadable { expected, .. }
+    and expected == "\"{right}\""
+}
+
 test "a clock sheet that ends before its first dial is named by its heading's line" {
   expect plans_in(sample() + clock_sample().cut_text("From").0) fails Unreadable { expected, .. }
     and expected.ends_with("for 2027-05-10, the first day of the sheet at line 14")
@@ -198,34 +195,7 @@ test "a dial after an old sheet isn't given to the clock sheet before it" {
   expect plans_in(text) fails Unreadable { line_number, .. } and line_number == 30
 }
 
-test "a clock sheet with a damaged byte or a misplaced line gets the plain version's answer" {
-  intact = clock_sample()
-  for at in 0..intact.size {
-    for byte in [u8(0), '\n', ' ', '-', '+', '0', '9', 0xFF] {
-      var text = copy intact.bytes
-      text[at] = byte
-      expect outcome(text, 100) == plain_outcome(text)
-    }
-  }
-
-  lines = (intact + intact).lines().map(line => "{line}")
-  for from in 0..lines.size {
-    for to in 0..lines.size {
-      var moved = copy lines
-      line = moved.remove(from)
-      moved.insert(to, line)
-      expect outcome(moved.join("\n"), 100) == plain_outcome(moved.join("\n"))
-    }
-  }
-}
-
-test "any sheet to the minute reads back as its plan" (
-  any: AnyClockOrder,
-  contents: sheet.Contents,
-) {
-  whole = planned(in_minutes(Order { ..any.order(), town: each(none, some(any.clock.town())) }))
-  expect plans_in(printed([checked(whole)], contents)) == [whole]
-}
+// Mistakes in a heading
 
 test "after the tolerance, a heading can only say that it's to the minute" {
   text = each(sample(), clock_sample())
@@ -246,21 +216,6 @@ test "after the tolerance, a heading can only say that it's to the minute" {
 
   expect plans_in(sample() + text.replace(" s: ", wrong)) fails Unreadable { line_number, .. }
     and line_number == 14
-}
-
-// The advice on a sheet whose heading is miscopied so, or none if it can still be read.
-fn advice_on(text: Str, heading: Str) -> Text? {
-  _ = plans_in(text.replace(text.cut('\n').0, heading)) catch problem {
-    expect problem.line_number == 1
-    return problem.expected
-  }
-
-  none
-}
-
-fn parts_named(advice: Str) -> List<Text> {
-  parts: List<Text> = ["latitude", "longitude", "zone", "summer time", "dates", "tolerance"]
-  parts.filter(part => advice.contains("the {part}"))
 }
 
 test "whichever word of a heading is lost or spoiled, the advice names just its part" {
@@ -334,4 +289,57 @@ test "a heading that's only miswritten or miscounted is quoted once, as it was p
   )
 
   expect advice_on(sample(), heading.replace(right, wrong)) == "\"{heading}\"{ending}"
+}
+
+// Damaged input
+
+test "a sheet that's cut short anywhere is refused" {
+  text = sample().trim().bytes
+  for size in 0..text.size { expect plans_in(text[..size]) fails Unreadable { .. } }
+}
+
+test "a sheet with any one byte damaged is refused, or has the same days" {
+  intact = sample().into_bytes()
+  for at in 0..intact.size {
+    for byte in [u8(0), '\n', ' ', '-', '.', '0', '9', 'e', 0xFF] {
+      var text = copy intact
+      text[at] = byte
+      plans = plans_in(text) catch _ { continue }
+      expect plans.size == 1 and plans[0].steps.map(step => step.days) == [9, 2]
+    }
+  }
+}
+
+test "lines that are out of place get the plain version's message" (from: u8, to: u8, moves: Bool) {
+  var lines = (sample() + sample()).lines().map(line => "{line}")
+  line = if moves { lines.remove(from % lines.size) } else { copy lines[from % lines.size] }
+  lines.insert(to % lines.size, line)
+  expect outcome(lines.join("\n"), 100) == plain_outcome(lines.join("\n"))
+}
+
+test "a clock sheet with a damaged byte or a misplaced line gets the plain version's answer" {
+  intact = clock_sample()
+  for at in 0..intact.size {
+    for byte in [u8(0), '\n', ' ', '-', '+', '0', '9', 0xFF] {
+      var text = copy intact.bytes
+      text[at] = byte
+      expect outcome(text, 100) == plain_outcome(text)
+    }
+  }
+
+  lines = (intact + intact).lines().map(line => "{line}")
+  for from in 0..lines.size {
+    for to in 0..lines.size {
+      var moved = copy lines
+      line = moved.remove(from)
+      moved.insert(to, line)
+      expect outcome(moved.join("\n"), 100) == plain_outcome(moved.join("\n"))
+    }
+  }
+}
+
+test "and so does any input at all" (text: List<u8>, at: u16) {
+  intact = sample().bytes
+  mixed = concat([intact[..at % intact.size], "\n", text, intact[at % intact.size..]])
+  expect outcome(mixed, 100) == plain_outcome(mixed)
 }
