@@ -57,7 +57,7 @@ test "the planner's tables pass the check, anywhere and at any time" (any: AnyOr
   expect checked(planned(order)).entries.size == time.days_between(order.first, order.last) + 1
 }
 
-test "they pass at one second, on the edges of the polar regions" {
+test "the planner's tables pass the check at one second, on the edges of the polar regions" {
   latitude = each(65.72, 65.73, 65.74, 67.39, 67.4, 89.5, 89.8, 89.95, 90.0) * each(1.0, -1.0)
   expect checked(planned(years_from_2027(4, latitude, 1))).entries.size == 1461
 }

@@ -1,11 +1,11 @@
 type Whole = Int where 0 < it < 1 << 40
 
-test "it gives what dividing does" (mantissa: Int, exponent: i8, number: Whole) {
+test "a Divisor gives what dividing does" (mantissa: Int, exponent: i8, number: Whole) {
   dividend = F64(mantissa).ldexp(exponent)
   expect Divisor.of_whole(F64(number)).divide(dividend) == dividend / F64(number)
 }
 
-test "even for quotients that are close to halfway between two floats" {
+test "a Divisor is exact for quotients that are close to halfway between two floats" {
   for number in [3, 7, 365, 1023, 3_652_423, 48_828_125] {
     for step in 0..2000 {
       quotient = (1 << 52) + step * 1_234_567_891
@@ -51,15 +51,17 @@ fn expect_hardest_are_exact(number: Whole) {
   expect tried >= 14
 }
 
-test "and for the very closest, with any number of days up to four years" {
+test "the quotients closest to halfway are exact for any number of days up to four years" {
   for number in 1..=1461 { expect_hardest_are_exact(number) }
 }
 
-test "or the whole calendar, the units in a second, and the largest divisor" {
+test "the quotients closest to halfway are exact for the calendar, a second and the largest divisor" {
   expect_hardest_are_exact(each(3_652_423, 3_652_424, 100_000_000_000, (1 << 40) - 1))
 }
 
-test "or any other divisor" (number: Whole) { expect_hardest_are_exact(number) }
+test "the quotients closest to halfway are exact for any divisor" (number: Whole) {
+  expect_hardest_are_exact(number)
+}
 
 test "zero, and quotients that need no rounding, come out exactly" (quotient: i8, number: Whole) {
   expect Divisor.of_whole(F64(number)).divide(F64(quotient * number)) == F64(quotient)

@@ -19,7 +19,7 @@ fn in_units(seconds: [Int]) -> List<Int> { seconds.map(each_one => each_one * un
 
 expect units_per_second == 10.pow(fraction_wheels)
 
-test "it tabulates Babbage's x^2 + x + 41" {
+test "the engine tabulates Babbage's x^2 + x + 41" {
   expect readings(in_units([41, 2, 2]), 6) == [41, 43, 47, 53, 61, 71]
 }
 

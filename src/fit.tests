@@ -41,7 +41,7 @@ test "up to eight days are fitted exactly" {
   expect worst_error(values[..each(1..9)]) < 1e-6
 }
 
-test "so is a polynomial that the engine can hold" {
+test "a polynomial that the engine can hold is fitted exactly" {
   expect worst_error(List.filled_by(300, day => (F64(day) / 100.0 - 1.0).powi(7))) < 1e-9
   expect worst_error(List.filled(300, 21_600.0)) < 1e-9
 }
@@ -73,7 +73,7 @@ test "a curve that starts or ends steeply, as beside a polar night, gets nearly 
   expect_nearly_best(roots.reversed())
 }
 
-test "so does noise" (numbers: [i16; 20]) {
+test "noise gets nearly the best fit" (numbers: [i16; 20]) {
   values = numbers.map(number => F64(number))
   if worst_error(values) > 1e-3 { expect_nearly_best(values) }
 }
@@ -88,7 +88,7 @@ test "fits that go side by side are the plain version's" (lists: [[i16; 24]; 6],
   expect_as_plain(List.filled_by(6, at => lists[at][cuts[at] % 16..].map(number => F64(number))))
 }
 
-test "even where days tie for the worst, and for long stretches" {
+test "fits are the plain version's where days tie for the worst, and for long stretches" {
   count = each(9, 16, 17, 101, 727, 729, 1500)
   expect_as_plain([
     List.filled(count, 21_600.0),

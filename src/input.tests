@@ -12,7 +12,7 @@ test "a wrong line is refused while the input is still open" with scenarios {
   })
 }
 
-test "so is a mistake on any line, with the same message as if the input had ended" (
+test "a mistake on any line gets the same message whether the input is still open or has ended" (
   at: u8,
   is_doubled: Bool,
 ) with scenarios {

@@ -139,7 +139,7 @@ test "a plan to the minute is the plain planner's, and passes the check" (any: A
   expect checked(planned(order)).plan == plain_planner.plan(order)
 }
 
-test "and over more years than are worked out at once" {
+test "the plans are the plain planner's over more years than are worked out at once" {
   order = years_from_2027(13, each(0.0, 65.7, -78.2), each(1, 30, 2500, 9000))
   expect planned(order) == plain_planner.plan(order)
 }

@@ -6,7 +6,7 @@ fn through_days(days: [Int], values: [F64]) -> Polynomial {
   Polynomial { differences: plain_polynomial.Polynomial.through(days, values).differences }
 }
 
-test "the differences of the cubes, from days in order and out of it" {
+test "the cubes' differences are found from days in order and out of it" {
   cubes = each(
     Polynomial.through([0.0, 1.0, 8.0, 27.0], 0.0),
     through_days([5, 0, 2, 9], [125.0, 0.0, 8.0, 729.0]),
@@ -19,7 +19,7 @@ test "the differences of the cubes, from days in order and out of it" {
   expect cubes.at(20.0).is_near(8000.0, 1e-9)
 }
 
-test "it passes through its points" (numbers: [i16; 8], last: u8) {
+test "a polynomial passes through its points" (numbers: [i16; 8], last: u8) {
   count = Int(last) % 8 + 1
   days = List.filled_by(count, at => at * (at + 3))
   values = List.filled_by(count, at => F64(numbers[at]))
@@ -27,7 +27,7 @@ test "it passes through its points" (numbers: [i16; 8], last: u8) {
   for at, day in days { expect polynomial.at(F64(day)).is_near(values[at], 1e-4) }
 }
 
-test "through days in a row, it's the plain version's" (numbers: [i16; 8], last: u8) {
+test "a polynomial through days in a row is the plain version's" (numbers: [i16; 8], last: u8) {
   values = numbers[..last % 8 + 1].map(number => F64(number) / 3.0)
   expect Polynomial.through(values, 0.5)
     == through_days(List.filled_by(values.size, day => day), values.map(value => value + 0.5))

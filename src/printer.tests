@@ -22,13 +22,13 @@ test "a sheet to the minute is the plain version's" (any: AnyClockOrder, content
   expect printed([book], contents) == plain_sheet.text(book, contents)
 }
 
-test "and so are sheets that take several pages" {
+test "sheets that take several pages are the plain version's" {
   books = [90.0, 69.65].map(latitude => checked(planned(years_from_2027(30, latitude, 600))))
   expect printed(books, :instructions_and_table)
     == books.map(book => plain_sheet.text(book, :instructions_and_table)).join("\n")
 }
 
-test "and so is one of several pages, whose dial changes on marked days too" {
+test "a clock sheet of several pages is the plain version's, with dials on marked days too" {
   longyearbyen = town_at(15.63, "+01:00", "last-sun-mar,last-sun-oct")
   book = checked(planned(Order { ..years_from_2027(60, 78.22, 600), town: longyearbyen }))
   expect printed([book], :instructions_and_table) == plain_sheet.text(book, :instructions_and_table)

@@ -34,7 +34,10 @@ test "any numbers last as long as they do on the wheels" (units: Units, toleranc
   expect_as_on_wheels(units, List.filled(40, 21_600.0), Goal { tolerance })
 }
 
-test "and so do those that drift off slowly" (numbers: [i32; 8], tolerance: u16) {
+test "numbers that drift off slowly last as long as they do on the wheels" (
+  numbers: [i32; 8],
+  tolerance: u16,
+) {
   var units = [0; 8]
   for at, number in numbers { units[at] = number }
   expect_as_on_wheels(units, List.filled(400, 0.5), Goal { tolerance: Int(tolerance) + 1 })
@@ -48,7 +51,7 @@ test "to the minute, a setting is trusted until it rounds to one that's too far 
   expect trusted_days(climbing, times, Goal { tolerance: 33, precision: :minute }) == 9
 }
 
-test "and as long as it is on the wheels, with any dial" (
+test "to the minute, a setting lasts as long as it does on the wheels, with any dial" (
   numbers: [i32; 8],
   tolerance: u8,
   dial: Dial,

@@ -91,7 +91,7 @@ test "a rough miss is within the stated error of the exact one, for every length
   for strips in 1..=max_strips { expect_wave_within_error(edit rng, strips, sizes) }
 }
 
-test "and so it is for a nudge to any one difference" {
+test "a rough miss is within the stated error for a nudge to any one difference" {
   var nudged = Polynomial.through([], 0.0)
   nudged.differences[each(0..column_count)] = 1.0 / 3.0
   for strips in [1, 2, 23, max_strips] {
@@ -99,7 +99,11 @@ test "and so it is for a nudge to any one difference" {
   }
 }
 
-test "and for any mix of sizes" (seed: u64, strips: Strips, scales: [u8; 3]) {
+test "a rough miss is within the stated error for any mix of sizes" (
+  seed: u64,
+  strips: Strips,
+  scales: [u8; 3],
+) {
   [curve, misses, nudge] = scales.map(scale => F64(1).ldexp(16 - scale % 64)) else panic("three")
   var rng = random.new(seed)
   expect_wave_within_error(edit rng, strips, Sizes { curve, misses, nudge })
@@ -148,7 +152,7 @@ test "a screen never picks the wrong one of two days, in one lane or in two" {
 }
 
 // A screen that always gave up would be right, but would save no time.
-test "it answers for a year of sunrises whose worst day stands out by a hundredth of a second" {
+test "a screen answers for a year whose worst day stands out by a hundredth of a second" {
   var rng = random.new(3)
   earlier = any_wave(edit rng, 365, 40_000.0)
   candidate = sum_of(earlier, any_wave(edit rng, 365, 3.0))

@@ -96,7 +96,7 @@ test "any sheet to the minute reads back as its plan" (
   expect plans_in(printed([checked(whole)], contents)) == [whole]
 }
 
-test "spacing doesn't matter" {
+test "a sheet reads the same with any spacing" {
   expect plans_in(sample().replace(" ", " \t").replace("\n", "\r\n\n")) == plans_in(sample())
 }
 
@@ -190,7 +190,7 @@ test "a clock sheet that ends before its first dial is named by its heading's li
     and expected.ends_with("for 2027-05-10, the first day of the sheet at line 14")
 }
 
-test "a dial after an old sheet isn't given to the clock sheet before it" {
+test "a dial after a sheet in mean time isn't given to the clock sheet before it" {
   text = clock_sample() + sample() + "From 2027-06-08: set the dial to +0 s"
   expect plans_in(text) fails Unreadable { line_number, .. } and line_number == 30
 }
@@ -261,7 +261,7 @@ test "however a heading's end is miscopied, the one that was printed is among th
   }
 }
 
-test "the advice on a heading that has lost whole parts, or has them out of order" {
+test "the advice names the first wrong part of a heading whose parts are lost or out of order" {
   (right, wrong, part) = each(
     (" within 900 s", "", "tolerance"),
     (" within 900 s: 1 reset", "", "tolerance"),
@@ -338,7 +338,10 @@ test "a clock sheet with a damaged byte or a misplaced line gets the plain versi
   }
 }
 
-test "and so does any input at all" (text: List<u8>, at: u16) {
+test "a sheet with any bytes put into it gets the plain version's answer" (
+  text: List<u8>,
+  at: u16,
+) {
   intact = sample().bytes
   mixed = concat([intact[..at % intact.size], "\n", text, intact[at % intact.size..]])
   expect outcome(mixed, 100) == plain_outcome(mixed)

@@ -11,9 +11,11 @@ test "the sunrises are exactly the model's" (any: AnyOrder) {
   expect_as_computed_directly(any.order(), (any.order().day_count() - 1) / 3)
 }
 
-test "so are a town's" (any: AnyClockOrder) { expect_as_computed_directly(any.order(), 0) }
+test "a town's sunrises are exactly the model's" (any: AnyClockOrder) {
+  expect_as_computed_directly(any.order(), 0)
+}
 
-test "and so they are where one core's part meets the next" {
+test "the sunrises are exactly the model's where one core's part meets the next" {
   expect_as_computed_directly(years_from_2027(50, each(51.5, -69.65), 1), 8000)
 }
 

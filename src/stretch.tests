@@ -37,7 +37,7 @@ test "a screened search leads to the exact one's next step" (length: Length, pha
   expect_same_step(values, fitted(values), fitted(nudged))
 }
 
-test "even where two days differ by less than an F32 can show" {
+test "a screened search takes the exact one's step where days differ by less than an F32 can show" {
   (length, first, second) = each((9, 2, 8), (40, 3, 19), (1024, 0, 1023), (1025, 500, 1024))
   var values = List.filled(length, 100.0)
   (values[first], values[second]) = (101.0, 99.0 + each(0.0, 1e-12, -1e-12, 1e-3, -1e-3))

@@ -37,7 +37,7 @@ fn Changeover.falls_on(self, day: time.Date) -> Bool {
   day == alike[if @week == :last { alike.size - 1 } else { Int(@week) }]
 }
 
-test "it's summer if the latest changeover was a start" (rule: Summer, day: time.Date) {
+test "a day is in summer if the latest changeover was a start" (rule: Summer, day: time.Date) {
   var earlier = day
   while not rule.start.falls_on(earlier) and not rule.end.falls_on(earlier) {
     earlier = earlier.plus_days(-1) else {
@@ -51,7 +51,7 @@ test "it's summer if the latest changeover was a start" (rule: Summer, day: time
 
 test "any summer reads back from its words" (rule: Summer) { expect Summer.parse("{rule}") == rule }
 
-test "other words are refused" {
+test "a summer is refused unless it's two changeovers in different months" {
   expect Summer.parse(
     each(
       "",

@@ -9,7 +9,7 @@ fn is_about(found: Sunrise, hour: Int, minute: Int) -> Bool {
   found is :at(seconds) and seconds.is_near(F64(hour * 3600 + minute * 60), 90.0)
 }
 
-test "it's close to the well-known times at Greenwich and the equator" {
+test "the model is close to the well-known times at Greenwich and the equator" {
   expect is_about(sunrise_on(51.48, "2027-01-01"), 8, 5)
   expect is_about(sunrise_on(51.48, "2027-03-20"), 6, 3)
   expect is_about(sunrise_on(51.48, "2027-06-21"), 3, 43)

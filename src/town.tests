@@ -42,7 +42,7 @@ test "every zone reads back from its text, and zero takes a plus" {
   expect Zone.parse("-00:00") is some(zone) and "{zone}" == "+00:00"
 }
 
-test "other zones are refused" {
+test "a zone is refused unless it's +HH:MM or -HH:MM, within the limits" {
   expect Zone.parse(
     each("", "01:00", "+1:00", "+0100", "+01.00", "+01:60", "+14:01", "-12:01", "+-1:00", "+01:+0")
   ) is none

@@ -64,7 +64,7 @@ test "a clock sheet is followed across the end of a southern summer" with scenar
   with_tool(() => expect_followed(sydney))
 }
 
-test "clock sheets and old ones for the same days each get their own sun" with scenarios {
+test "sheets in clock time and mean time for the same days each get their own sun" with scenarios {
   with_tool(() => expect_followed(three_longitudes))
 }
 

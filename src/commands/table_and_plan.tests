@@ -3,7 +3,7 @@ import server/scenarios { run_command }
 import ../main { with_tool }
 import ./tool { is_row, output_of }
 
-test "a sheet for each latitude, with the instructions above their rows" with scenarios {
+test "each latitude gets a sheet, with the instructions above their rows" with scenarios {
   expected = """
     Sunrise at latitude 69.65 from 2027-05-17 to 2027-05-19 within 30 s: 1 reset
 
