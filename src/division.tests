@@ -55,7 +55,7 @@ test "the quotients closest to halfway are exact for any number of days up to fo
   for number in 1..=1461 { expect_hardest_are_exact(number) }
 }
 
-test "the quotients closest to halfway are exact for the calendar, a second and the largest divisor" {
+test "the quotients closest to halfway are exact for the largest divisors" {
   expect_hardest_are_exact(each(3_652_423, 3_652_424, 100_000_000_000, (1 << 40) - 1))
 }
 

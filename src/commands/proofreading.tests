@@ -2,7 +2,7 @@
 import server/scenarios { CommandResult, run_command, write_file }
 import ../main { with_tool }
 import ./plain_proofreader { proofread_by_eye }
-import ./sample_sheets { march, minute_sheet, sydney, vardo }
+import ./sample_sheets { leap_day, march, minute_sheet, sydney, vardo }
 import ./slips { Slip }
 import ./tool { is_row, output_of, without_rows }
 
@@ -73,6 +73,61 @@ test "rows can have any spacing, and a sheet without rows can follow one with th
   with_tool(() => {
     expect run_command("follow", input: respaced + "\n" + without_rows(march))
       == CommandResult { stdout: vardo + "\n" + march }
+  })
+}
+
+test "rows can stand anywhere among the instructions, in a file as an editor might save it"
+    with scenarios {
+  lines = leap_day.lines()
+  copied = "\u{FEFF}{lines[0]}\r\n  {lines[11]}\r\n{lines[1..6].join("\r\n")}\r\n"
+    + "\t{lines[12]}\r\n{lines[6..11].join("\r\n")}\r\n{lines[13]}"
+  with_tool(() => {
+    expect run_command("follow -", input: copied) == CommandResult { stdout: leap_day }
+  })
+}
+
+test "a file that's cut between two sheets passes, and so does a sheet that has lost all its rows"
+    with scenarios {
+  with_tool(() => {
+    dates = "--from 2027-01-12 --to 2027-01-15"
+    (first, both) = (output_of("table 0 {dates}"), output_of("table 0 51.5 {dates}"))
+    expect run_command("follow", input: both[..first.size]) == CommandResult { stdout: first }
+    expect run_command("follow", input: first + without_rows(both[first.size..]))
+      == CommandResult { stdout: both }
+  })
+}
+
+test "a spoiled copy of a leap day's sheet is refused for its gravest mistake" with scenarios {
+  (copied, exit_code, stdout, message) = each(
+    (
+      "{leap_day}\n{leap_day}2028-03-02  06:31:30\n",
+      u8(1),
+      leap_day,
+      "line 30: expected no more rows",
+    ),
+    (
+      leap_day
+        .replace("column 2  00000", "column 2  00100")
+        .replace("06:36:00", "06:37:00")
+        .replace("06:33:00", "06:34:40"),
+      1,
+      "",
+      "the entry for 2028-03-01",
+    ),
+    ("\n2028-02-28  06:36:00\n{leap_day}", 2, "", "line 2: expected a heading"),
+    (
+      "{leap_day.replace("06:34", "07:34")}\n{leap_day.replace("latitude 40", "latitude 40.0")}",
+      2,
+      "",
+      "line 16: expected \"Sunrise at latitude 40 from",
+    ),
+  )
+
+  with_tool(() => {
+    write_file("copy", copied)
+    for ran in [run_command("follow", input: copied), run_command("follow copy")] {
+      expect ran.exit_code == exit_code and ran.stdout == stdout and ran.stderr.contains(message)
+    }
   })
 }
 

@@ -19,6 +19,25 @@ pub const march = """
 
   """
 
+// Three days around a leap day, on 14 lines.
+pub const leap_day = """
+  Sunrise at latitude 40 from 2028-02-28 to 2028-03-01 within 30 s: 1 reset
+
+  For 3 days from 2028-02-28: set the wheels as below, then print and crank once a day
+    column 0  23760.00000000000
+    column 1  99910.00000000000
+    column 2  00000.00000000000
+    column 3  00000.00000000000
+    column 4  00000.00000000000
+    column 5  00000.00000000000
+    column 6  00000.00000000000
+    column 7  00000.00000000000
+  2028-02-28  06:36:00
+  2028-02-29  06:34:30
+  2028-03-01  06:33:00
+
+  """
+
 // Summer time ends on the third day.
 pub const sydney = """
   Sunrise at latitude -33.87 longitude 151.21 zone +10:00 summer first-sun-oct,first-sun-apr from 2027-04-02 to 2027-04-05 within 1 s: 1 reset

@@ -35,11 +35,82 @@ test "each latitude gets a sheet, with the instructions above their rows" with s
   })
 }
 
+test "a sunrise just before midnight stays in the row of the day that it begins" with scenarios {
+  expected = """
+    Sunrise at latitude 69.656 from 2027-05-16 to 2027-05-19 within 1 s: 1 reset
+
+    For 3 days from 2027-05-16: set the wheels as below, then print and crank once a day
+      column 0  02807.30015259244
+      column 1  99104.35143039314
+      column 2  98910.26611882612
+      column 3  00000.00000000000
+      column 4  00000.00000000000
+      column 5  00000.00000000000
+      column 6  00000.00000000000
+      column 7  00000.00000000000
+    2027-05-16  00:46:47
+    2027-05-17  00:31:51
+    2027-05-18  23:58:46 the day before
+
+    For 1 day from 2027-05-19: leave the engine, and write "no sunrise (midnight sun)"
+    2027-05-19  no sunrise (midnight sun)
+
+    Sunrise at latitude -33.9 from 2027-05-16 to 2027-05-19 within 1 s: 1 reset
+
+    For 4 days from 2027-05-16: set the wheels as below, then print and crank once a day
+      column 0  24342.94222782492
+      column 1  00043.44874059573
+      column 2  99999.69695000922
+      column 3  99999.97327399467
+      column 4  00000.00000000000
+      column 5  00000.00000000000
+      column 6  00000.00000000000
+      column 7  00000.00000000000
+    2027-05-16  06:45:42
+    2027-05-17  06:46:26
+    2027-05-18  06:47:09
+    2027-05-19  06:47:52
+
+    """
+  with_tool(() => {
+    expect output_of("table 69.656 -33.9 -t 1 --from 2027-05-16 --to 2027-05-19") == expected
+  })
+}
+
 test "a plan is the same sheet without its rows" with scenarios {
   with_tool(() => {
     expect output_of("plan 70 -5 --from 2027-01-01").lines()
       == output_of("table 70 -5 --from 2027-01-01").lines().filter(line => not is_row(line))
   })
+}
+
+test "a leap year's plan has a second setting for the days that the first can't reach"
+    with scenarios {
+  expected = """
+    Sunrise at latitude 51.5 from 2028-01-01 to 2028-12-31 within 30 s: 2 resets
+
+    For 236 days from 2028-01-01: set the wheels as below, then print and crank once a day
+      column 0  29110.82438448053
+      column 1  00007.78534173156
+      column 2  99994.46311307762
+      column 3  00000.21662292655
+      column 4  99999.99158417606
+      column 5  00000.00025373801
+      column 6  99999.99999555472
+      column 7  00000.00000003374
+
+    For 130 days from 2028-08-24: set the wheels as below, then print and crank once a day
+      column 0  18036.39082530844
+      column 1  00095.80362327092
+      column 2  99999.89614714631
+      column 3  00000.01388420746
+      column 4  99999.99872009077
+      column 5  00000.00015964485
+      column 6  99999.99998997932
+      column 7  00000.00000021912
+
+    """
+  with_tool(() => { expect output_of("plan 51.5 --to 2028-12-31") == expected })
 }
 
 test "the calendar's first and last days can be printed" with scenarios {
@@ -160,6 +231,13 @@ test "a tolerance that no minute can meet is refused, before any sheet is printe
     expect ran.stderr.contains(
       "at latitude 51.5, no whole minute is within 10 s of the sunrise on 2027-01-01"
     )
+  })
+}
+
+test "the refusal of --minutes names the first day that no minute can meet" with scenarios {
+  with_tool(() => {
+    ran = run_command("table 90 51.5 --minutes -t 29 --from 2027-01-01")
+    expect ran.exit_code == 2 and ran.stdout == "" and ran.stderr.contains("on 2027-01-18")
   })
 }
 
