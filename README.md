@@ -1,14 +1,15 @@
 # brass
 
-A simulated difference engine that prints sunrise tables. The engine can only add, so `brass` plans
-when its operator has to reset the wheels to keep every entry within a tolerance, and prints those
-instructions above the rows that they produce.
+`brass` prints tables of sunrise times with a simulated difference engine, which is a machine of
+decimal wheels that can only add. Setting the wheels by hand is the tedious part of its operator's
+job. So `brass` works out how to set them seldom while keeping every time within your tolerance, and
+prints those instructions along with the table.
 
-## Running it
+## Printing a table
 
-Build it with `stet release -o out/brass`.
+Build it with `stet release -o out/brass`. Then ask for a table, here for London's latitude:
 
-    $ out/brass table 51.5 --tolerance 30 --from 2027-01-01 --to 2027-12-31 | head -n 13
+    $ out/brass table 51.5 --from 2027-01-01 --to 2027-12-31 | head -n 13
     Sunrise at latitude 51.5 from 2027-01-01 to 2027-12-31 within 30 s: 2 resets
 
     For 236 days from 2027-01-01: set the wheels as below, then print and crank once a day
@@ -23,35 +24,32 @@ Build it with `stet release -o out/brass`.
     2027-01-01  08:05:09
     2027-01-02  08:05:16
 
-`table` takes one or more latitudes, in degrees north. The tolerance is in seconds and is 30 by
-default, and the default dates are this year's. `plan` prints the instructions without the rows, and
-`follow` carries them out on a fresh engine, from a file or standard input:
+Each latitude gets a *sheet* like this one, with a heading, instructions and a row for each day.
 
-    out/brass plan 69.65 -33.9 | out/brass follow
+The engine has eight *columns* of sixteen *wheels*, and each wheel shows one digit. Column 0 holds
+the time of sunrise in seconds after midnight, so 29109 is printed as 08:05:09. Column 1 holds that
+time's daily change, column 2 the change in that change, and so on. A negative number begins with
+nines. Each turn of the crank adds to every column what the next one held, which gives the next
+day's time. The times slowly drift, so now and then the operator sets all the wheels afresh. That's
+a *reset*, and there are usually one or two a year, or up to six or so in the polar regions.
 
-`follow` also proofreads a fair copy. A sheet's rows are all the lines that begin with a digit, from
-its heading to the next. It has to have either none, or exactly those that its instructions give, in
-order, apart from spacing:
+A day without a sunrise is marked as polar night or midnight sun.
 
-    $ out/brass table 51.5 --minutes --from 2027-01-12 --to 2027-01-15 > right
-    $ sed s/08:00/09:00/ right | out/brass follow
-    brass: line 14: expected the row "2027-01-14  08:00"
+- Give one or more latitudes, in degrees north. Those in the south are negative.
+- `--tolerance` is how far a printed time may be from the program's model of the sun, in whole
+  seconds from 1 up. It's 30 by default.
+- `--from` and `--to` are the first and last days, from 0000-01-01 to 9999-12-31. By default the
+  table is for this year.
+- `plan` takes the same options as `table`, and prints only the instructions.
 
-A sheet has no closing line, so a file that's cut between two sheets passes. So does a sheet that has
-lost all its rows, since it reads as a plan.
+**The tolerance is from the model, and not from the real sky.** The model takes the sun's place once
+for each day, which is rough near the poles, however small the tolerance:
 
-An entry is wrong if it's out of tolerance, or if column 0 overflows. That's when adding on paper
-puts it below -50000, or at 50000 or more, on a day that's printed. The crank after a setting's last
-day doesn't count, and columns 1 to 7 may overflow.
-
-If a heading is miscopied, `follow` says which part is wrong or missing. If it can't tell whether
-the sheet is to the minute, it quotes the heading both ways.
-
-| Exit code | Why |
-|-|-|
-| 1 | A sheet's instructions would print a wrong entry, or its rows aren't the ones that they give. `follow` has printed only the sheets before it. |
-| 2 | The command line is wrong, the instructions can't be read, or a row comes before the first heading. Nothing is printed, whatever the rows say. |
-| 3 | Output was lost. |
+- In 2027, that moves the times by up to 7 s at 51.5°, and 35 s at 65°. But just before the midnight
+  sun it's 12 minutes at 69.65°, and at 89° it can be an hour. A polar night or a midnight sun can
+  also start or end on another day.
+- Beyond about 89.8°, north or south, polar night can turn straight into midnight sun. So `table
+  89.95 --from 2027-01-01` has no time all year, and the poles themselves never have one.
 
 ## Clock time
 
@@ -59,18 +57,7 @@ Times are local mean time, unless you give a town's longitude and zone. This is 
 clocks go forward:
 
     $ out/brass table 61.22 --longitude -149.9 --zone -09:00 \
-        --summer second-sun-mar,first-sun-nov --from 2027-03-12 --to 2027-03-15
-    Sunrise at latitude 61.22 longitude -149.9 zone -09:00 summer second-sun-mar,first-sun-nov from 2027-03-12 to 2027-03-15 within 30 s: 1 reset
-
-    For 4 days from 2027-03-12: set the wheels as below, then print and crank once a day
-      column 0  23184.74650228484
-      column 1  99810.98243871701
-      column 2  99999.73662043770
-      column 3  00000.02202754578
-      column 4  00000.00000000000
-      column 5  00000.00000000000
-      column 6  00000.00000000000
-      column 7  00000.00000000000
+        --summer second-sun-mar,first-sun-nov --from 2027-03-12 --to 2027-03-15 | tail -n 6
     From 2027-03-12: set the dial to +3576 s
     2027-03-12  07:26:00
     2027-03-13  07:22:51
@@ -78,7 +65,8 @@ clocks go forward:
     2027-03-14  08:19:42
     2027-03-15  08:16:32
 
-`table` and `plan` take these options, for all their latitudes:
+The *dial* is on the engine's printer, and adds its seconds to column 0's. It turns mean time into
+clock time, so summer time never costs a reset.
 
 - `--longitude` is in degrees east, from -180 to 180.
 - `--zone` is standard time's lead on UTC, from `-12:00` to `+14:00`. These two need each other, and
@@ -100,195 +88,113 @@ each stretch between them, with the `--zone` that its clocks keep then:
     out/brass table 31.78 --longitude 35.22 --zone +03:00 --from 2030-03-29 --to 2030-10-26
     out/brass table 31.78 --longitude 35.22 --zone +02:00 --from 2030-10-27 --to 2030-12-31
 
-`follow` needs no options, and takes any mix of sheets in clock time and mean time. It uses each
-dial as it's written, and exits with 1 if that puts an entry out of tolerance. It exits with 2
-unless a clock sheet has a dial for its first day, and each dial is from -21600 to +25200, within
-the days of the "For" above it, and later than the one before. A sheet in mean time can't have a
-dial.
+## Times to the minute
 
-## To the minute
+With `--minutes`, each time is rounded to the nearest minute, as in `2027-01-14  08:00`. The
+tolerance is for the rounded time, and rounding can use up 30 s of it:
 
-With `--minutes`, `table` and `plan` make sheets whose rows are in hours and minutes, in mean time
-or clock time:
-
-    $ out/brass table 51.5 --minutes --from 2027-01-12 --to 2027-01-15
-    Sunrise at latitude 51.5 from 2027-01-12 to 2027-01-15 within 30 s, to the minute: 1 reset
-
-    For 4 days from 2027-01-12: set the wheels as below, then print and crank once a day
-      column 0  28886.14294941090
-      column 1  99957.94561000524
-      column 2  99996.97864936677
-      column 3  00000.04498894230
-      column 4  00000.00000000000
-      column 5  00000.00000000000
-      column 6  00000.00000000000
-      column 7  00000.00000000000
-    2027-01-12  08:01
-    2027-01-13  08:01
-    2027-01-14  08:00
-    2027-01-15  07:59
-
-The wheels and the dial are still set in seconds. The printer rounds their sum to the nearest
-minute, and half a minute goes to the later time. So 30 s before midnight is `00:00`, and 31 s
-before is `23:59 the day before`. `follow` goes by each sheet's heading.
-
-The tolerance is for the rounded time, and rounding can use up 30 s of it:
-
-- Within the default 30 s, every row is the model's nearest minute. That takes about as many resets
-  as a sheet to the second does within 1 s: 27 in ten years at 51.5°.
+- Within the default 30 s, every row is the model's nearest minute. That takes 27 resets in ten
+  years at 51.5°.
 - Within 60 s, a row can be the minute on either side of the model, and those years take 16.
-- Under 30 s, most tables have a day with no whole minute that's close enough. If so, `table` and
-  `plan` print nothing and exit with 2, naming the latitude and the day. Any other request is taken.
+- Under 30 s, most tables have a day with no whole minute that's close enough. If so, `brass` prints
+  no sheet, and names the latitude and the day.
 
-## The model's limits
+## Following and proofreading a sheet
 
-**The tolerance is from the model, and not from the real sky.** The model takes the sun's place once
-for each day, which is rough near the poles, however small the tolerance:
+`follow` reads any mix of sheets from a file or standard input. It carries out their instructions
+on a fresh engine, and prints them again with their tables:
 
-- Taking the sun's place at the sunrise itself moves 2027's times by up to 7 s at 51.5°, and 35 s at
-  65°. But at 69.65° on 2027-05-18, just before the midnight sun, it moves the time by 12 minutes.
-  At 89° it can be an hour. A polar night or a midnight sun can also start or end on another day.
-- Beyond about 89.8°, north or south, polar night can turn straight into midnight sun, with no
-  sunrise between them. So `table 89.95 --from 2027-01-01` has no time all year, and the poles
-  themselves never have one.
+    out/brass plan 69.65 -33.9 | out/brass follow
 
-## How it works
+It refuses instructions that would print a wrong time. That's one that's out of tolerance, or one
+for which column 0 has overflowed its wheels.
 
-- **The engine** has eight columns of sixteen decimal wheels, eleven of them after the point. A
-  negative number is its ten's complement, so it begins with nines. For each day, print column 0's
-  whole seconds as the time after midnight, and turn the crank once. That adds to each column what
-  the next one held before the turn.
-- **An addition** turns all the wheels at once, notes those that passed nine, and settles every
-  carry in one motion by looking ahead through runs of nines (src/wheels.stet).
-- **The model** is the Astronomical Almanac's low-precision sun, rising at 0.833° below the horizon
-  (src/sun.stet). The sun's place is taken longitude/360 of a day before 06:00 in Greenwich, or at
-  06:00 if there's no longitude. That gives local mean time. Clock sunrise adds the correction,
-  which is the zone less 240 s for each degree east, and any summer hour (src/town.stet).
-- **The dial** on the engine's printer adds its whole seconds to column 0's, and a negative sum is
-  "the day before". It's set to the correction to the nearest second, plus any summer hour. The
-  wheels carry mean time and what that rounding leaves over, so summer time never costs a reset.
-- **The planner** fits the seventh-degree polynomial with the least worst error, rounds its
-  differences so that their errors mostly cancel, and rehearses the setting to see how long it
-  lasts. It searches for the longest stretch, and then starts the next.
+It also proofreads a copy of a table. A sheet's rows are all the lines that begin with a digit, from
+its heading to the next. They have to be exactly those that its instructions give, in order, apart
+from spacing:
 
-To the second and within 30 s, that takes one or two resets a year up to 65°, and up to six or so in
-the polar regions.
+    $ out/brass table 51.5 --minutes --from 2027-01-12 --to 2027-01-15 > right
+    $ sed s/08:00/09:00/ right | out/brass follow
+    brass: line 14: expected the row "2027-01-14  08:00"
 
-## Speed
+A sheet has no closing line, so a file that's cut between two sheets passes. So does a sheet that
+has lost all its rows, since it reads as a plan.
 
-On four cores, a thousand years at a dozen latitudes (4.4 million rows, 120 MB) takes about 0.2 s
-and 19 MB for `table`. `follow` takes about 0.2 s and 40 MB with the rows, and 0.06 s and 21 MB
-without them. A century takes it about 0.03 s. slow/time_full_run.py times the full run.
-`STET_CORES` limits the cores, and the sheets are the same on any number of them. With summer time,
-`table` takes about a fifth longer, and `follow` up to twice as long. `--minutes` costs about as
-much. `follow` reads a pipe on one core, which takes about three times as long as a large file.
+## Exit codes
 
-- The sun's place is found once for each day, and shared by all the latitudes (src/sky.stet). That
-  takes 24 bytes a day, or 88 MB for all 10,000 years.
-- Each core fits up to four latitudes side by side (src/reference.stet). Later rounds of a fit look
-  for the worst day in narrow floats, and search exactly if in doubt (src/screen.stet).
-- The planner rehearses with integers. Every printed time still comes from the decimal wheels, with
-  all eight columns turning in one vector.
-- One sheet is laid out and written while the next is cranked and checked.
+| Code | Meaning |
+|-|-|
+| 1 | A sheet's instructions would print a wrong entry, or its rows aren't the ones that they give. `follow` has printed only the sheets before it. |
+| 2 | The command line is wrong or can't be met, the instructions can't be read, or a row comes before the first heading. Nothing is printed, whatever the rows say. |
+| 3 | Output was lost. |
 
-The last bit of a float can change the wheels on a sheet, so the planner's arithmetic is done in the
-same order as in the plain versions, which are in src/plain_*.tests.
+## Speed and memory
 
-Memory grows with the days, and with the latitudes that are planned at once, which are up to four
-for each core. A tolerance of hours takes the most, since a setting can then last for the whole
-table, and the planner holds all its days. These are the peaks for all 10,000 years, on four cores:
+On four cores, a thousand years at a dozen latitudes takes about 0.2 s to print or to follow, and 40
+MB or less. All 10,000 years take about 170 MB to print, or 400 MB with a tolerance of hours, and
+350 MB to follow. More latitudes can take more. `STET_CORES` limits the cores, and the sheets are
+the same on any number of them.
 
-| Latitudes | Within 1 s | Within 30 s | Within 9000 s |
-|-|-:|-:|-:|
-| 51.5 alone | 110 MB | 105 MB | 140 MB |
-| the dozen of the full run | 170 MB | 155 MB | 400 MB |
+## What's proved and what's only tested
 
-More latitudes can take more: each degree from 1 to 48, within 20,000 s, took about 730 MB. A
-century at the dozen takes about 10 MB or less.
+**Every table is checked before it's printed.** It's cranked out from its instructions, and each
+day's entry is compared with the model. If one is wrong, `follow` refuses the sheet, and `table` or
+`plan` stops with an internal error. It's this check that keeps a wrong time out of print. The
+planning itself is only tested.
 
-`follow` holds four bytes or so for each row that it's given, since it prints nothing until it has
-read all the instructions. The dozen's table for all 10,000 years (44 million rows) takes it 3 s and
-350 MB.
+The compiler proves the following for every input. No proof says that the program finishes, or that
+it can't stop with an internal error.
 
-## What's proved and what's tested
+- The wheels add as ordinary integers do, negative or not. A number that doesn't fit keeps its last
+  sixteen digits.
+- Only a table that has passed the check is printed. The check passes just those tables in which
+  each day has a time within the tolerance or the right mark, and column 0 doesn't overflow.
+- Each entry of such a table is what an operator gets by following the instructions and adding on
+  paper, with the dial and any rounding to the minute.
+- The text that's laid out has each instruction above its own rows, one row for each entry under the
+  right date, and each change of the dial above its day.
+- Each latitude gets its own sheet, in order. So does each sheet that `follow` has read, up to the
+  first that it refuses, and it never plans one again.
+- The planner counts exactly how many days a setting would stay close enough to the times that it's
+  given. That it then resets in time is only tested.
+- Summer time starts and ends on the right weekday of the right week. It moves the dial by exactly
+  an hour, and doesn't change the times that the wheels are planned for. Counting the days in
+  between as summer, and putting the dial's changes into the plan, are only tested.
+- Proofreading passes a sheet just if it's given no rows, or the right entry for each day and no
+  others. A row is never read as saying something that it doesn't. Finding the rows, and giving each
+  to its own sheet, is only tested.
+- A printed "For" line or column reads back as what it was printed from.
 
-### Proved
+These are only tested:
 
-The proofs are about calls that return. None says that the program can't panic or that it finishes.
+- The model is compared with known sunrises and with the sun's altitude. The proofs take it as
+  given, along with the correction to clock time.
+- The planner finds a plan that passes the check, with few resets, and quickly. Its wheels are the
+  same with and without `--summer`, and its shortcuts give the same plans as plain arithmetic.
+- The sheets are for the options that you gave, and `--minutes` is refused just when some day has no
+  minute within the tolerance.
+- The headings, the marks' words, the messages and the exit codes are right, and all the text is
+  written out.
+- `follow` reads whole sheets rightly, and so reproduces and proofreads a table from end to end.
 
-- **The wheels.** No wheel is ever past nine, and a reset replaces every wheel. A column reads as the
-  number that it was set to, and a turn of the crank adds the next column to it as ordinary integers
-  add, negative or not. A number that doesn't fit keeps its last sixteen digits. The last column
-  stays as it is.
-- **The entries.** Each day's entry is what its instructions give, on any number of cores. That's
-  the mark for no sunrise, or else column 0's whole seconds after that many turns, plus the dial as
-  it was last set. To the minute, that sum is rounded to the nearest, and half a minute goes to the
-  later time. In any table that passes the check, that's what adding on paper gives.
-- **How long a setting lasts.** The planner's rehearsal counts just the days before a setting would
-  miss the times that it's given by more than the tolerance, or overflow column 0. To the minute, it
-  rounds as the printer will, in summer time too. That the planner then resets in time is only
-  tested.
-- **Summer time.** The date that's worked out for a changeover is the right weekday, in the right
-  week of its month. The dial's changes that are worked out for a table put it where the model has
-  it on every day, and none is needless. On the days that are counted as summer, and no others,
-  that's exactly an hour more than without `--summer`. The times that the wheels are planned for
-  don't depend on `--summer`. Counting the days between the changeovers as summer is only tested.
-- **The check,** which is described below. Only a table that has passed it can be printed, and it
-  refuses just the tables that disagree with the model, computed directly, or whose column 0
-  overflows on paper.
-- **Proofreading.** A row is only read as a date and an entry that would be printed with the same
-  words. The comparison passes just if it was given no rows, or one with the right entry for each
-  day and no others. Finding the rows, and giving each to its own sheet, is only tested.
-- **The text.** A sheet is its heading, and then each instruction above its own rows. A table has
-  one row for each checked entry, under the right date. A row to the minute leaves out only seconds
-  that are zero. Each change of the dial stands directly above its day's row. A column's printed
-  digits are its wheels. Nothing is lost or repeated in laying out a long sheet. src/sheet_text.stet
-  says what the bytes have to be.
-- **The order of the sheets.** Each latitude gets its own sheet, in turn. So does each plan that
-  `follow` has read, unless the check or its rows stop it. `follow` never uses the planner.
-- **The output.** Apart from the help, only the printer writes to standard output.
-- **Reading a line back.** A "For" line, as it was printed, reads as the same days, date and work,
-  and a column's line as the same wheels.
+The figures above for memory and for the model's limits were measured by hand.
 
-### Checked on every run
+## Working on the code
 
-Before a latitude's sheet is printed, its table is cranked out from the instructions and each entry
-is compared with the model, after any rounding to the minute. There has to be one for each day, with
-a time within the tolerance or the right mark for no sunrise, and column 0 mustn't overflow. If not,
-`follow` exits with 1, and `table` or `plan` panics. So it's this check that keeps a wrong time out
-of print, and not a proof of the planner.
+Before a change lands, `stet prove --thorough` and `stet test --thorough --scripts` have to pass.
+NOTES.md has the rules that must always hold, and the finer points of today's behavior.
 
-`follow` then compares any rows that it was given with that table.
+| To change | Start in src/ with |
+|-|-|
+| The command line | main.stet |
+| The way from a plan through the check to the output | press.stet, and then almanac.stet |
+| The wheels and their carries | engine.stet and wheels.stet |
+| The model of the sun and of clock time | sun.stet and town.stet |
+| When the wheels are reset, and to what | planner.stet, which fits a polynomial to each stretch |
+| A sheet's words and layout | sheet.stet, row_wording.stet and printer.stet |
+| Reading and proofreading | sheet_reader.stet and fair_copy.stet |
 
-### Only tested
-
-- **The model itself,** against known sunrises and the sun's altitude. The proofs take it as given.
-  That includes the correction to clock time, and its split between the dial and the wheels.
-- **The planner:** that it always finds a plan that passes, that resets are few, and that it's fast.
-  Also that it puts the dial's changes into each plan, and that the wheels are the same with and
-  without `--summer`.
-- **The refusal of `--minutes`:** that it comes just when some day has no minute within the
-  tolerance.
-- **Reading the command line:** that the sheets are made and checked for the latitudes, dates,
-  tolerance and other options that you gave.
-- **Writing the sheets out:** that all the text that's laid out is written, down to the last page.
-- **The heading,** both its words and its figures, such as the tolerance and the count of resets.
-  Also the words of the two marks, which day, line or row a refusal names, the advice on a miscopied
-  heading, and the exit codes.
-- **Reading whole sheets:** finding the lines, reading the heading and the dials, other spacing,
-  that a right row can be read, and putting the lines together into a plan and its rows. So it's
-  only tested that `follow` reproduces and proofreads a table from end to end.
-- **The error bounds** in src/division.stet and src/screen.stet. Division is compared with `/` on
-  the quotients that are nearest to halfway between two floats, for every divisor up to 1,461 and
-  for samples up to 2^40. The screen's rough misses are compared with the exact ones for every
-  number of rows, and its bounds with the roundings that its comment counts. A slip in either could
-  change the plan, but its table would still be checked.
-- **That the tuning changed nothing.** The planner and the reader are compared with their plain
-  versions, and test/same_sheets.sh has the checksums of sheets from before the tuning, for
-  tolerances up to 9000 s.
-
-test/century.py checks a century at a dozen latitudes against its own copy of the model and an
-operator who uses ordinary integers, in mean time and in clock time, to the second and to the minute,
-and times both `table` and `follow`. test/any_cores.sh compares the sheets from different numbers of
-cores. The figures for memory and for the model's limits were measured by hand, and no test holds
-them.
+The tests in src/commands/ run the whole program, and slow/time_full_run.py times it. The spec
+functions, src/sheet_text.stet, the plain_*.tests files and test/century.py are copies on purpose,
+so keep them apart from the code that they check. The last bit of a float can change the wheels, so
+the planner has to do its arithmetic in the same order as its plain version.

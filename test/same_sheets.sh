@@ -1,6 +1,6 @@
 #!/bin/sh
 # The sheets don't change, to the last wheel. Each line at the end has the checksum and size of the
-# output, and then its arguments. Up to 9000 s, they're from the program before it was tuned.
+# output, and then its arguments.
 set -eu
 
 while read -r sum size arguments; do
