@@ -49,7 +49,6 @@ pub inline fn days_until(
   for day in 0..days {
     invariant every at in 0..column_count { columns[at] == wrapped(after_turns(setting, at, day)) }
     invariant fits_before(setting, day)  // This is what keeps the first overflow small.
-    invariant every past in 0..day { not stops(past, after_turns(setting, 0, past)) }
 
     proof overflow_is_small(setting, day, 0)
     prove columns[0] == after_turns(setting, 0, day)

@@ -51,6 +51,7 @@ pub fn Press.plan_and_print(edit self, orders: [Order], sky: Sky) {
 
   spec var done = 0
   for batch in orders.chunks(cores.count() * reference.lanes) {
+    // Every order before this batch has had its sheet printed, in turn.
     invariant 0 <= done <= orders.size and are_for(@printer.plans, orders[..done])
     invariant identical(_rest.remaining().flat_map(part => part), orders[done..])
     invariant @held is none

@@ -42,7 +42,6 @@ proof fn days_make_run(book: Almanac, contents: Contents, progress: Progress, co
       + change_text(book, start)
       + table_text(book, contents, start, end)
 
-  time.date_round_trip_from_day(time.epoch_day(book.plan.order.first) + start)
   prove almanac.has_step(
     book.readings,
     days_before(book.plan.steps, progress.steps - 1),
