@@ -12,6 +12,11 @@ pub type Action =
 
 pub data Step { days: Days, action: Action }
 
+// Why its days have no sunrise, or none for a reset.
+pub inline fn Step.polar(self) -> Polar? {
+  if @action is :mark(polar) { polar } else { none }
+}
+
 // The steps follow one another, from the order's first day.
 pub data Plan { order: Order, steps: List<Step>, changes: List<DialChange> = [] }
   where steps.sum(step => step.days) == order.day_count()

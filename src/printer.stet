@@ -145,12 +145,8 @@ inline fn lay_out_run(
   proof days_make_run(book, contents, old progress, count)
 
   if contents == :instructions_and_table {
-    row_wording.add_run(
-      edit out,
-      date,
-      book.entries[start..start + count],
-      book.plan.order.precision,
-    )
+    (entries, step) = (book.entries[start..start + count], book.plan.steps[progress.steps - 1])
+    row_wording.add_run(edit out, date, entries, step.polar(), book.plan.order.precision)
   }
 
   progress.advance(count)
@@ -216,12 +212,7 @@ fn add_step(edit out: List<u8>, date: time.Date, step: Step) {
   claim out == old out + step_text(date, step)
 
   out.push('\n')
-  sheet.add_instruction(
-    edit out,
-    date,
-    step.days,
-    if step.action is :mark(polar) { polar } else { none },
-  )
+  sheet.add_instruction(edit out, date, step.days, step.polar())
   out.push('\n')
   if step.action is :reset(setting) {
     for at, column in setting {

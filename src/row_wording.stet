@@ -31,26 +31,30 @@ pub fn add_one(edit out: List<u8>, date: time.Date, entry: PackedEntry, precisio
   claim out == old out + row_text(date, entry_of(entry), precision)
 
   proof one_row(date, entry, precision)
-  add_run(edit out, date, [entry], precision)
+  polar = if entry_of(entry) is :marked(kind) { kind } else { none }
+  add_run(edit out, date, [entry], polar, precision)
 }
 
-// Adds rows from this date on, within its month. They're all times, or all the same mark.
+// Adds rows from this date on, within its month. They all have the mark for `polar`, or are all
+// times if that's none. The caller says which, since fetching a mark's entries would slow a long
+// table.
 pub inline fn add_run(
   edit out: List<u8>,
   first: time.Date,
   entries: [PackedEntry],
+  polar: Polar?,
   precision: Precision,
 ) {
-  proved require is_run(first, entries)
+  proved require is_run(first, entries, polar)
   claim out == old out + rows_text(time.epoch_day(first), entries, precision)
 
-  match entry_of(entries[0]) {
-    :marked(polar) => {
-      repeat_mark(edit out, first, entries.size, polar)
-      proof marks_are_rows(first, entries, polar, precision)
-    }
-    :printed(_) if precision == :second => fill_fixed_width(edit out, first, entries)
-    :printed(_) => append_each_time(edit out, first, entries, precision)
+  if polar is some(kind) {
+    repeat_mark(edit out, first, entries.size, kind)
+    proof marks_are_rows(first, entries, kind, precision)
+  } else if precision == :second {
+    fill_fixed_width(edit out, first, entries)
+  } else {
+    append_each_time(edit out, first, entries, precision)
   }
 }
 

@@ -1,12 +1,12 @@
 import ./samples { date }
 
-fn rows(entries: [PackedEntry], precision: Precision = :second) -> Text {
+fn rows(entries: [PackedEntry], precision: Precision = :second, polar: Polar? = none) -> Text {
   var out = List<u8>()
-  add_run(edit out, date("2027-05-17"), entries, precision)
+  add_run(edit out, date("2027-05-17"), entries, polar, precision)
   out.utf8_lossy()
 }
 
-fn marked_row(polar: Polar) -> Text { rows([almanac.packed(:marked(polar))]) }
+fn marked_row(polar: Polar) -> Text { rows([almanac.packed(:marked(polar))], :second, polar) }
 
 test "a row is a date and then a time, which may be the day before, or a mark" {
   expect rows([0]) == "2027-05-17  00:00:00\n"

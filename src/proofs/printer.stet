@@ -35,7 +35,11 @@ proof fn days_make_run(book: Almanac, contents: Contents, progress: Progress, co
   require 0 < count <= progress.left_in_step, count <= days_left_in_month(progress.date)
   require every change in book.plan.changes { not (start < change.day < end) }
 
-  claim row_wording.is_run(progress.date, book.entries[start..end])
+  claim row_wording.is_run(
+    progress.date,
+    book.entries[start..end],
+    book.plan.steps[progress.steps - 1].polar(),
+  )
   claim time.epoch_day(progress.date) == time.epoch_day(book.plan.order.first) + start
   claim text_up_to(book, contents, progress.steps, end)
     == progress.text(book, contents)

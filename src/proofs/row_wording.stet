@@ -1,12 +1,14 @@
 // The terms and lemmas that the proofs about rows use.
 part of row_wording
 
-// Whether the entries are for some days of one month, and are all times or all the same mark.
-pub spec fn is_run(first: time.Date, entries: [PackedEntry]) -> Bool {
-  entries.size > 0
-    and are_in_month(first, entries.size)
-    and (are_times(entries)
-      or entry_of(entries[0]) is :marked(_) and every entry in entries { entry == entries[0] })
+// Whether the entries are for days of one month, and all have this mark, or else are all times.
+pub spec fn is_run(first: time.Date, entries: [PackedEntry], polar: Polar?) -> Bool {
+  are_in_month(first, entries.size)
+    and if polar is some(kind) {
+      every entry in entries { entry_of(entry) == :marked(kind) }
+    } else {
+      are_times(entries)
+    }
 }
 
 // Whether this many days from the first are all in its month.
