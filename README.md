@@ -130,10 +130,10 @@ has lost all its rows, since it reads as a plan.
 
 ## Speed and memory
 
-On four cores, a thousand years at a dozen latitudes takes about 0.2 s to print or to follow, and 40
-MB or less. All 10,000 years take about 170 MB to print, or 400 MB with a tolerance of hours, and
-350 MB to follow. More latitudes can take more. `STET_CORES` limits the cores, and the sheets are
-the same on any number of them.
+On four cores, a thousand years at a dozen latitudes takes about 0.2 s to print or to follow, and up
+to 40 MB or so. All 10,000 years take about 170 MB to print, or 400 MB with a tolerance of hours,
+and 350 MB to follow. More latitudes can take more. `STET_CORES` limits the cores, and the sheets
+are the same on any number of them.
 
 ## What's proved and what's only tested
 
